@@ -84,4 +84,5 @@ pub Facilities is row_ids.Table {
   fn column() -> row_ids.Column { Facilities.whole().ids_in("code") }
 }
 
+pub fn facilities() -> sql.Rows<Facilities> { Facilities.rows().read_only() }
 pub fn Planner.facilities(self) -> sql.Writable<Facilities, sql.Everyone> { Facilities.rows() }

@@ -3,13 +3,16 @@
 import error
 import json { Json }
 import sql { Row }
-import server/db { Tx }
-import server/http { Created }
+import server/db { Page, Tx }
+import server/http { Created, SignedIn }
+import server/owned
 import server/row_ids { Id }
 import server/verbs { Verbs }
 import ./access { Facilities, Planner }
 
 pub fn add_routes(edit router: http.Router<Text>) {
+  router.read("GET /facilities", list_facilities)
+  router.read("GET /facilities/:code", show_facility)
   router.change("POST /facilities", add_facility)
 }
 
@@ -28,6 +31,14 @@ type Description = Text where it.char_count() <= 500
 
 data NewFacility is Json { code: Code, kind: Kind, description: Description = "" }
 data Facility is Json, Row { code: Id<Facilities>, kind: Kind, description: Text }
+
+fn list_facilities(_: SignedIn<Text>, paging: owned.Wanted<100>) -> Page<Facility> {
+  db.page<Facility>(access.facilities(), "code", paging.page())
+}
+
+fn show_facility(_: SignedIn<Text>, code: Code) -> Facility {
+  error.found(db.one<Facility>("select * from {access.facilities()} where code = {code}"))
+}
 
 fn add_facility(planner: Planner, edit tx: Tx, new: NewFacility) -> Created<Facility> {
   added = tx.execute_one<Facility>("""

@@ -39,6 +39,16 @@ test "only an admin hands out tokens, and a new token ends the last one" {
   })
 }
 
+test "an admin finds a leaver's account, and revokes its token" {
+  with_server(() => {
+    sam = hire("sam", :sales)
+    expect admin().get("/accounts").json_at("items.1") == `{"id":2,"name":"sam","role":"sales"}`
+    expect sam.get("/facilities").status() == 200
+    expect admin().delete("/accounts/2/token").status() == 204
+    expect sam.get("/facilities").status() == 401
+  })
+}
+
 // ## Facilities
 
 fn register(client: TestClient, code: Str, kind: Str) -> Reply {
@@ -61,5 +71,16 @@ test "a code has one spelling, and names one facility" {
     for code in ["high-st_1", "HIGH-ST_1 ", "HİGH-ST_1", ""] {
       expect register(admin(), code, "duct").status() == 400
     }
+  })
+}
+
+test "a salesperson looks a facility up" {
+  with_server(() => {
+    duct = `{"code":"D1","kind":"duct","description":"Under High Street"}`
+    expect admin().post("/facilities", duct).status() == 201
+    sam = hire("sam", :sales)
+    expect sam.get("/facilities/D1").body == duct
+    expect sam.get("/facilities").json_at("items.0") == duct
+    expect sam.get("/facilities/D2").status() == 404
   })
 }
