@@ -86,3 +86,15 @@ pub Facilities is row_ids.Table {
 
 pub fn facilities() -> sql.Rows<Facilities> { Facilities.rows().read_only() }
 pub fn Planner.facilities(self) -> sql.Writable<Facilities, sql.Everyone> { Facilities.rows() }
+
+pub type Addresses {}
+
+Addresses is tables.Shared { name = "address" }
+
+pub Addresses is row_ids.Table {
+  Key = Int
+  fn column() -> row_ids.Column { Addresses.whole().ids_in("id") }
+}
+
+pub fn addresses() -> sql.Rows<Addresses> { Addresses.rows().read_only() }
+pub fn Planner.addresses(self) -> sql.Writable<Addresses, sql.Everyone> { Addresses.rows() }

@@ -31,5 +31,14 @@ pub Migrations is db.Schema {
           description text not null)
         """,
     ),
+    db.step(
+      "create_address",
+      """
+        create table address (
+          id bigserial primary key,
+          label text not null,
+          label_key text not null unique)
+        """,
+    ),
   ]
 }

@@ -11,12 +11,14 @@ import server/db { Db, Tx }
 import server/http
 import ./access { Role }
 import ./accounts
+import ./addresses
 import ./database
 import ./facilities
 
 fn add_routes(edit router: http.Router<Text>) {
   accounts.add_routes(edit router)
   facilities.add_routes(edit router)
+  addresses.add_routes(edit router)
   router.health("/healthz", () => true)
 }
 

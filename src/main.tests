@@ -84,3 +84,26 @@ test "a salesperson looks a facility up" {
     expect sam.get("/facilities/D2").status() == 404
   })
 }
+
+// ## Addresses
+
+fn post_address(label: Str) -> Reply {
+  admin().post("/addresses", json.object().put("label", label).finish())
+}
+
+fn add_address(label: Str) -> Int { post_address(label).int_at("id") }
+
+test "an address is recorded once, and found by part of its label" {
+  with_server(() => {
+    id = add_address("1 École Road")
+    _ = add_address("2 Mill Lane")
+    expect post_address(" 1 ÉCOLE ROAD").text_at("code") == "address_taken"
+    expect post_address("  ").status() == 400
+
+    expect admin().get("/addresses/{id}").text_at("label") == "1 École Road"
+    expect admin().get("/addresses").int_at("items.size") == 2
+    found = admin().get("/addresses?search=%C3%A9COLE")
+    expect found.int_at("items.size") == 1 and found.int_at("items.0.id") == id
+    expect admin().get("/addresses?search=%25").int_at("items.size") == 0
+  })
+}
