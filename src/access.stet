@@ -98,3 +98,18 @@ pub Addresses is row_ids.Table {
 
 pub fn addresses() -> sql.Rows<Addresses> { Addresses.rows().read_only() }
 pub fn Planner.addresses(self) -> sql.Writable<Addresses, sql.Everyone> { Addresses.rows() }
+
+pub type Circuits {}
+
+Circuits is tables.Shared {
+  name = "circuit"
+  fixed = ["address_id"]
+}
+
+pub Circuits is row_ids.Table {
+  Key = Int
+  fn column() -> row_ids.Column { Circuits.whole().ids_in("id") }
+}
+
+pub fn circuits() -> sql.Rows<Circuits> { Circuits.rows().read_only() }
+pub fn Planner.circuits(self) -> sql.Writable<Circuits, sql.Everyone> { Circuits.rows() }

@@ -1,5 +1,6 @@
 // The tables, and the rules that the database keeps whichever route or program writes to it.
 import server/db
+import server/db_rules
 import server/idempotency_sql
 
 pub type Migrations {}
@@ -39,6 +40,28 @@ pub Migrations is db.Schema {
           label text not null,
           label_key text not null unique)
         """,
+    ),
+    db.step(
+      "create_circuit",
+      """
+        create table circuit (
+          id bigserial primary key,
+          address_id bigint not null references address,
+          reference text not null unique,
+          capacity bigint not null check (capacity > 0),
+          monthly_cents bigint not null check (monthly_cents >= 0),
+          facilities text[] not null,
+          is_fully_recorded boolean not null);
+        create index circuit_by_address on circuit (address_id, id)
+        """,
+    ),
+
+    // A path is an array, which can't have a foreign key. So what it names has to stay as it is.
+    db_rules.on_delete("facility_is_kept", "facility", "false"),
+    db_rules.on_update(
+      "facility_keeps_its_code_and_kind",
+      "facility",
+      "new.code = old.code and new.kind = old.kind",
     ),
   ]
 }

@@ -16,21 +16,27 @@ pub fn add_routes(edit router: http.Router<Text>) {
   router.change("POST /facilities", add_facility)
 }
 
-// A facility's name. It has no lower case, spaces or accents, so there's one way to spell it.
+// The name of a facility or a circuit. It has no lower case, spaces or accents, so there's one way
+// to spell it.
 pub type Code = Text where is_code(it), "must be 1 to 64 of A-Z, 0-9, - and _"
 
 fn is_code(text: Str) -> Bool {
   1 <= text.size <= 64 and text.bytes.all(byte => byte is 'A'..='Z' | '0'..='9' | '-' | '_')
 }
 
-type Kind = duct | entrance | exchange
-Kind is Json
-Kind is Row
+pub type Kind = duct | entrance | exchange
+pub Kind is Json
+pub Kind is Row
 
 type Description = Text where it.char_count() <= 500
 
 data NewFacility is Json { code: Code, kind: Kind, description: Description = "" }
-data Facility is Json, Row { code: Id<Facilities>, kind: Kind, description: Text }
+pub data Facility is Json, Row { code: Id<Facilities>, kind: Kind, description: Text }
+
+// Returns those of `codes` that are registered, in order of code.
+pub fn find_all(edit tx: Tx, codes: [Code]) -> List<Facility> {
+  tx.all<Facility>("select * from {access.facilities()} where code = any({codes}) order by code")
+}
 
 fn list_facilities(_: SignedIn<Text>, paging: owned.Wanted<100>) -> Page<Facility> {
   db.page<Facility>(access.facilities(), "code", paging.page())

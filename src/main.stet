@@ -12,6 +12,7 @@ import server/http
 import ./access { Role }
 import ./accounts
 import ./addresses
+import ./circuits
 import ./database
 import ./facilities
 
@@ -19,6 +20,7 @@ fn add_routes(edit router: http.Router<Text>) {
   accounts.add_routes(edit router)
   facilities.add_routes(edit router)
   addresses.add_routes(edit router)
+  circuits.add_routes(edit router)
   router.health("/healthz", () => true)
 }
 

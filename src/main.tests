@@ -107,3 +107,74 @@ test "an address is recorded once, and found by part of its label" {
     expect admin().get("/addresses?search=%25").int_at("items.size") == 0
   })
 }
+
+// ## Circuits
+
+// Registers entrances E1 to E3, ducts D1 to D3 and exchanges X1 to X3, and returns a new address.
+fn set_up_site() -> Int {
+  for (letter, kind) in [("E", "entrance"), ("D", "duct"), ("X", "exchange")] {
+    for number in 1..=3 {
+      expect register(admin(), "{letter}{number}", kind).status() == 201
+    }
+  }
+
+  add_address("1 High Street")
+}
+
+// `path` is a list of codes, such as "E1 D1 X1". A "?" among them means that it has gaps.
+fn path_json(path: Str) -> Text {
+  codes: List<Text> = path.words().filter(word => word != "?").map(word => "{word}")
+  json.object().put("facilities", codes).put("is_fully_recorded", not path.contains("?")).finish()
+}
+
+fn post_circuit(address: Int, reference: Str, path: Str, capacity: Int, cents: Int) -> Reply {
+  admin().post(
+    "/addresses/{address}/circuits",
+    """
+      \{"reference":"{reference}","capacity":{capacity},"monthly_cents":{cents},
+      "path":{path_json(path)}}
+      """,
+  )
+}
+
+fn add_circuit(
+  address: Int,
+  reference: Str,
+  path: Str,
+  capacity: Int = 30,
+  cents: Int = 100,
+) -> Int {
+  post_circuit(address, reference, path, capacity, cents).int_at("id")
+}
+
+test "a circuit is listed at its own address, with its path in order" {
+  with_server(() => {
+    (address, other) = (set_up_site(), add_address("2 Mill Lane"))
+    id = add_circuit(address, "A", "E1 D2 D1 D2 X1", capacity: 24, cents: 9900)
+    circuit = admin().get("/circuits/{id}")
+    expect circuit.json_at("path") == path_json("E1 D2 D1 X1")
+    expect circuit.int_at("capacity") == 24 and circuit.int_at("monthly_cents") == 9900
+    expect admin().get("/addresses/{address}/circuits").json_at("items.0") == circuit.body
+    expect admin().get("/addresses/{other}/circuits").int_at("items.size") == 0
+    expect post_circuit(other, "A", "?", 1, 0).text_at("code") == "reference_taken"
+    expect post_circuit(99, "B", "?", 1, 0).status() == 404
+    expect post_circuit(address, "B", "?", 0, 0).status() == 400
+    expect post_circuit(address, "B", "?", 1, -1).status() == 400
+  })
+}
+
+test "a path names only registered facilities, and a full one has each kind" {
+  with_server(() => {
+    address = set_up_site()
+    for path in ["E1 D9 X1", "D9 ?"] {
+      expect post_circuit(address, "A", path, 30, 100).text_at("code") == "unknown_facility"
+    }
+
+    for path in ["", "D1 X1", "E1 X1", "E1 D1", "D1 D2 D3"] {
+      expect post_circuit(address, "A", path, 30, 100).text_at("code") == "path_has_gap"
+    }
+
+    expect post_circuit(address, "A", "E1 ?", 30, 100).status() == 201
+    expect post_circuit(address, "B", "?", 30, 100).status() == 201
+  })
+}

@@ -1,0 +1,94 @@
+// Planners record the circuits that are available at each address.
+import error
+import json { Json }
+import sql
+import server/db { Page, Tx }
+import server/http { Created, SignedIn }
+import server/owned
+import server/row
+import server/verbs { Verbs }
+import ./access { Planner }
+import ./addresses
+import ./facilities { Code }
+import ./network { Calls, Cents, Circuit, Path }
+
+pub fn add_routes(edit router: http.Router<Text>) {
+  router.query("GET /addresses/:address_id/circuits", list_circuits)
+  router.change("POST /addresses/:address_id/circuits", add_circuit)
+  router.query("GET /circuits/:id", show_circuit)
+}
+
+// A search compares every two of an address's circuits, and these limits keep that quick.
+const max_circuits_per_address = 200
+type PathCodes = List<Code> where it.size <= 500, "can have at most 500 facilities"
+
+fn rows() -> sql.Rows<Circuit> { "select * from {access.circuits()}" }
+
+// Fails with 404 if there's no such circuit.
+pub fn find(edit tx: Tx, id: Int) -> Circuit { error.found(tx.find<Circuit>(rows(), id)) }
+
+fn list_circuits(
+  _: SignedIn<Text>,
+  edit tx: Tx,
+  address_id: Int,
+  paging: owned.Wanted<100>,
+) -> Page<Circuit> {
+  _ = addresses.find(edit tx, address_id)
+  tx.page<Circuit>(rows().where("address_id = {address_id}"), "id", paging.page())
+}
+
+fn show_circuit(_: SignedIn<Text>, edit tx: Tx, id: Int) -> Circuit { find(edit tx, id) }
+
+// Neither field has a default, since a path is only fully recorded if a planner says so.
+pub data NewPath is Json { facilities: PathCodes, is_fully_recorded: Bool }
+
+// Fails with 422 unless each facility is registered, and a path that's said to be fully recorded
+// has a facility of each kind.
+pub fn checked_path(edit tx: Tx, new: NewPath) -> Path {
+  registered = facilities.find_all(edit tx, new.facilities)
+  known_codes = Set.of(registered.map(facility => facility.code.value))
+  if new.facilities.find_where(code => not known_codes.has(code)) is some(at) {
+    fail error.new(422, "facilities[{at}] isn't registered", code: "unknown_facility")
+  }
+
+  if new.is_fully_recorded {
+    for kind in facilities.Kind.all {
+      if not registered.any(facility => facility.kind == kind) {
+        fail error.new(422, "a fully recorded path has to list its {kind}", code: "path_has_gap")
+      }
+    }
+  }
+
+  Path { facilities: Set.of(new.facilities), is_fully_recorded: new.is_fully_recorded }
+}
+
+data NewCircuit is Json { reference: Code, capacity: Calls, monthly_cents: Cents, path: NewPath }
+
+fn add_circuit(
+  planner: Planner,
+  edit tx: Tx,
+  address_id: Int,
+  new: NewCircuit,
+) -> Created<Circuit> {
+  _ = addresses.find(edit tx, address_id)
+  path = checked_path(edit tx, new.path)
+  count = row.required(
+    tx.one<Int>("select count(*) from {access.circuits()} where address_id = {address_id}")
+  )
+  if count >= max_circuits_per_address {
+    fail error.conflict(
+      "an address can have at most {max_circuits_per_address} circuits",
+      code: "too_many_circuits",
+    )
+  }
+
+  id = tx.execute_one<Int>("""
+    insert into {planner.circuits()}
+      (address_id, reference, capacity, monthly_cents, facilities, is_fully_recorded)
+    values ({address_id}, {new.reference}, {new.capacity}, {new.monthly_cents},
+      {path.facilities}::text[], {path.is_fully_recorded})
+    on conflict (reference) do nothing returning id
+    """)
+    else fail error.conflict("another circuit has that reference", code: "reference_taken")
+  Created(find(edit tx, id))
+}

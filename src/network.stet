@@ -1,0 +1,25 @@
+// Circuits and their paths, as plain values.
+import json { Json }
+import sql { Row }
+import server/row_ids { Id }
+import ./access { Circuits }
+import ./facilities { Code }
+
+// A number of calls at the same time.
+pub type Calls = Int where 1 <= it <= 1_000_000
+pub type Cents = Int where 0 <= it <= 1_000_000_000_000
+
+// The facilities that a circuit is known to pass through. Unless it's fully recorded, there may be
+// any number of others.
+pub data Path is Json, Row { facilities: Set<Code>, is_fully_recorded: Bool }
+
+pub data Circuit is Json, Row {
+  id: Id<Circuits>,
+  address_id: Int,
+  reference: Text,
+  capacity: Calls,
+  monthly_cents: Cents,
+  path: Path,
+}
+
+pub Circuit is row_ids.Searchable { skip path }
