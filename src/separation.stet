@@ -1,0 +1,45 @@
+// Whether one accident could cut two circuits.
+import json { Json }
+import ./facilities { Code }
+import ./network { Circuit, Path }
+
+pub fn is_separate(one: Path, other: Path) -> Bool {
+  claim result
+    == (one.is_fully_recorded
+      and other.is_fully_recorded
+      and every code in one.facilities { not other.facilities.has(code) })
+
+  // Whichever facility is cut, at least one of a separate pair doesn't pass through it.
+  claim every cut: Code {
+    if result { not one.facilities.has(cut) or not other.facilities.has(cut) }
+  }
+
+  one.is_fully_recorded and other.is_fully_recorded and not one.facilities.has_any(other.facilities)
+}
+
+// All that keeps a pair from being separate.
+pub data Risks is Json {
+  shared: Set<Code> = Set(),
+  unrecorded: Set<Int> = Set(),  // The ids of the circuits whose paths aren't fully recorded.
+}
+
+pub fn risks_of(main: Circuit, backup: Circuit) -> Risks {
+  claim every code: Code {
+    result.shared.has(code) == (main.path.facilities.has(code) and backup.path.facilities.has(code))
+  }
+
+  claim every id: Int {
+    result.unrecorded.has(id)
+      == ((id == main.id.value and not main.path.is_fully_recorded)
+        or (id == backup.id.value and not backup.path.is_fully_recorded))
+  }
+
+  // Nobody is told that a pair isn't separate without being told why.
+  claim is_separate(main.path, backup.path)
+    == (result.shared.is_empty() and result.unrecorded.is_empty())
+
+  var unrecorded = Set<Int>()
+  if not main.path.is_fully_recorded { unrecorded.add(main.id.value) }
+  if not backup.path.is_fully_recorded { unrecorded.add(backup.id.value) }
+  Risks { shared: main.path.facilities.intersection(backup.path.facilities), unrecorded }
+}
