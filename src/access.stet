@@ -60,6 +60,18 @@ pub Planner is verbs.Caller<Text> {
   }
 }
 
+// A salesperson or an admin.
+pub check Salesperson {}
+
+pub Salesperson is verbs.Caller<Text> {
+  checks = ["not planner"]
+
+  fn admit(take by: SignedIn<Text>, _given: (), edit _tx: NoDatabase) -> Salesperson {
+    require_role(by, :sales)
+    Salesperson {}
+  }
+}
+
 // ## Tables
 
 pub type Accounts {}
@@ -113,3 +125,15 @@ pub Circuits is row_ids.Table {
 
 pub fn circuits() -> sql.Rows<Circuits> { Circuits.rows().read_only() }
 pub fn Planner.circuits(self) -> sql.Writable<Circuits, sql.Everyone> { Circuits.rows() }
+
+pub type Customers {}
+
+Customers is tables.Shared { name = "customer" }
+
+pub Customers is row_ids.Table {
+  Key = Int
+  fn column() -> row_ids.Column { Customers.whole().ids_in("id") }
+}
+
+pub fn customers() -> sql.Rows<Customers> { Customers.rows().read_only() }
+pub fn Salesperson.customers(self) -> sql.Writable<Customers, sql.Everyone> { Customers.rows() }

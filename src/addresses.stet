@@ -9,17 +9,12 @@ import server/owned
 import server/row_ids { Id }
 import server/verbs { Verbs }
 import ./access { Addresses, Planner }
+import ./labels { Label }
 
 pub fn add_routes(edit router: http.Router<Text>) {
   router.read("GET /addresses", list_addresses)
   router.query("GET /addresses/:id", show_address)
   router.change("POST /addresses", add_address)
-}
-
-type Label = Text where is_label(it), "must have 1 to 200 characters, and not be blank"
-
-fn is_label(text: Str) -> Bool {
-  text.char_count() <= 200 and not unicode.trim(text).is_empty()
 }
 
 data NewAddress is Json { label: Label }

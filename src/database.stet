@@ -63,5 +63,9 @@ pub Migrations is db.Schema {
       "facility",
       "new.code = old.code and new.kind = old.kind",
     ),
+    db.step(
+      "create_customer",
+      "create table customer (id bigserial primary key, name text not null)",
+    ),
   ]
 }

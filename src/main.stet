@@ -13,6 +13,7 @@ import ./access { Role }
 import ./accounts
 import ./addresses
 import ./circuits
+import ./customers
 import ./database
 import ./facilities
 
@@ -21,6 +22,7 @@ fn add_routes(edit router: http.Router<Text>) {
   facilities.add_routes(edit router)
   addresses.add_routes(edit router)
   circuits.add_routes(edit router)
+  customers.add_routes(edit router)
   router.health("/healthz", () => true)
 }
 

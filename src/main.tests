@@ -178,3 +178,20 @@ test "a path names only registered facilities, and a full one has each kind" {
     expect post_circuit(address, "B", "?", 30, 100).status() == 201
   })
 }
+
+// ## Customers
+
+fn post_customer(client: TestClient, name: Str) -> Reply {
+  client.post("/customers", json.object().put("name", name).finish())
+}
+
+test "a salesperson adds a customer, and a planner can only look" {
+  with_server(() => {
+    (sam, pat) = (hire("sam", :sales), hire("pat", :planner))
+    expect post_customer(pat, "Acme").status() == 403
+    expect post_customer(sam, " ").status() == 400
+    id = post_customer(sam, "Acme").int_at("id")
+    expect pat.get("/customers/{id}").text_at("name") == "Acme"
+    expect pat.get("/customers").int_at("items.size") == 1
+  })
+}
