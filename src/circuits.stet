@@ -22,7 +22,7 @@ pub fn add_routes(edit router: http.Router<Text>) {
 const max_circuits_per_address = 200
 type PathCodes = List<Code> where it.size <= 500, "can have at most 500 facilities"
 
-fn rows() -> sql.Rows<Circuit> { "select * from {access.circuits()}" }
+fn rows() -> sql.Rows<Circuit> { "select *, 0 as committed from {access.circuits()}" }
 
 // Fails with 404 if there's no such circuit.
 pub fn find(edit tx: Tx, id: Int) -> Circuit { error.found(tx.find<Circuit>(rows(), id)) }

@@ -5,8 +5,11 @@ import server/row_ids { Id }
 import ./access { Circuits }
 import ./facilities { Code }
 
+const max_calls = 1_000_000
+
 // A number of calls at the same time.
-pub type Calls = Int where 1 <= it <= 1_000_000
+pub type Calls = Int where 1 <= it <= max_calls
+pub type CallsInUse = Int where 0 <= it <= max_calls
 pub type Cents = Int where 0 <= it <= 1_000_000_000_000
 
 // The facilities that a circuit is known to pass through. Unless it's fully recorded, there may be
@@ -18,8 +21,11 @@ pub data Circuit is Json, Row {
   address_id: Int,
   reference: Text,
   capacity: Calls,
+  committed: CallsInUse = 0,  // The calls of all orders that have it as their main or their backup.
   monthly_cents: Cents,
   path: Path,
 }
 
 pub Circuit is row_ids.Searchable { skip path }
+
+pub fn Circuit.free_calls(self) -> Int { @capacity - @committed }
