@@ -137,3 +137,15 @@ pub Customers is row_ids.Table {
 
 pub fn customers() -> sql.Rows<Customers> { Customers.rows().read_only() }
 pub fn Salesperson.customers(self) -> sql.Writable<Customers, sql.Everyone> { Customers.rows() }
+
+pub type Orders {}
+
+Orders is tables.Shared { name = "service_order" }
+
+pub Orders is row_ids.Table {
+  Key = Int
+  fn column() -> row_ids.Column { Orders.whole().ids_in("id") }
+}
+
+pub fn orders() -> sql.Rows<Orders> { Orders.rows().read_only() }
+pub fn Salesperson.orders(self) -> sql.Writable<Orders, sql.Everyone> { Orders.rows() }

@@ -22,10 +22,23 @@ pub fn add_routes(edit router: http.Router<Text>) {
 const max_circuits_per_address = 200
 type PathCodes = List<Code> where it.size <= 500, "can have at most 500 facilities"
 
-fn rows() -> sql.Rows<Circuit> { "select *, 0 as committed from {access.circuits()}" }
+// Committed calls are added up from the orders, so there's no stored total to drift from them.
+fn rows() -> sql.Rows<Circuit> {
+  """
+    select circuit.*, (
+      (select coalesce(sum(calls), 0) from {access.orders()} where main_id = circuit.id)
+      + (select coalesce(sum(backup_calls), 0) from {access.orders()} where backup_id = circuit.id)
+    )::bigint as committed
+    from {access.circuits()}
+    """
+}
 
 // Fails with 404 if there's no such circuit.
 pub fn find(edit tx: Tx, id: Int) -> Circuit { error.found(tx.find<Circuit>(rows(), id)) }
+
+pub fn find_all(edit tx: Tx, ids: [Int]) -> List<Circuit> {
+  tx.all<Circuit>("select * from {rows()} where id = any({ids})")
+}
 
 fn list_circuits(
   _: SignedIn<Text>,

@@ -67,5 +67,47 @@ pub Migrations is db.Schema {
       "create_customer",
       "create table customer (id bigserial primary key, name text not null)",
     ),
+    db.step(
+      "create_service_order",
+      """
+        alter table circuit add unique (id, address_id);
+        create table service_order (
+          id bigserial primary key,
+          customer_id bigint not null references customer,
+          address_id bigint not null,
+          main_id bigint not null,
+          backup_id bigint not null,
+          calls bigint not null check (calls > 0),
+          backup_calls bigint not null check (backup_calls > 0),
+          standing text not null check (standing in ('separate', 'lost', 'never_separate')),
+          constraint two_circuits check (main_id <> backup_id),
+          foreign key (main_id, address_id) references circuit (id, address_id),
+          foreign key (backup_id, address_id) references circuit (id, address_id));
+        create index order_by_customer on service_order (customer_id, id);
+        create index order_by_main on service_order (main_id);
+        create index order_by_backup on service_order (backup_id)
+        """,
+    ),
+
+    // The handlers check these first, so one is only broken by a bug or by another program.
+    db_rules.always(
+      "calls_fit_capacity",
+      "circuit",
+      """
+        capacity >= (select coalesce(sum(calls), 0) from service_order where main_id = circuit.id)
+          + (select coalesce(sum(backup_calls), 0) from service_order where backup_id = circuit.id)
+        """,
+    ),
+    db_rules.always(
+      "standing_matches_paths",
+      "service_order",
+      """
+        (standing = 'separate') = exists (
+          select 1 from circuit main, circuit backup
+          where main.id = service_order.main_id and backup.id = service_order.backup_id
+            and main.is_fully_recorded and backup.is_fully_recorded
+            and not (main.facilities && backup.facilities))
+        """,
+    ),
   ]
 }

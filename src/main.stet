@@ -16,6 +16,7 @@ import ./circuits
 import ./customers
 import ./database
 import ./facilities
+import ./orders
 
 fn add_routes(edit router: http.Router<Text>) {
   accounts.add_routes(edit router)
@@ -23,6 +24,7 @@ fn add_routes(edit router: http.Router<Text>) {
   addresses.add_routes(edit router)
   circuits.add_routes(edit router)
   customers.add_routes(edit router)
+  orders.add_routes(edit router)
   router.health("/healthz", () => true)
 }
 

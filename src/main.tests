@@ -1,6 +1,7 @@
 // These tests run the real server beside an empty database, on a simulated network and clock.
 import json
 import keys { FakeKeys }
+import tasks
 import server/db { Schema }
 import server/scenarios { Reply, TestClient, anonymous, as_user }
 import server/test_db
@@ -193,5 +194,95 @@ test "a salesperson adds a customer, and a planner can only look" {
     id = post_customer(sam, "Acme").int_at("id")
     expect pat.get("/customers/{id}").text_at("name") == "Acme"
     expect pat.get("/customers").int_at("items.size") == 1
+  })
+}
+
+// ## Orders
+
+// `accepted` is the JSON of the risks that the customer accepts.
+fn post_order(
+  client: TestClient,
+  circuits: (Int, Int),
+  calls: (Int, Int) = (10, 5),
+  accepted: Str = `{}`,
+  customer: Int = 1,
+) -> Reply {
+  client.post(
+    "/orders",
+    """
+      \{"customer_id":{customer},"main_id":{circuits.0},"backup_id":{circuits.1},
+      "calls":{calls.0},"backup_calls":{calls.1},"accepted_risks":{accepted}}
+      """,
+  )
+}
+
+data Site { address: Int, a: Int, b: Int }
+
+// Adds customer 1, and an address with two separate circuits of 30 calls each.
+fn set_up_pair() -> Site {
+  address = set_up_site()
+  expect post_customer(admin(), "Acme").int_at("id") == 1
+  Site {
+    address,
+    a: add_circuit(address, "A", "E1 D1 X1"),
+    b: add_circuit(address, "B", "E2 D2 X2"),
+  }
+}
+
+fn committed(circuit: Int) -> Int { admin().get("/circuits/{circuit}").int_at("committed") }
+
+test "an order commits calls on both circuits until it's canceled" {
+  with_server(() => {
+    Site { a, b, .. } = set_up_pair()
+    (sam, pat) = (hire("sam", :sales), hire("pat", :planner))
+    expect post_order(pat, (a, b)).status() == 403
+    expect post_order(sam, (a, b), customer: 9).status() == 404
+    order = post_order(sam, (a, b), (20, 5))
+    expect order.text_at("standing") == "separate" and order.text_at("customer_name") == "Acme"
+    expect post_order(sam, (b, a), (26, 1)).text_at("code") == "main_is_full"
+    expect post_order(sam, (b, a), (25, 11)).text_at("code") == "backup_is_full"
+    expect post_order(sam, (b, a), (25, 10)).status() == 201
+    expect (committed(a), committed(b)) == (30, 30)
+    expect pat.get("/orders?customer_id=1&circuit_id={b}").int_at("items.size") == 2
+    expect pat.get("/orders?customer_id=9&circuit_id={b}").int_at("items.size") == 0
+
+    url = "/orders/{order.int_at("id")}"
+    expect pat.get(url).body == order.body
+    expect pat.delete(url).status() == 403
+    expect sam.delete(url).status() == 204 and sam.delete(url).status() == 404
+    expect (committed(a), committed(b)) == (10, 25)
+  })
+}
+
+test "a pair with a shared point needs the customer's consent, and isn't called separate" {
+  with_server(() => {
+    Site { address, a, .. } = set_up_pair()
+    c = add_circuit(address, "C", "E3 D1 X3")
+    expect post_order(admin(), (a, c)).text_at("code") == "not_separate"
+    order = post_order(admin(), (a, c), accepted: `{"shared":["D1"]}`)
+    expect order.text_at("standing") == "never_separate"
+    expect order.json_at("risks") == `{"shared":["D1"],"unrecorded":[]}`
+  })
+}
+
+test "orders that race for the last calls never overfill a circuit" {
+  with_server(() => {
+    Site { a, b, .. } = set_up_pair()
+    statuses = tasks.map_index(4, i => {
+      post_order(admin(), if i % 2 == 0 { (a, b) } else { (b, a) }, (12, 12)).status()
+    })
+
+    expect statuses.sorted() == [201, 201, 409, 409]
+    expect (committed(a), committed(b)) == (24, 24)
+  })
+}
+
+test "a retried order commits its calls once, even if a reply is lost" {
+  with_server(() => {
+    Site { a, b, .. } = set_up_pair()
+    client = admin().with_header("idempotency-key", "k")
+    _ = simulate(only: [:lost_reply], () => post_order(client, (a, b)))
+    expect post_order(client, (a, b)).status() == 201
+    expect (committed(a), committed(b)) == (10, 5)
   })
 }

@@ -1,5 +1,6 @@
 // Whether one accident could cut two circuits.
 import json { Json }
+import sql { Row }
 import ./facilities { Code }
 import ./network { Circuit, Path }
 
@@ -42,4 +43,13 @@ pub fn risks_of(main: Circuit, backup: Circuit) -> Risks {
   if not main.path.is_fully_recorded { unrecorded.add(main.id.value) }
   if not backup.path.is_fully_recorded { unrecorded.add(backup.id.value) }
   Risks { shared: main.path.facilities.intersection(backup.path.facilities), unrecorded }
+}
+
+// What an order's customer has. One whose pair is `lost` had a separate one, and no longer does.
+pub type Standing = separate | lost | never_separate
+pub Standing is Json
+pub Standing is Row
+
+pub fn Standing.at_sale(main: Path, backup: Path) -> Standing {
+  if is_separate(main, backup) { :separate } else { :never_separate }
 }

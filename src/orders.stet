@@ -1,0 +1,128 @@
+// An order commits calls to a customer on a main and a backup circuit, until it's canceled.
+import error
+import format
+import json { Json }
+import sql { Row }
+import server/db { Page, Tx }
+import server/http { Created, SignedIn }
+import server/owned
+import server/row
+import server/row_ids { Id }
+import server/verbs { Verbs }
+import ./access { Orders, Salesperson }
+import ./circuits
+import ./customers
+import ./network { Calls }
+import ./sale { Needs }
+import ./separation { Risks, Standing }
+
+pub fn add_routes(edit router: http.Router<Text>) {
+  router.query("GET /orders", list_orders)
+  router.query("GET /orders/:id", show_order)
+  router.change("POST /orders", place_order)
+  router.change("DELETE /orders/:id", cancel_order)
+}
+
+// A reroute answers with all of a circuit's affected orders at once.
+const max_orders_per_circuit = 1_000
+
+pub data Order is Json, Row {
+  id: Id<Orders>,
+  customer_id: Int,
+  customer_name: Text,
+  address_id: Int,
+  main_id: Int,
+  backup_id: Int,
+  calls: Calls,
+  backup_calls: Calls,
+  standing: Standing,
+}
+
+// An order, with the risks of its two paths as they are now.
+pub data OrderView is Json { order: format.Flat<Order>, risks: Risks }
+pub OrderView is row_ids.Searchable { skip risks }
+
+fn rows() -> sql.Rows<Order> {
+  """
+    select service_order.*, customer.name as customer_name
+    from {access.orders()} join {access.customers()} on customer.id = service_order.customer_id
+    """
+}
+
+fn with_risks(edit tx: Tx, orders: [Order]) -> List<OrderView> {
+  ids = orders.map(order => order.main_id) + orders.map(order => order.backup_id)
+  by_id = Map.of(circuits.find_all(edit tx, ids), circuit => (circuit.id.value, circuit))
+  orders.map(order => {
+    main = by_id.get(order.main_id) else panic("a foreign key keeps an order's circuits")
+    backup = by_id.get(order.backup_id) else panic("a foreign key keeps an order's circuits")
+    OrderView { order: format.Flat(order), risks: separation.risks_of(main, backup) }
+  })
+}
+
+fn find(edit tx: Tx, id: Int) -> OrderView {
+  order = error.found(tx.find<Order>(rows(), id))
+  with_risks(edit tx, [order])[0]
+}
+
+data Filter is http.Query { customer_id: Int? = none, circuit_id: Int? = none }
+
+fn list_orders(
+  _: SignedIn<Text>,
+  edit tx: Tx,
+  filter: Filter,
+  paging: owned.Wanted<100>,
+) -> Page<OrderView> {
+  var wanted = rows()
+  if filter.customer_id is some(id) { wanted = wanted.where("customer_id = {id}") }
+  if filter.circuit_id is some(id) { wanted = wanted.where("main_id = {id} or backup_id = {id}") }
+  page = tx.page<Order>(wanted, "id", paging.page())
+  Page { items: with_risks(edit tx, page.items), next: page.next }
+}
+
+fn show_order(_: SignedIn<Text>, edit tx: Tx, id: Int) -> OrderView { find(edit tx, id) }
+
+data NewOrder is Json {
+  customer_id: Int,
+  main_id: Int,
+  backup_id: Int,
+  calls: Calls,
+  backup_calls: Calls,
+  accepted_risks: Risks = Risks {},
+}
+
+fn check_quota(edit tx: Tx, circuit_id: Int) {
+  count = row.required(tx.one<Int>("""
+    select count(*) from {access.orders()} where main_id = {circuit_id} or backup_id = {circuit_id}
+    """))
+  if count >= max_orders_per_circuit {
+    fail error.conflict(
+      "a circuit can have at most {max_orders_per_circuit} orders",
+      code: "too_many_orders",
+    )
+  }
+}
+
+fn place_order(seller: Salesperson, edit tx: Tx, new: NewOrder) -> Created<OrderView> {
+  _ = customers.find(edit tx, new.customer_id)
+  main = circuits.find(edit tx, new.main_id)
+  backup = circuits.find(edit tx, new.backup_id)
+  needs = Needs { calls: new.calls, backup_calls: new.backup_calls }
+  if sale.refusal(main, backup, needs, new.accepted_risks) is some(refusal) {
+    fail error.new(refusal.status, "{refusal.reason}", code: "{refusal}")
+  }
+
+  check_quota(edit tx, new.main_id)
+  check_quota(edit tx, new.backup_id)
+  id = row.required(tx.execute_one<Int>("""
+    insert into {seller.orders()}
+      (customer_id, address_id, main_id, backup_id, calls, backup_calls, standing)
+    values ({new.customer_id}, {main.address_id}, {main.id}, {backup.id}, {needs.calls},
+      {needs.backup_calls}, {Standing.at_sale(main.path, backup.path)})
+    returning id
+    """))
+  Created(find(edit tx, id))
+}
+
+fn cancel_order(seller: Salesperson, edit tx: Tx, id: Int) {
+  tx.must_change("delete from {seller.orders()} where id = {id}")
+}
