@@ -16,6 +16,8 @@ pub fn add_routes(edit router: http.Router<Text>) {
   router.query("GET /addresses/:address_id/circuits", list_circuits)
   router.change("POST /addresses/:address_id/circuits", add_circuit)
   router.query("GET /circuits/:id", show_circuit)
+  router.change("PATCH /circuits/:id", change_terms)
+  router.change("DELETE /circuits/:id", withdraw_circuit)
 }
 
 // A search compares every two of an address's circuits, and these limits keep that quick.
@@ -104,4 +106,30 @@ fn add_circuit(
     """)
     else fail error.conflict("another circuit has that reference", code: "reference_taken")
   Created(find(edit tx, id))
+}
+
+// The path isn't among these, since a new one has to be checked against the circuit's orders.
+data Terms is Json { capacity: Calls, monthly_cents: Cents }
+
+fn change_terms(planner: Planner, edit tx: Tx, id: Int, patch: http.Patch<Terms>) -> Circuit {
+  circuit = find(edit tx, id)
+  terms =
+    patch.applied_to(Terms { capacity: circuit.capacity, monthly_cents: circuit.monthly_cents })
+  if terms.capacity < circuit.committed {
+    fail error.conflict("{circuit.committed} calls are committed on it", code: "below_committed")
+  }
+
+  tx.must_change("""
+    update {planner.circuits()}
+    set capacity = {terms.capacity}, monthly_cents = {terms.monthly_cents} where id = {id}
+    """)
+  find(edit tx, id)
+}
+
+fn withdraw_circuit(planner: Planner, edit tx: Tx, id: Int) {
+  if find(edit tx, id).committed > 0 {
+    fail error.conflict("customers have orders on it", code: "circuit_in_use")
+  }
+
+  tx.must_change("delete from {planner.circuits()} where id = {id}")
 }

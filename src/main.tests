@@ -1,6 +1,7 @@
 // These tests run the real server beside an empty database, on a simulated network and clock.
 import json
 import keys { FakeKeys }
+import sql
 import tasks
 import server/db { Schema }
 import server/scenarios { Reply, TestClient, anonymous, as_user }
@@ -284,5 +285,62 @@ test "a retried order commits its calls once, even if a reply is lost" {
     _ = simulate(only: [:lost_reply], () => post_order(client, (a, b)))
     expect post_order(client, (a, b)).status() == 201
     expect (committed(a), committed(b)) == (10, 5)
+  })
+}
+
+// ## Changing a circuit
+
+test "a circuit can't shrink below its committed calls, or be withdrawn while it has any" {
+  with_server(() => {
+    Site { a, b, .. } = set_up_pair()
+    order = post_order(admin(), (a, b), (10, 5)).int_at("id")
+    expect admin().patch("/circuits/{b}", `{"capacity":4}`).text_at("code") == "below_committed"
+    expect admin().patch("/circuits/{b}", `{"capacity":5}`).int_at("monthly_cents") == 100
+    expect admin().patch("/circuits/{b}", `{"monthly_cents":7}`).int_at("capacity") == 5
+    expect admin().patch("/circuits/{b}", `{"facilities":["D1"]}`).status() == 400
+    expect admin().delete("/circuits/{b}").text_at("code") == "circuit_in_use"
+    expect admin().delete("/orders/{order}").status() == 204
+    expect admin().delete("/circuits/{b}").status() == 204
+    expect admin().get("/circuits/{b}").status() == 404
+  })
+}
+
+test "when an order races a cut in capacity, only one of them goes through" {
+  with_server(() => {
+    Site { a, b, .. } = set_up_pair()
+    statuses = simulate(only: [], () => tasks.map_index(2, i => {
+      if i == 0 { return post_order(admin(), (a, b), (20, 5)).status() }
+      admin().patch("/circuits/{a}", `{"capacity":10}`).status()
+    }))
+
+    expect statuses == [201, 409] or statuses == [409, 200]
+  })
+}
+
+// ## The database's own rules
+
+fn is_refused_by(rule: Str, statement: sql.Statement) -> Bool {
+  with db.Pool = db.new_pool(), db.Db = test_db.of_scene() {
+    _ = db.execute(statement) catch e { return "{e.detail()}".contains(rule) }
+    false
+  }
+}
+
+test "the database refuses a write that breaks a rule, whoever sends it" {
+  with_server(() => {
+    Site { a, b, .. } = set_up_pair()
+    expect post_order(admin(), (a, b), (10, 5)).status() == 201
+    expect is_refused_by("calls_fit_capacity", "update circuit set capacity = 4 where id = {b}")
+    expect is_refused_by("calls_fit_capacity", "update service_order set calls = 31")
+    expect is_refused_by("calls_fit_capacity", "update service_order set backup_calls = 31")
+    expect is_refused_by("two_circuits", "update service_order set backup_id = main_id")
+    expect is_refused_by("standing_matches_paths", "update service_order set standing = 'lost'")
+    expect is_refused_by("standing_matches_paths", "update circuit set facilities = array['D1']")
+    expect is_refused_by(
+      "standing_matches_paths",
+      "update circuit set is_fully_recorded = false where id = {each(a, b)}",
+    )
+    expect is_refused_by("facility_is_kept", "delete from facility")
+    expect is_refused_by("facility_keeps_its_code", "update facility set kind = 'duct'")
   })
 }
