@@ -1,0 +1,166 @@
+// Chooses which pairs of an address's circuits to offer.
+import ./network { Circuit }
+import ./sale { Needs, can_carry }
+import ./separation { is_separate }
+
+// Lower is better, and the fields count in this order. A path with gaps could share any number of
+// facilities, so it ranks below one whose shared points are all known.
+pub data Rank { unrecorded: Size, shared: Size, monthly_cents: Int }
+pub Rank is Ordered
+
+fn Rank.is_separate(self) -> Bool { @unrecorded == 0 and @shared == 0 }
+
+fn rank_of(one: Circuit, other: Circuit) -> Rank {
+  claim result.is_separate() == is_separate(one.path, other.path)
+  claim result.monthly_cents == one.monthly_cents + other.monthly_cents
+
+  Rank {
+    unrecorded: [one.path.is_fully_recorded, other.path.is_fully_recorded].count(
+      is_full => not is_full
+    ),
+    shared: one.path.facilities.count(code => other.path.facilities.has(code)),
+    monthly_cents: one.monthly_cents + other.monthly_cents,
+  }
+}
+
+// Two circuits, by their positions in the list that was searched.
+pub data Pair { main: Size, backup: Size, rank: Rank }
+
+spec fn joins(pair: Pair, one: Int, other: Int) -> Bool {
+  (pair.main == one and pair.backup == other) or (pair.main == other and pair.backup == one)
+}
+
+// The pair carries the calls, and has its own circuits' rank.
+spec fn is_sound(pair: Pair, circuits: [Circuit], needs: Needs) -> Bool {
+  pair.main < circuits.size
+    and pair.backup < circuits.size
+    and can_carry(circuits[pair.main], circuits[pair.backup], needs)
+    and pair.rank
+      == rank_of(circuits[min(pair.main, pair.backup)], circuits[max(pair.main, pair.backup)])
+}
+
+spec fn fits(circuits: [Circuit], one: Int, other: Int, needs: Needs) -> Bool {
+  0 <= one < circuits.size
+    and 0 <= other < circuits.size
+    and (can_carry(circuits[one], circuits[other], needs)
+      or can_carry(circuits[other], circuits[one], needs))
+}
+
+// If either circuit could be the main one, that's the one with more calls free.
+fn pair_up(circuits: [Circuit], first: Size, second: Size, needs: Needs) -> Pair? {
+  require first < second < circuits.size
+  claim (result is not none) == fits(circuits, first, second, needs)
+  claim if result is some(pair) {
+    joins(pair, first, second) and is_sound(pair, circuits, needs)
+  }
+
+  one = circuits[first]
+  other = circuits[second]
+  fits_in_order = can_carry(one, other, needs)
+  fits_swapped = can_carry(other, one, needs)
+  if not fits_in_order and not fits_swapped { return none }
+
+  rank = rank_of(one, other)
+  if fits_in_order and (not fits_swapped or one.free_calls() >= other.free_calls()) {
+    Pair { main: first, backup: second, rank }
+  } else {
+    Pair { main: second, backup: first, rank }
+  }
+}
+
+fn all_pairs(circuits: [Circuit], needs: Needs) -> List<Pair> {
+  claim every pair in result { is_sound(pair, circuits, needs) }
+  claim every second in 0..circuits.size {
+    every first in 0..second {
+      if fits(circuits, first, second, needs) {
+        any pair in result { joins(pair, first, second) }
+      }
+    }
+  }
+
+  var pairs = List<Pair>()
+  for second in 0..circuits.size {
+    for first in 0..second {
+      if pair_up(circuits, first, second, needs) is some(pair) { pairs.push(pair) }
+    }
+  }
+
+  pairs
+}
+
+pub type Limit = Int where 1 <= it <= 100
+
+// Why a pair may be left out: it's no better than any that's offered, and either the list is full
+// or the list is of separate pairs and this isn't one.
+spec fn is_outranked(rank: Rank, offered: [Pair], limit: Int) -> Bool {
+  offered.size > 0
+    and (every pair in offered { pair.rank <= rank })
+    and (offered.size == limit or (offered[0].rank.is_separate() and not rank.is_separate()))
+}
+
+fn keep_best(pairs: [Pair], limit: Limit) -> List<Pair> {
+  claim result.size <= limit
+  claim every pair in result { pairs.has(pair) }
+  claim every at in 0..result.size {
+    every later in at..result.size { result[at].rank <= result[later].rank }
+  }
+
+  claim every pair in pairs { result.has(pair) or is_outranked(pair.rank, result, limit) }
+  claim if pairs.any(pair => pair.rank.is_separate()) {
+    every pair in result { pair.rank.is_separate() }
+  }
+
+  has_separate = pairs.any(pair => pair.rank.is_separate())
+  var best = pairs.filter(pair => pair.rank.is_separate() or not has_separate)
+  best.sort_by(pair => pair.rank)
+  best.truncate(limit)
+  best
+}
+
+// Returns the cheapest separate pairs that can carry the calls, or the closest if none is separate.
+pub fn best_pairs(circuits: [Circuit], needs: Needs, limit: Limit) -> List<Pair> {
+  claim result.size <= limit
+  claim every pair in result { is_sound(pair, circuits, needs) }
+  claim every at in 0..result.size {
+    every later in at..result.size { result[at].rank <= result[later].rank }
+  }
+
+  claim if result.any(pair => pair.rank.is_separate()) {
+    result.all(pair => pair.rank.is_separate())
+  }
+
+  claim every second in 0..circuits.size {
+    every first in 0..second {
+      if fits(circuits, first, second, needs) {
+        (any pair in result { joins(pair, first, second) })
+          or is_outranked(rank_of(circuits[first], circuits[second]), result, limit)
+      }
+    }
+  }
+
+  keep_best(all_pairs(circuits, needs), limit)
+}
+
+// A customer who could have a separate pair isn't offered a risky one, or led with a dearer one.
+pub proof fn separate_pair_is_never_missed(
+  circuits: [Circuit],
+  needs: Needs,
+  limit: Limit,
+  main: Size,
+  backup: Size,
+) {
+  require main < circuits.size, backup < circuits.size
+  require can_carry(circuits[main], circuits[backup], needs)
+  require is_separate(circuits[main].path, circuits[backup].path)
+
+  spec offered = best_pairs(circuits, needs, limit)
+  claim offered.size > 0
+  claim circuits[offered[0].main].monthly_cents + circuits[offered[0].backup].monthly_cents
+    <= circuits[main].monthly_cents + circuits[backup].monthly_cents
+  claim every pair in offered {
+    is_separate(circuits[pair.main].path, circuits[pair.backup].path)
+  }
+
+  prove fits(circuits, min(main, backup), max(main, backup), needs)
+  prove rank_of(circuits[min(main, backup)], circuits[max(main, backup)]).is_separate()
+}
