@@ -42,6 +42,10 @@ pub fn find_all(edit tx: Tx, ids: [Int]) -> List<Circuit> {
   tx.all<Circuit>("select * from {rows()} where id = any({ids})")
 }
 
+pub fn at_address(edit tx: Tx, address_id: Int) -> List<Circuit> {
+  tx.all<Circuit>("select * from {rows()} where address_id = {address_id} order by id")
+}
+
 fn list_circuits(
   _: SignedIn<Text>,
   edit tx: Tx,

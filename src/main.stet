@@ -17,6 +17,7 @@ import ./customers
 import ./database
 import ./facilities
 import ./orders
+import ./quotes
 
 fn add_routes(edit router: http.Router<Text>) {
   accounts.add_routes(edit router)
@@ -25,6 +26,7 @@ fn add_routes(edit router: http.Router<Text>) {
   circuits.add_routes(edit router)
   customers.add_routes(edit router)
   orders.add_routes(edit router)
+  quotes.add_routes(edit router)
   router.health("/healthz", () => true)
 }
 

@@ -288,6 +288,48 @@ test "a retried order commits its calls once, even if a reply is lost" {
   })
 }
 
+// ## Quotes
+
+fn get_pairs(address: Int, calls: Int, backup_calls: Int) -> Reply {
+  admin().get("/addresses/{address}/pairs?calls={calls}&backup_calls={backup_calls}")
+}
+
+test "a quote has the separate pair until that's full, and then the closest" {
+  with_server(() => {
+    Site { address, a, b } = set_up_pair()
+    c = add_circuit(address, "C", "E1 D3 X2", capacity: 50, cents: 1)
+    _ = add_circuit(add_address("2 Mill Lane"), "ELSEWHERE", "E3 D3 X3", cents: 1)
+    separate = get_pairs(address, 20, 5)
+    expect separate.int_at("pairs.size") == 1 and separate.int_at("shared_facilities.size") == 0
+    expect separate.json_at("pairs.0")
+      == [
+        `{"main":{"id":1,"reference":"A","free_calls":30,"monthly_cents":100},`,
+        `"backup":{"id":2,"reference":"B","free_calls":30,"monthly_cents":100},`,
+        `"monthly_cents":200,"is_separate":true,"risks":{"shared":[],"unrecorded":[]}}`,
+      ].join("")
+
+    expect post_order(admin(), (a, b), (20, 26)).status() == 201
+    closest = get_pairs(address, 20, 5)
+    expect closest.int_at("pairs.size") == 1 and closest.json_at("pairs.0.is_separate") == "false"
+    expect (closest.int_at("pairs.0.main.id"), closest.int_at("pairs.0.backup.id")) == (c, a)
+    expect closest.json_at("pairs.0.risks") == `{"shared":["E1"],"unrecorded":[]}`
+    expect closest.json_at("shared_facilities")
+      == `[{"code":"E1","kind":"entrance","description":""}]`
+
+    expect get_pairs(address, 20, 11).int_at("pairs.size") == 0
+  })
+}
+
+test "a quote needs a known address and both numbers of calls" {
+  with_server(() => {
+    address = add_address("1 High Street")
+    expect get_pairs(address, 1, 1).int_at("pairs.size") == 0
+    expect get_pairs(99, 1, 1).status() == 404
+    expect get_pairs(address, 1, 0).status() == 400
+    expect admin().get("/addresses/{address}/pairs?calls=1").status() == 400
+  })
+}
+
 // ## Changing a circuit
 
 test "a circuit can't shrink below its committed calls, or be withdrawn while it has any" {

@@ -1,0 +1,69 @@
+// Offers pairs of circuits for a customer's needs. A quote commits no calls.
+import json { Json }
+import server/db { Tx }
+import server/http { SignedIn }
+import server/verbs { Verbs }
+import ./addresses
+import ./circuits
+import ./facilities { Code, Facility }
+import ./network { Calls, Cents, Circuit }
+import ./sale { Needs }
+import ./search { Limit }
+import ./separation { Risks }
+
+pub fn add_routes(edit router: http.Router<Text>) {
+  router.query("GET /addresses/:address_id/pairs", quote)
+}
+
+data Wanted is http.Query { calls: Calls, backup_calls: Calls, limit: Limit = 10 }
+
+data OfferedCircuit is Json { id: Int, reference: Text, free_calls: Int, monthly_cents: Cents }
+
+fn OfferedCircuit.new(circuit: Circuit) -> OfferedCircuit {
+  OfferedCircuit {
+    id: circuit.id.value,
+    reference: circuit.reference,
+    free_calls: circuit.free_calls(),
+    monthly_cents: circuit.monthly_cents,
+  }
+}
+
+data Offer is Json {
+  main: OfferedCircuit,
+  backup: OfferedCircuit,
+  monthly_cents: Int,
+  is_separate: Bool,
+  risks: Risks,
+}
+
+fn Offer.new(main: Circuit, backup: Circuit) -> Offer {
+  claim result.main.id == main.id.value and result.backup.id == backup.id.value
+  claim if result.is_separate {
+    main.path.is_fully_recorded
+      and backup.path.is_fully_recorded
+      and every code in main.path.facilities { not backup.path.facilities.has(code) }
+  }
+
+  Offer {
+    main: OfferedCircuit(main),
+    backup: OfferedCircuit(backup),
+    monthly_cents: main.monthly_cents + backup.monthly_cents,
+    is_separate: separation.is_separate(main.path, backup.path),
+    risks: separation.risks_of(main, backup),
+  }
+}
+
+// `shared_facilities` describes each code that's among the pairs' risks.
+data Quote is Json { pairs: List<Offer>, shared_facilities: List<Facility> }
+
+fn quote(_: SignedIn<Text>, edit tx: Tx, address_id: Int, wanted: Wanted) -> Quote {
+  _ = addresses.find(edit tx, address_id)
+  available = circuits.at_address(edit tx, address_id)
+  needs = Needs { calls: wanted.calls, backup_calls: wanted.backup_calls }
+  pairs = search.best_pairs(available, needs, wanted.limit)
+    .map(pair => Offer(available[pair.main], available[pair.backup]))
+
+  var shared = Set<Code>()
+  for pair in pairs { shared.add_all(pair.risks.shared) }
+  Quote { pairs, shared_facilities: facilities.find_all(edit tx, shared.keys()) }
+}
