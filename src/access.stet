@@ -140,7 +140,10 @@ pub fn Salesperson.customers(self) -> sql.Writable<Customers, sql.Everyone> { Cu
 
 pub type Orders {}
 
-Orders is tables.Shared { name = "service_order" }
+Orders is tables.Shared {
+  name = "service_order"
+  fixed = ["customer_id", "address_id", "main_id", "backup_id", "calls", "backup_calls"]
+}
 
 pub Orders is row_ids.Table {
   Key = Int
@@ -149,3 +152,6 @@ pub Orders is row_ids.Table {
 
 pub fn orders() -> sql.Rows<Orders> { Orders.rows().read_only() }
 pub fn Salesperson.orders(self) -> sql.Writable<Orders, sql.Everyone> { Orders.rows() }
+
+// A reroute updates `standing`, which is the one column that isn't fixed.
+pub fn Planner.order_standings(self) -> sql.Writable<Orders, sql.Everyone> { Orders.rows() }

@@ -109,5 +109,9 @@ pub Migrations is db.Schema {
             and not (main.facilities && backup.facilities))
         """,
     ),
+    db.step(
+      "index_order_standing",
+      "create index order_by_standing on service_order (standing, id)",
+    ),
   ]
 }

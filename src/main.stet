@@ -18,6 +18,7 @@ import ./database
 import ./facilities
 import ./orders
 import ./quotes
+import ./reroutes
 
 fn add_routes(edit router: http.Router<Text>) {
   accounts.add_routes(edit router)
@@ -27,6 +28,7 @@ fn add_routes(edit router: http.Router<Text>) {
   customers.add_routes(edit router)
   orders.add_routes(edit router)
   quotes.add_routes(edit router)
+  reroutes.add_routes(edit router)
   router.health("/healthz", () => true)
 }
 

@@ -4,7 +4,7 @@ import keys { FakeKeys }
 import sql
 import tasks
 import server/db { Schema }
-import server/scenarios { Reply, TestClient, anonymous, as_user }
+import server/scenarios { Reply, TestClient, anonymous, as_user, kill, start }
 import server/test_db
 
 with scenarios
@@ -356,6 +356,110 @@ test "when an order races a cut in capacity, only one of them goes through" {
     }))
 
     expect statuses == [201, 409] or statuses == [409, 200]
+  })
+}
+
+// ## Reroutes
+
+fn reroute(circuit: Int, path: Str) -> Reply {
+  admin().put("/circuits/{circuit}/path", path_json(path))
+}
+
+fn order_ids(reply: Reply, list: Str) -> List<Int> {
+  List.filled_by(reply.int_at("{list}.size"), at => reply.int_at("{list}.{at}.id"))
+}
+
+fn lost_orders() -> List<Int> { order_ids(admin().get("/orders?standing=lost"), "items") }
+
+test "a reroute lists who lost their separation, whether it moves their main or their backup" {
+  with_server(() => {
+    Site { address, a, b } = set_up_pair()
+    c = add_circuit(address, "C", "E3 D3 X3")
+    bolt = post_customer(admin(), "Bolt").int_at("id")
+    on_main = post_order(admin(), (b, a)).int_at("id")
+    on_backup = post_order(admin(), (a, b), customer: bolt).int_at("id")
+    expect post_order(admin(), (b, c)).status() == 201
+
+    moved = reroute(b, "E2 D1 X2")
+    expect order_ids(moved, "lost_separation") == [on_main, on_backup]
+    expect moved.text_at("lost_separation.1.customer_name") == "Bolt"
+    expect moved.json_at("lost_separation.1.risks") == `{"shared":["D1"],"unrecorded":[]}`
+    expect moved.json_at("lost_separation.1") == admin().get("/orders/{on_backup}").body
+    expect moved.json_at("circuit") == admin().get("/circuits/{b}").body
+
+    kill()
+    start([])
+    expect lost_orders() == [on_main, on_backup]
+    again = reroute(b, "E2 D1 X2")
+    expect order_ids(again, "lost_separation").is_empty()
+    expect order_ids(again, "still_lost") == [on_main, on_backup]
+
+    expect order_ids(reroute(a, "E1 D2 X1"), "gained_separation") == [on_main, on_backup]
+    expect lost_orders().is_empty()
+  })
+}
+
+test "a gap in the new path loses separation, and a refused reroute changes nothing" {
+  with_server(() => {
+    Site { a, b, .. } = set_up_pair()
+    order = post_order(admin(), (a, b)).int_at("id")
+    expect reroute(b, "E1 D9 X1").status() == 422 and reroute(b, "E1 X1").status() == 422
+    expect reroute(99, "?").status() == 404
+    expect admin().get("/circuits/{b}").json_at("path") == path_json("E2 D2 X2")
+    expect order_ids(reroute(b, "E2 ?"), "lost_separation") == [order]
+  })
+}
+
+test "a customer can only lose a separation that they had" {
+  with_server(() => {
+    Site { address, a, .. } = set_up_pair()
+    c = add_circuit(address, "C", "E3 D1 X3")
+    order = post_order(admin(), (a, c), accepted: `{"shared":["D1"]}`).int_at("id")
+    expect order_ids(reroute(c, "E1 D1 X3"), "lost_separation").is_empty()
+    expect order_ids(reroute(c, "E3 D3 X3"), "gained_separation") == [order]
+    expect order_ids(reroute(c, "E3 D1 X3"), "lost_separation") == [order]
+  })
+}
+
+test "two reroutes into one duct at once report the loss exactly once" {
+  with_server(() => {
+    Site { a, b, .. } = set_up_pair()
+    order = post_order(admin(), (a, b)).int_at("id")
+    replies = simulate(only: [], () => tasks.map_index(2, i => {
+      if i == 0 { reroute(a, "E1 D3 X1") } else { reroute(b, "E2 D3 X2") }
+    }))
+
+    expect replies.flat_map(reply => order_ids(reply, "lost_separation")) == [order]
+    expect lost_orders() == [order]
+  })
+}
+
+test "an order that races a reroute is either refused or listed" {
+  with_server(() => {
+    Site { a, b, .. } = set_up_pair()
+    replies = simulate(only: [], () => tasks.map_index(2, i => {
+      if i == 0 { post_order(admin(), (a, b)) } else { reroute(b, "E2 D1 X2") }
+    }))
+
+    listed = order_ids(replies[1], "lost_separation")
+    if replies[0].status() == 201 {
+      expect listed == [replies[0].int_at("id")]
+    } else {
+      expect replies[0].text_at("code") == "not_separate" and listed.is_empty()
+    }
+
+    expect lost_orders() == listed
+  })
+}
+
+test "a retried reroute gets its list, even if a reply is lost" {
+  with_server(() => {
+    Site { a, b, .. } = set_up_pair()
+    order = post_order(admin(), (a, b)).int_at("id")
+    client = admin().with_header("idempotency-key", "k")
+    (url, path) = ("/circuits/{b}/path", path_json("E2 D1 X2"))
+    _ = simulate(only: [:lost_reply], () => client.put(url, path))
+    expect order_ids(client.put(url, path), "lost_separation") == [order]
   })
 }
 

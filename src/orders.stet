@@ -64,7 +64,18 @@ fn find(edit tx: Tx, id: Int) -> OrderView {
   with_risks(edit tx, [order])[0]
 }
 
-data Filter is http.Query { customer_id: Int? = none, circuit_id: Int? = none }
+// Returns every order that has this circuit as its main or its backup.
+pub fn on_circuit(edit tx: Tx, id: Int) -> List<OrderView> {
+  found =
+    tx.all<Order>("select * from {rows()} where main_id = {id} or backup_id = {id} order by id")
+  with_risks(edit tx, found)
+}
+
+data Filter is http.Query {
+  customer_id: Int? = none,
+  circuit_id: Int? = none,
+  standing: Standing? = none,
+}
 
 fn list_orders(
   _: SignedIn<Text>,
@@ -75,6 +86,7 @@ fn list_orders(
   var wanted = rows()
   if filter.customer_id is some(id) { wanted = wanted.where("customer_id = {id}") }
   if filter.circuit_id is some(id) { wanted = wanted.where("main_id = {id} or backup_id = {id}") }
+  if filter.standing is some(standing) { wanted = wanted.where("standing = {standing}") }
   page = tx.page<Order>(wanted, "id", paging.page())
   Page { items: with_risks(edit tx, page.items), next: page.next }
 }

@@ -24,6 +24,8 @@ pub data Risks is Json {
   unrecorded: Set<Int> = Set(),  // The ids of the circuits whose paths aren't fully recorded.
 }
 
+pub fn Risks.is_empty(self) -> Bool { @shared.is_empty() and @unrecorded.is_empty() }
+
 pub fn risks_of(main: Circuit, backup: Circuit) -> Risks {
   claim every code: Code {
     result.shared.has(code) == (main.path.facilities.has(code) and backup.path.facilities.has(code))
@@ -36,8 +38,7 @@ pub fn risks_of(main: Circuit, backup: Circuit) -> Risks {
   }
 
   // Nobody is told that a pair isn't separate without being told why.
-  claim is_separate(main.path, backup.path)
-    == (result.shared.is_empty() and result.unrecorded.is_empty())
+  claim is_separate(main.path, backup.path) == result.is_empty()
 
   var unrecorded = Set<Int>()
   if not main.path.is_fully_recorded { unrecorded.add(main.id.value) }

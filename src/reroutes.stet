@@ -1,0 +1,79 @@
+// A planner records a circuit's new path, and is told which customers that affects. The cable may
+// have been moved already, so a reroute is never refused for what it does to them.
+import format
+import json { Json }
+import server/db { Tx }
+import server/http
+import server/verbs { Verbs }
+import ./access { Planner }
+import ./circuits { NewPath }
+import ./network { Circuit }
+import ./orders { Order, OrderView }
+import ./separation { Standing }
+
+pub fn add_routes(edit router: http.Router<Text>) {
+  router.change("PUT /circuits/:id/path", reroute)
+}
+
+// With `still_lost`, a planner who sends a reroute again is still shown whom it hurt.
+data Effects is Json {
+  lost_separation: List<OrderView>,
+  still_lost: List<OrderView>,
+  gained_separation: List<OrderView>,
+}
+
+fn with_standing(view: OrderView, standing: Standing) -> OrderView {
+  OrderView { order: format.Flat(Order { ..view.order.value, standing }), risks: view.risks }
+}
+
+// Each of `views` has its standing from before the reroute, and its risks from after it. One that
+// was never separate and still isn't has no place in the result.
+fn effects_on(views: [OrderView]) -> Effects {
+  // No customer's loss goes unreported, and nobody else is alarmed.
+  claim every view in views {
+    if view.order.value.standing == :separate and not view.risks.is_empty() {
+      any listed in result.lost_separation { listed.order.value.id == view.order.value.id }
+    }
+  }
+
+  claim every listed in result.lost_separation {
+    listed.order.value.standing == :lost and any view in views {
+      view.order.value.id == listed.order.value.id
+        and view.order.value.standing == :separate
+        and not view.risks.is_empty()
+    }
+  }
+
+  at_risk = views.filter(view => not view.risks.is_empty())
+  Effects {
+    lost_separation: at_risk
+      .filter(view => view.order.value.standing == :separate)
+      .map(view => with_standing(view, :lost)),
+    still_lost: at_risk.filter(view => view.order.value.standing == :lost),
+    gained_separation: views
+      .filter(view => view.risks.is_empty() and view.order.value.standing != :separate)
+      .map(view => with_standing(view, :separate)),
+  }
+}
+
+fn save_standing(planner: Planner, edit tx: Tx, views: [OrderView], standing: Standing) {
+  ids = views.map(view => view.order.value.id.value)
+  tx.execute("update {planner.order_standings()} set standing = {standing} where id = any({ids})")
+}
+
+data Rerouted is Json { circuit: Circuit, effects: format.Flat<Effects> }
+
+fn reroute(planner: Planner, edit tx: Tx, id: Int, new: NewPath) -> Rerouted {
+  circuit = Circuit { ..circuits.find(edit tx, id), path: circuits.checked_path(edit tx, new) }
+  tx.must_change("""
+    update {planner.circuits()}
+    set facilities = {circuit.path.facilities}::text[],
+      is_fully_recorded = {circuit.path.is_fully_recorded}
+    where id = {id}
+    """)
+
+  effects = effects_on(orders.on_circuit(edit tx, id))
+  save_standing(planner, edit tx, effects.lost_separation, :lost)
+  save_standing(planner, edit tx, effects.gained_separation, :separate)
+  Rerouted { circuit, effects: format.Flat(effects) }
+}
