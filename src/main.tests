@@ -3,7 +3,9 @@ import json
 import keys { FakeKeys }
 import sql
 import tasks
+import server/access_test { Customer }
 import server/db { Schema }
+import server/request_search
 import server/scenarios { Reply, TestClient, anonymous, as_user, kill, start }
 import server/test_db
 
@@ -129,14 +131,15 @@ fn path_json(path: Str) -> Text {
   json.object().put("facilities", codes).put("is_fully_recorded", not path.contains("?")).finish()
 }
 
-fn post_circuit(address: Int, reference: Str, path: Str, capacity: Int, cents: Int) -> Reply {
-  admin().post(
-    "/addresses/{address}/circuits",
+fn circuit_json(reference: Str, path: Str, capacity: Int, cents: Int) -> Text {
+  """
+    \{"reference":"{reference}","capacity":{capacity},"monthly_cents":{cents},
+    "path":{path_json(path)}}
     """
-      \{"reference":"{reference}","capacity":{capacity},"monthly_cents":{cents},
-      "path":{path_json(path)}}
-      """,
-  )
+}
+
+fn post_circuit(address: Int, reference: Str, path: Str, capacity: Int, cents: Int) -> Reply {
+  admin().post("/addresses/{address}/circuits", circuit_json(reference, path, capacity, cents))
 }
 
 fn add_circuit(
@@ -489,4 +492,64 @@ test "the database refuses a write that breaks a rule, whoever sends it" {
     expect is_refused_by("facility_is_kept", "delete from facility")
     expect is_refused_by("facility_keeps_its_code", "update facility set kind = 'duct'")
   })
+}
+
+// ## Every route at once
+
+const admin_writes: [Str] = [
+  "POST /accounts",
+  "POST /accounts/:id/token",
+  "DELETE /accounts/:id/token",
+]
+
+// Everyone works for one provider, so the "customers" of these two tests are teams of its staff.
+fn set_up_team(name: Str) -> Customer {
+  (pat, sam) = (hire("{name} planner", :planner), hire("{name} seller", :sales))
+  prefix = name.upper_ascii()
+  for number in 1..=2 {
+    for kind in ["entrance", "duct", "exchange"] {
+      body = json.object().put("code", "{prefix}-{kind.upper_ascii()}{number}").put("kind", kind)
+      expect pat.post("/facilities", body.finish()).status() == 201
+    }
+  }
+
+  address = pat.post("/addresses", json.object().put("label", name).finish()).int_at("id")
+  full_paths = [1, 2].map(n => "{prefix}-ENTRANCE{n} {prefix}-DUCT{n} {prefix}-EXCHANGE{n}")
+  paths = full_paths + List.filled(2, "{prefix}-DUCT1 ?")
+  ids = List.filled_by(paths.size, n => {
+    body = circuit_json("{prefix}-{n}", paths[n], capacity: 3, cents: 100)
+    pat.post("/addresses/{address}/circuits", body).int_at("id")
+  })
+
+  customer = post_customer(sam, name).int_at("id")
+  for _ in 0..2 {
+    expect post_order(sam, (ids[0], ids[1]), (1, 1), customer: customer).status() == 201
+  }
+
+  risks = json.object().put("shared", ["{prefix}-DUCT1"]).put("unrecorded", ids[2..]).finish()
+  expect post_order(sam, (ids[2], ids[3]), (1, 1), risks, customer).status() == 201
+  expect sam.get("/addresses/{address}/pairs?calls=1&backup_calls=1").status() == 200
+  expect pat.patch("/circuits/{ids[2]}", `{"capacity":2}`).status() == 200
+  expect pat.put("/circuits/{ids[2]}/path", path_json("{paths[0]} ?")).status() == 200
+
+  Customer {
+    people: [pat, sam],
+    staff: [admin()],
+    staff_only: ["/accounts/*"],
+    refused: [
+      (sam, "POST PUT PATCH DELETE /* except /customers/* /orders/*"),
+      (pat, "POST PUT PATCH DELETE /* except /facilities/* /addresses/* /circuits/*"),
+    ],
+  }
+}
+
+test "each route refuses the wrong role" {
+  set_time_limit(5m)
+  access_test.run(with_server, set_up_team, [:shared("/*")])
+}
+
+// Each seed sends tens of thousands of statements to Postgres, so there are only two.
+test "no request gets a 500 or breaks one of the database's rules" {
+  set_time_limit(5m)
+  request_search.run(with_server, each(0, 1), set_up_team, except: admin_writes, requests: 400)
 }
