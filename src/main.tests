@@ -1,6 +1,7 @@
 // These tests run the real server beside an empty database, on a simulated network and clock.
 import json
 import keys { FakeKeys }
+import random
 import sql
 import tasks
 import server/access_test { Customer }
@@ -8,6 +9,7 @@ import server/db { Schema }
 import server/request_search
 import server/scenarios { Reply, TestClient, anonymous, as_user, kill, start }
 import server/test_db
+import ./model { Deal, Line, Model }
 
 with scenarios
 
@@ -491,6 +493,106 @@ test "the database refuses a write that breaks a rule, whoever sends it" {
     )
     expect is_refused_by("facility_is_kept", "delete from facility")
     expect is_refused_by("facility_keeps_its_code", "update facility set kind = 'duct'")
+  })
+}
+
+// ## Against a model
+
+// Five circuits make ten pairs, which all fit in one quote.
+const model_circuits = 5
+
+fn draw_path(edit rng: random.Rng, edit line: Line) -> Text {
+  line.codes = ["E{1 + rng.below(3)}", "D{1 + rng.below(3)}", "X{1 + rng.below(3)}"]
+  line.is_full = rng.below(6) > 0
+  line.codes.join(" ") + if line.is_full { "" } else { " ?" }
+}
+
+fn compare_reroute(edit rng: random.Rng, edit expected: Model) {
+  lost_before = expected.lost()
+  id = 1 + rng.below(model_circuits)
+  reply = reroute(id, draw_path(edit rng, edit expected.lines[id - 1]))
+  expect order_ids(reply, "lost_separation")
+    == expected.lost().filter(order => not lost_before.has(order))
+}
+
+fn compare_order(edit rng: random.Rng, edit expected: Model) {
+  (main_id, backup_id) = (1 + rng.below(model_circuits), 1 + rng.below(model_circuits))
+  (calls, backup_calls) = (1 + rng.below(4), 1 + rng.below(4))
+  accepts_all = rng.below(2) == 0
+  every_risk = json.object()
+    .put("shared", expected.lines[main_id - 1].codes)
+    .put("unrecorded", Set.of([main_id, backup_id]))
+    .finish()
+  accepted: Text = if accepts_all { every_risk } else { `{}` }
+  reply = post_order(admin(), (main_id, backup_id), (calls, backup_calls), accepted)
+  if expected.has_room(main_id, backup_id, calls, backup_calls)
+      and (accepts_all or expected.is_separate(main_id, backup_id)) {
+    expected.deals.push(Deal {
+      id: reply.int_at("id"),
+      main: main_id,
+      backup: backup_id,
+      calls,
+      backup_calls,
+    })
+  } else {
+    expect reply.status() == if main_id == backup_id { 422 } else { 409 }
+  }
+}
+
+fn compare_quote(edit rng: random.Rng, expected: Model, address: Int) {
+  (calls, backup_calls) = (1 + rng.below(6), 1 + rng.below(6))
+  reply = get_pairs(address, calls, backup_calls)
+  scores = List.filled_by(reply.int_at("pairs.size"), at => {
+    pair = "pairs.{at}"
+    (main_id, backup_id) = (reply.int_at("{pair}.main.id"), reply.int_at("{pair}.backup.id"))
+    expect expected.has_room(main_id, backup_id, calls, backup_calls)
+    expect reply.json_at("{pair}.is_separate") == "{expected.is_separate(main_id, backup_id)}"
+    score = (
+      reply.int_at("{pair}.risks.unrecorded.size"),
+      reply.int_at("{pair}.risks.shared.size"),
+      reply.int_at("{pair}.monthly_cents"),
+    )
+    expect score == expected.score(main_id, backup_id)
+    score
+  })
+
+  expect scores == expected.quote(calls, backup_calls)
+}
+
+test "orders, reroutes and quotes agree with a plain model" {
+  set_time_limit(5m)
+  with_server(() => {
+    var rng = random.new(each(1, 2, 3)), expected = Model {}
+    address = set_up_site()
+    expect post_customer(admin(), "Acme").int_at("id") == 1
+    for id in 1..=model_circuits {
+      var line = Line {
+        id,
+        codes: [],
+        is_full: false,
+        capacity: 4 + rng.below(12),
+        cents: rng.below(4),
+      }
+
+      path = draw_path(edit rng, edit line)
+      expect add_circuit(address, "C{id}", path, line.capacity, line.cents) == id
+      expected.lines.push(line)
+    }
+
+    for _ in 0..150 {
+      match rng.below(8) {
+        0..=2 => compare_reroute(edit rng, edit expected)
+        3 if not expected.deals.is_empty() => {
+          canceled = expected.deals.remove(rng.below(expected.deals.size))
+          expect admin().delete("/orders/{canceled.id}").status() == 204
+        }
+        else => compare_order(edit rng, edit expected)
+      }
+
+      expected.note_separate_deals()
+      expect lost_orders() == expected.lost()
+      compare_quote(edit rng, expected, address)
+    }
   })
 }
 
