@@ -42,7 +42,8 @@ fn main() {
     fail config.invalid("ADMIN_TOKEN", "it's under 16 bytes, so it could be guessed")
   }
 
-  http_config = http.Config { max_body: 65_536, staff_role: Int(Role.admin) }
+  // Every caller is staff, and a page of orders on the longest paths takes a tenth of a second.
+  http_config = http.Config { max_body: 65_536, cpu: 1s, staff_role: Int(Role.admin) }
 
   // Check the settings first, since a migration can't be undone.
   http_config.validate(host)

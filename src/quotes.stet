@@ -1,6 +1,6 @@
 // Offers pairs of circuits for a customer's needs. A quote commits no calls.
 import json { Json }
-import server/db { Tx }
+import server/db
 import server/http { SignedIn }
 import server/verbs { Verbs }
 import ./addresses
@@ -12,7 +12,7 @@ import ./search { Limit }
 import ./separation { Risks }
 
 pub fn add_routes(edit router: http.Router<Text>) {
-  router.query("GET /addresses/:address_id/pairs", quote)
+  router.read("GET /addresses/:address_id/pairs", quote)
 }
 
 data Wanted is http.Query { calls: Calls, backup_calls: Calls, limit: Limit = 10 }
@@ -56,14 +56,23 @@ fn Offer.new(main: Circuit, backup: Circuit) -> Offer {
 // `shared_facilities` describes each code that's among the pairs' risks.
 data Quote is Json { pairs: List<Offer>, shared_facilities: List<Facility> }
 
-fn quote(_: SignedIn<Text>, edit tx: Tx, address_id: Int, wanted: Wanted) -> Quote {
-  _ = addresses.find(edit tx, address_id)
-  available = circuits.at_address(edit tx, address_id)
+fn offers(available: [Circuit], wanted: Wanted) -> List<Offer> {
   needs = Needs { calls: wanted.calls, backup_calls: wanted.backup_calls }
-  pairs = search.best_pairs(available, needs, wanted.limit)
+  search.best_pairs(available, needs, wanted.limit)
     .map(pair => Offer(available[pair.main], available[pair.backup]))
+}
+
+// The search can take a second at the largest address, so it holds no transaction and lets other
+// requests run. A facility never changes, so it's safe to describe those in a later snapshot.
+fn quote(_: SignedIn<Text>, request: http.Request, address_id: Int, wanted: Wanted) -> Quote {
+  available = db.snapshot(tx => {
+    _ = addresses.find(edit tx, address_id)
+    circuits.at_address(edit tx, address_id)
+  })
+
+  pairs = request.compute(() => offers(available, wanted))
 
   var shared = Set<Code>()
   for pair in pairs { shared.add_all(pair.risks.shared) }
-  Quote { pairs, shared_facilities: facilities.find_all(edit tx, shared.keys()) }
+  Quote { pairs, shared_facilities: db.snapshot(tx => facilities.find_all(edit tx, shared.keys())) }
 }

@@ -12,7 +12,8 @@ import ./orders { Order, OrderView }
 import ./separation { Standing }
 
 pub fn add_routes(edit router: http.Router<Text>) {
-  router.change("PUT /circuits/:id/path", reroute)
+  // At the limits, a reply names 500 shared facilities for each of 1,000 orders.
+  router.with(http.Options { cpu: 5s }, group => group.change("PUT /circuits/:id/path", reroute))
 }
 
 // With `still_lost`, a planner who sends a reroute again is still shown whom it hurt.

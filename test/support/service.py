@@ -1,0 +1,67 @@
+"""Starts the built server and calls it, for the scripts in test/."""
+import contextlib
+import http.client
+import json
+import os
+import secrets
+import subprocess
+import time
+
+ADMIN_TOKEN = secrets.token_hex(16)
+KINDS = ["entrance", "duct", "exchange"]
+
+
+class Server:
+    def __init__(self, port):
+        self.port = port
+
+    def call(self, method, path, body=None):
+        """Returns the reply's status and its JSON."""
+        headers = {"authorization": f"Bearer {ADMIN_TOKEN}", "content-type": "application/json"}
+        connection = http.client.HTTPConnection("127.0.0.1", self.port, timeout=60)
+        with contextlib.closing(connection):
+            connection.request(method, path, None if body is None else json.dumps(body), headers)
+            reply = connection.getresponse()
+            return reply.status, json.loads(reply.read() or "null")
+
+    def ok(self, method, path, body=None):
+        status, reply = self.call(method, path, body)
+        assert 200 <= status < 300, (method, path, status, reply)
+        return reply
+
+    def register(self, codes):
+        """Gives the codes each kind in turn, so any three in a row make a full path."""
+        for at, code in enumerate(codes):
+            self.ok("POST", "/facilities", {"code": code, "kind": KINDS[at % 3]})
+
+
+def full_path(codes):
+    return {"facilities": codes, "is_fully_recorded": True}
+
+
+def circuit(reference, codes, capacity, cents=100):
+    return {"reference": reference, "capacity": capacity, "monthly_cents": cents, "path": full_path(codes)}
+
+
+def order(customer, main, backup, calls):
+    return {"customer_id": customer, "main_id": main, "backup_id": backup, "calls": calls, "backup_calls": calls}
+
+
+@contextlib.contextmanager
+def running(port_offset=0):
+    server = Server(int(os.environ["PORT"]) + port_offset)
+    settings = {**os.environ, "PORT": str(server.port), "ADMIN_TOKEN": ADMIN_TOKEN}
+    process = subprocess.Popen([os.environ["PROGRAM"]], env=settings)
+    try:
+        deadline = time.monotonic() + 60
+        while True:
+            try:
+                server.ok("GET", "/facilities")
+                break
+            except ConnectionRefusedError:
+                assert process.poll() is None and time.monotonic() < deadline, "it didn't start"
+                time.sleep(0.1)
+        yield server
+    finally:
+        process.terminate()
+        process.wait()
