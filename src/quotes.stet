@@ -38,6 +38,11 @@ data Offer is Json {
 
 fn Offer.new(main: Circuit, backup: Circuit) -> Offer {
   claim result.main.id == main.id.value and result.backup.id == backup.id.value
+  claim result.is_separate == result.risks.is_empty()
+  claim every code in main.path.facilities {
+    if backup.path.facilities.has(code) { result.risks.shared.has(code) }
+  }
+
   claim if result.is_separate {
     main.path.is_fully_recorded
       and backup.path.is_fully_recorded

@@ -12,6 +12,11 @@ fn Rank.is_separate(self) -> Bool { @unrecorded == 0 and @shared == 0 }
 
 fn rank_of(one: Circuit, other: Circuit) -> Rank {
   claim result.is_separate() == is_separate(one.path, other.path)
+  claim result.shared == separation.risks_of(one, other).shared.size
+  claim if one.id != other.id {
+    result.unrecorded == separation.risks_of(one, other).unrecorded.size
+  }
+
   claim result.monthly_cents == one.monthly_cents + other.monthly_cents
 
   Rank {
