@@ -15,3 +15,20 @@
 5. Nobody is sold a shared point or an unrecorded path that they didn't accept.
 6. A reroute lists every customer who lost their separation by it, and they stay listed until it's restored or their order is canceled.
 7. Only planners change the network's records, and only salespeople change customers and orders. An admin may do both.
+
+## Other rules
+- Everyone who signs in may read the whole network, and every customer and order.
+- A path may only name registered facilities. One that's named twice is kept once.
+- A facility's code, and a circuit's reference, is 1 to 64 of A-Z, 0-9, - and _. Each is unique across the network.
+- Facilities, addresses and customers can't be changed or removed.
+- Two addresses can't have labels that differ only in case or in spaces at the ends. Two customers can have one name.
+- Circuits are only paired at one address.
+- A quote lists two circuits once. If either could be the main one, that's the one with more calls free, or else the older. Pairs that tie go by the age of their newer circuit, oldest first.
+- A quote holds no calls and no price, and is empty if no two circuits have room. An order doesn't record a price.
+- `backup_calls` is at least 1, and may be more than `calls`.
+- Customers share a circuit up to its capacity, which can't be cut below its committed calls.
+- An order can't be edited. To move a customer, place a new order and cancel the old one. A canceled order is deleted.
+- A reroute is never refused for its effect on customers, and their calls stay committed.
+- A path that's no longer fully recorded loses its customers their separation, even with nothing known to be shared.
+- An order that was never separate can't lose its separation, so a reroute that adds to its risks doesn't list it. The order shows its risks as they are now. Once a reroute makes it separate, it's like any other.
+- Limits: 200 circuits at an address, 500 facilities in a path, 1,000 orders on a circuit, 1,000,000 calls, 10^12 cents a month, 200 characters in a label or a customer's name, and 500 in a description.

@@ -1,3 +1,78 @@
 # Truly Separate Backup Lines
 
-An HTTP service on Postgres that finds a main and a backup circuit for a business, with no duct, building entrance or exchange in common.
+An HTTP service on Postgres that finds a main and a backup circuit for a business, with no duct, building entrance or exchange in common. Planners record circuits and their paths. Salespeople get the cheapest separate pairs, or the closest with their shared points named, and place orders. A reroute lists the customers who lose their separation. NOTES.md has the rules, and the choices that SPEC.md left open.
+
+## Running it
+It needs Postgres 14 or later to be installed. This serves it at http://127.0.0.1:8080, on a development database:
+
+    export ADMIN_TOKEN=$(openssl rand -hex 16)
+    stet run
+
+`stet release` builds it into out/. That program takes `DATABASE_URL` and `ADMIN_TOKEN`, and optionally `HOST`, `PORT` and `HOSTS` (the names that it answers to). It creates its own tables, and several copies can share them.
+
+## An example
+In a shell that has the same `ADMIN_TOKEN`, with an empty database:
+
+    api() { path=$1; shift; curl -s -w '\n' -H "Authorization: Bearer $ADMIN_TOKEN" "127.0.0.1:8080$path" "$@"; }
+
+    # A planner records the network.
+    for side in NORTH SOUTH; do
+      api /facilities --json '{"code": "'$side'-DOOR", "kind": "entrance"}'
+      api /facilities --json '{"code": "'$side'-DUCT", "kind": "duct"}'
+      api /facilities --json '{"code": "'$side'-EXCHANGE", "kind": "exchange"}'
+    done
+    api /addresses --json '{"label": "1 High Street"}'
+    api /addresses/1/circuits --json '{"reference": "N1", "capacity": 30, "monthly_cents": 20000,
+      "path": {"facilities": ["NORTH-DOOR", "NORTH-DUCT", "NORTH-EXCHANGE"], "is_fully_recorded": true}}'
+    api /addresses/1/circuits --json '{"reference": "S1", "capacity": 10, "monthly_cents": 9000,
+      "path": {"facilities": ["SOUTH-DOOR", "SOUTH-DUCT", "SOUTH-EXCHANGE"], "is_fully_recorded": true}}'
+
+    # A salesperson finds a pair for 20 calls, with at least 8 on the backup, and sells it.
+    api '/addresses/1/pairs?calls=20&backup_calls=8'
+    api /customers --json '{"name": "Acme Dental"}'
+    api /orders --json '{"customer_id": 1, "main_id": 1, "backup_id": 2, "calls": 20, "backup_calls": 8}'
+
+    # The backup moves into the north duct, so the reply lists Acme Dental in lost_separation.
+    api /circuits/2/path -X PUT --json '{"facilities": ["SOUTH-DOOR", "NORTH-DUCT", "SOUTH-EXCHANGE"], "is_fully_recorded": true}'
+    api '/orders?standing=lost'
+
+    # Each member of staff should have a token of their own.
+    api /accounts --json '{"name": "Pat", "role": "planner"}'
+    api /accounts/2/token -X POST
+
+## Routes
+Every route but `GET /healthz` needs a bearer token. The roles are `sales`, `planner` and `admin`, and an admin may call any route.
+
+| Route | Role | What it takes or does |
+|-|-|-|
+| `POST /facilities` | planner | `code`, `kind` (`duct`, `entrance` or `exchange`), and optionally `description` |
+| `POST /addresses` | planner | `label` |
+| `POST /addresses/:id/circuits` | planner | `reference`, `capacity`, `monthly_cents` and `path` |
+| `PATCH /circuits/:id` | planner | `capacity`, `monthly_cents` or both |
+| `PUT /circuits/:id/path` | planner | `facilities` and `is_fully_recorded`. Returns the `circuit`, and its orders that have `lost_separation`, are `still_lost` or have `gained_separation` |
+| `DELETE /circuits/:id` | planner | Withdraws a circuit that has no orders |
+| `GET /addresses/:id/pairs` | any | `calls`, `backup_calls`, and optionally `limit` (10, and at most 100). Returns `pairs`, each with `is_separate` and `risks`, and describes their `shared_facilities` |
+| `POST /customers` | sales | `name` |
+| `POST /orders` | sales | `customer_id`, `main_id`, `backup_id`, `calls` and `backup_calls`. For a pair that isn't separate, also copy the quote's `risks` to `accepted_risks` |
+| `DELETE /orders/:id` | sales | Cancels it, and frees its calls |
+| `GET /orders` | any | Filters by `customer_id`, `circuit_id` and `standing` (`separate`, `lost` or `never_separate`) |
+| `GET /facilities`, `/addresses`, `/addresses/:id/circuits`, `/customers` | any | Lists. `/addresses` takes `search` |
+| `GET /facilities/:code`, `/addresses/:id`, `/circuits/:id`, `/customers/:id`, `/orders/:id` | any | One record |
+| `GET /accounts`, `POST /accounts` | admin | A new one has `name` and `role` |
+| `POST` or `DELETE /accounts/:id/token` | admin | Replaces or revokes the account's token |
+
+A pair's `risks` are the codes of its `shared` facilities, and the ids of its circuits whose paths are `unrecorded`. A list has up to 100 `items`, and a `next` to pass as `after` if there are more. An error has `error`, and often a `code`. To retry a write safely, send it with an `Idempotency-Key` header.
+
+## What's proved, and what's tested
+**Proved,** for any circuits and orders that these decisions are given:
+- A quote calls a pair separate exactly when both paths are marked fully recorded and share no listed facility. Otherwise it names every shared one.
+- The search only picks two different circuits that each have room for their own share of the calls.
+- If such a pair is separate, the search picks only separate ones, cheapest first. Otherwise it picks the closest first. It leaves out no better pair, and only stops short of the limit when there are no more of that sort.
+- The check on a new order passes only two circuits at one address that have room, with every shared point and unrecorded path accepted. It always passes such circuits if they're separate.
+- Of the orders found on a rerouted circuit, `lost_separation` has exactly those that were separate and now have a risk.
+
+**Checked by the database at every commit,** whichever program writes: committed calls never exceed a circuit's capacity, an order has two different circuits at one address, and it stands as `separate` exactly when its paths are.
+
+**Only tested:** loading the right rows, adding up committed calls, finding a circuit's orders, and what the routes save and send. Those are compared with a plain model, and tried with races, lost replies and two real servers. `still_lost`, `gained_separation`, sign-in, each route's role, and the checks that a path's facilities are registered and of every kind have example tests.
+
+Nothing can check that the records match what's in the ground, or that one duct wasn't registered under two codes.
