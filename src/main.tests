@@ -224,14 +224,14 @@ fn post_order(
 
 data Site { address: Int, a: Int, b: Int }
 
-// Adds customer 1, and an address with two separate circuits of 30 calls each.
-fn set_up_pair() -> Site {
+// Adds customer 1, and an address with two separate circuits.
+fn set_up_pair(capacity: Int = 30) -> Site {
   address = set_up_site()
   expect post_customer(admin(), "Acme").int_at("id") == 1
   Site {
     address,
-    a: add_circuit(address, "A", "E1 D1 X1"),
-    b: add_circuit(address, "B", "E2 D2 X2"),
+    a: add_circuit(address, "A", "E1 D1 X1", capacity),
+    b: add_circuit(address, "B", "E2 D2 X2", capacity),
   }
 }
 
@@ -465,6 +465,68 @@ test "a retried reroute gets its list, even if a reply is lost" {
     (url, path) = ("/circuits/{b}/path", path_json("E2 D1 X2"))
     _ = simulate(only: [:lost_reply], () => client.put(url, path))
     expect order_ids(client.put(url, path), "lost_separation") == [order]
+  })
+}
+
+// ## Long lists
+
+// Follows `next` to the end of a list, and returns one field of each item. `url` ends in ? or &.
+fn read_all(url: Str, field: Str = "id") -> List<Text> {
+  var values = List<Text>(), page = admin().get(url)
+  loop {
+    for at in 0..page.int_at("items.size") { values.push(page.text_at("items.{at}.{field}")) }
+    if not page.contains(`"next":"`) { return values }
+    expect values.size < 1_000  // A list that starts over would never end.
+    page = admin().get("{url}after={page.text_at("next")}")
+  }
+}
+
+fn as_texts(ids: [Int]) -> List<Text> { ids.map(id => "{id}") }
+
+test "customers who lost their separation are all listed, beyond the first hundred" {
+  set_time_limit(2m)
+  with_server(() => {
+    Site { address, a, b } = set_up_pair(capacity: 200)
+    c = add_circuit(address, "C", "E3 D3 X3")
+
+    // Every tenth order keeps its separation, so a page that forgot the filter would show it.
+    var hurt = List<Int>()
+    for n in 0..120 {
+      id = post_order(admin(), (a, if n % 10 == 0 { c } else { b }), (1, 1)).int_at("id")
+      if n % 10 != 0 { hurt.push(id) }
+    }
+
+    expect order_ids(reroute(b, "E2 D1 X2"), "lost_separation") == hurt
+    expect read_all("/orders?standing=lost&") == as_texts(hurt)
+    expect read_all("/orders?circuit_id={b}&limit=50&") == as_texts(hurt)
+    expect read_all("/orders?").size == 120
+
+    // Canceling an order that's been read doesn't make the next page skip one.
+    next = admin().get("/orders?standing=lost").text_at("next")
+    expect admin().delete("/orders/{hurt[0]}").status() == 204
+    expect order_ids(admin().get("/orders?standing=lost&after={next}"), "items") == hurt[100..]
+  })
+}
+
+test "every other list goes on to its next page" {
+  with_server(() => {
+    address = set_up_site()
+    for n in 2..=3 {
+      _ = add_address("{n} High Street")
+      _ = hire("clerk {n}", :sales)
+    }
+
+    for n in 1..=3 {
+      _ = add_circuit(address, "C{n}", "?")
+      expect post_customer(admin(), "Acme").status() == 201
+    }
+
+    for list in ["/accounts", "/addresses", "/addresses/{address}/circuits", "/customers"] {
+      expect admin().get("{list}?limit=2").int_at("items.size") == 2
+      expect read_all("{list}?limit=2&") == ["1", "2", "3"]
+    }
+
+    expect read_all("/facilities?limit=2&", "code").join(" ") == "D1 D2 D3 E1 E2 E3 X1 X2 X3"
   })
 }
 

@@ -29,6 +29,7 @@ with running() as server:
     ids = [server.ok("POST", circuits_url, circuit(f"C{n}", north, CALLS, CENTS))["id"] for n in range(CIRCUITS)]
     assert server.call("POST", circuits_url, circuit("EXTRA", north, 1))[1]["code"] == "too_many_circuits"
     assert len(timed("GET", circuits_url)["items"]) == 100
+    assert server.all_ids(f"{circuits_url}?") == ids
 
     closest = timed("GET", pairs_url)
     assert [pair["risks"]["shared"] for pair in closest["pairs"]] == [north] * 100
@@ -47,6 +48,7 @@ with running() as server:
     lost = timed("PUT", f"/circuits/{backup}/path", full_path(north))["lost_separation"]
     assert [(each["id"], each["risks"]["shared"]) for each in lost] == [(id, north) for id in sold]
     assert len(timed("GET", "/orders?standing=lost")["items"]) == 100
+    assert server.all_ids("/orders?standing=lost&") == sold
     assert len(timed("PUT", f"/circuits/{backup}/path", full_path(north))["still_lost"]) == ORDERS
     assert len(timed("PUT", f"/circuits/{backup}/path", full_path(south))["gained_separation"]) == ORDERS
     timed("DELETE", f"/orders/{sold[0]}")

@@ -29,6 +29,16 @@ class Server:
         assert 200 <= status < 300, (method, path, status, reply)
         return reply
 
+    def all_ids(self, url):
+        """Follows `next` to the end of a list. The url ends in ? or &."""
+        page = self.ok("GET", url)
+        ids = [item["id"] for item in page["items"]]
+        while page.get("next"):
+            page = self.ok("GET", f"{url}after={page['next']}")
+            assert page["items"][0]["id"] > ids[-1], "the list started over"
+            ids += [item["id"] for item in page["items"]]
+        return ids
+
     def register(self, codes):
         """Gives the codes each kind in turn, so any three in a row make a full path."""
         for at, code in enumerate(codes):
