@@ -317,6 +317,8 @@ test "a quote has the separate pair until that's full, and then the closest" {
     closest = get_pairs(address, 20, 5)
     expect closest.int_at("pairs.size") == 1 and closest.json_at("pairs.0.is_separate") == "false"
     expect (closest.int_at("pairs.0.main.id"), closest.int_at("pairs.0.backup.id")) == (c, a)
+    expect closest.int_at("pairs.0.main.free_calls") == 50
+    expect closest.int_at("pairs.0.backup.free_calls") == 10
     expect closest.json_at("pairs.0.risks") == `{"shared":["E1"],"unrecorded":[]}`
     expect closest.json_at("shared_facilities")
       == `[{"code":"E1","kind":"entrance","description":""}]`

@@ -19,6 +19,14 @@ data Wanted is http.Query { calls: Calls, backup_calls: Calls, limit: Limit = 10
 
 data OfferedCircuit is Json { id: Int, reference: Text, free_calls: Int, monthly_cents: Cents }
 
+// Calls that are committed are never shown as free.
+spec fn shows(offered: OfferedCircuit, circuit: Circuit) -> Bool {
+  offered.id == circuit.id.value
+    and offered.reference == circuit.reference
+    and offered.free_calls + circuit.committed == circuit.capacity
+    and offered.monthly_cents == circuit.monthly_cents
+}
+
 fn OfferedCircuit.new(circuit: Circuit) -> OfferedCircuit {
   OfferedCircuit {
     id: circuit.id.value,
@@ -36,8 +44,17 @@ data Offer is Json {
   risks: Risks,
 }
 
+// The offer tells the truth about these two circuits, and hides none of their risks.
+spec fn describes(offer: Offer, main: Circuit, backup: Circuit) -> Bool {
+  shows(offer.main, main)
+    and shows(offer.backup, backup)
+    and offer.monthly_cents == main.monthly_cents + backup.monthly_cents
+    and offer.is_separate == separation.is_separate(main.path, backup.path)
+    and offer.risks == separation.risks_of(main, backup)
+}
+
 fn Offer.new(main: Circuit, backup: Circuit) -> Offer {
-  claim result.main.id == main.id.value and result.backup.id == backup.id.value
+  claim describes(result, main, backup)
   claim result.is_separate == result.risks.is_empty()
   claim every code in main.path.facilities {
     if backup.path.facilities.has(code) { result.risks.shared.has(code) }
