@@ -35,11 +35,47 @@ spec fn joins(pair: Pair, one: Int, other: Int) -> Bool {
   (pair.main == one and pair.backup == other) or (pair.main == other and pair.backup == one)
 }
 
-// The pair carries the calls, and has its own circuits' rank.
+// Circuits are searched oldest first. A pair's age goes by its newer circuit, and then its older.
+spec fn is_older(pair: Pair, one: Int, other: Int) -> Bool {
+  newer = max(pair.main, pair.backup)
+  newer < max(one, other)
+    or (newer == max(one, other) and min(pair.main, pair.backup) < min(one, other))
+}
+
+// Whether `pair` goes before the circuits at `one` and `other`, which have this rank. No pair goes
+// before itself, so a list in this order has no repeats.
+spec fn goes_before(pair: Pair, rank: Rank, one: Int, other: Int) -> Bool {
+  pair.rank < rank or (pair.rank == rank and is_older(pair, one, other))
+}
+
+spec fn is_oldest_first(pairs: [Pair]) -> Bool {
+  every later in 0..pairs.size {
+    every at in 0..later { is_older(pairs[at], pairs[later].main, pairs[later].backup) }
+  }
+}
+
+spec fn is_best_first(pairs: [Pair]) -> Bool {
+  every later in 0..pairs.size {
+    every at in 0..later {
+      goes_before(pairs[at], pairs[later].rank, pairs[later].main, pairs[later].backup)
+    }
+  }
+}
+
+// If either circuit could be the main one, that's the one with more calls free, or else the older.
+spec fn has_right_main(pair: Pair, circuits: [Circuit], needs: Needs) -> Bool {
+  (main, backup) = (circuits[pair.main], circuits[pair.backup])
+  not can_carry(backup, main, needs)
+    or main.free_calls() > backup.free_calls()
+    or (main.free_calls() == backup.free_calls() and pair.main < pair.backup)
+}
+
+// The pair carries the calls, is the right way round, and has its own circuits' rank.
 spec fn is_sound(pair: Pair, circuits: [Circuit], needs: Needs) -> Bool {
   pair.main < circuits.size
     and pair.backup < circuits.size
     and can_carry(circuits[pair.main], circuits[pair.backup], needs)
+    and has_right_main(pair, circuits, needs)
     and pair.rank
       == rank_of(circuits[min(pair.main, pair.backup)], circuits[max(pair.main, pair.backup)])
 }
@@ -51,7 +87,6 @@ spec fn fits(circuits: [Circuit], one: Int, other: Int, needs: Needs) -> Bool {
       or can_carry(circuits[other], circuits[one], needs))
 }
 
-// If either circuit could be the main one, that's the one with more calls free.
 fn pair_up(circuits: [Circuit], first: Size, second: Size, needs: Needs) -> Pair? {
   require first < second < circuits.size
   claim (result is not none) == fits(circuits, first, second, needs)
@@ -75,6 +110,7 @@ fn pair_up(circuits: [Circuit], first: Size, second: Size, needs: Needs) -> Pair
 
 fn all_pairs(circuits: [Circuit], needs: Needs) -> List<Pair> {
   claim every pair in result { is_sound(pair, circuits, needs) }
+  claim is_oldest_first(result)
   claim every second in 0..circuits.size {
     every first in 0..second {
       if fits(circuits, first, second, needs) {
@@ -85,7 +121,13 @@ fn all_pairs(circuits: [Circuit], needs: Needs) -> List<Pair> {
 
   var pairs = List<Pair>()
   for second in 0..circuits.size {
+    invariant is_oldest_first(pairs)
+    invariant every pair in pairs { is_older(pair, 0, second) }
+
     for first in 0..second {
+      invariant is_oldest_first(pairs)
+      invariant every pair in pairs { is_older(pair, first, second) }
+
       if pair_up(circuits, first, second, needs) is some(pair) { pairs.push(pair) }
     }
   }
@@ -95,22 +137,23 @@ fn all_pairs(circuits: [Circuit], needs: Needs) -> List<Pair> {
 
 pub type Limit = Int where 1 <= it <= 100
 
-// Why a pair may be left out: it's no better than any that's offered, and either the list is full
+// Why a pair may be left out: each one that's offered goes before it, and either the list is full
 // or the list is of separate pairs and this isn't one.
-spec fn is_outranked(rank: Rank, offered: [Pair], limit: Int) -> Bool {
+spec fn is_outranked(rank: Rank, one: Int, other: Int, offered: [Pair], limit: Int) -> Bool {
   offered.size > 0
-    and (every pair in offered { pair.rank <= rank })
+    and (every pair in offered { goes_before(pair, rank, one, other) })
     and (offered.size == limit or (offered[0].rank.is_separate() and not rank.is_separate()))
 }
 
 fn keep_best(pairs: [Pair], limit: Limit) -> List<Pair> {
+  proved require is_oldest_first(pairs)
   claim result.size <= limit
   claim every pair in result { pairs.has(pair) }
-  claim every at in 0..result.size {
-    every later in at..result.size { result[at].rank <= result[later].rank }
+  claim is_best_first(result)
+  claim every pair in pairs {
+    result.has(pair) or is_outranked(pair.rank, pair.main, pair.backup, result, limit)
   }
 
-  claim every pair in pairs { result.has(pair) or is_outranked(pair.rank, result, limit) }
   claim if pairs.any(pair => pair.rank.is_separate()) {
     every pair in result { pair.rank.is_separate() }
   }
@@ -126,8 +169,13 @@ fn keep_best(pairs: [Pair], limit: Limit) -> List<Pair> {
 pub fn best_pairs(circuits: [Circuit], needs: Needs, limit: Limit) -> List<Pair> {
   claim result.size <= limit
   claim every pair in result { is_sound(pair, circuits, needs) }
-  claim every at in 0..result.size {
-    every later in at..result.size { result[at].rank <= result[later].rank }
+  claim is_best_first(result)
+
+  // Two circuits are listed once, whichever is the main one, so a repeat can't crowd out a pair.
+  claim every later in 0..result.size {
+    every at in 0..later {
+      not joins(result[at], result[later].main, result[later].backup)
+    }
   }
 
   claim if result.any(pair => pair.rank.is_separate()) {
@@ -138,7 +186,7 @@ pub fn best_pairs(circuits: [Circuit], needs: Needs, limit: Limit) -> List<Pair>
     every first in 0..second {
       if fits(circuits, first, second, needs) {
         (any pair in result { joins(pair, first, second) })
-          or is_outranked(rank_of(circuits[first], circuits[second]), result, limit)
+          or is_outranked(rank_of(circuits[first], circuits[second]), first, second, result, limit)
       }
     }
   }

@@ -44,3 +44,9 @@ test "the roomier circuit is the main one, unless it's needed as the backup" {
   expect offered(circuits) == [(2, 1)]
   expect offered(circuits, Needs { calls: 5, backup_calls: 25 }) == [(1, 2)]
 }
+
+test "pairs that tie go by their newer circuit, and the limit keeps the oldest" {
+  circuits = List.filled_by(4, at => circuit(at + 1, "E{at} D{at} X{at}"))
+  expect offered(circuits) == [(1, 2), (1, 3), (2, 3), (1, 4), (2, 4), (3, 4)]
+  expect offered(circuits, limit: 3) == [(1, 2), (1, 3), (2, 3)]
+}
