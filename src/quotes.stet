@@ -78,15 +78,95 @@ fn Offer.new(main: Circuit, backup: Circuit) -> Offer {
 // `shared_facilities` describes each code that's among the pairs' risks.
 data Quote is Json { pairs: List<Offer>, shared_facilities: List<Facility> }
 
+spec fn has_room(main: Circuit, backup: Circuit, wanted: Wanted) -> Bool {
+  main.id != backup.id
+    and main.committed + wanted.calls <= main.capacity
+    and backup.committed + wanted.backup_calls <= backup.capacity
+}
+
+spec fn is_of(offer: Offer, one_id: Int, other_id: Int) -> Bool {
+  (offer.main.id == one_id and offer.backup.id == other_id)
+    or (offer.main.id == other_id and offer.backup.id == one_id)
+}
+
+// Gaps in the records count first, then shared points, and then the price.
+spec fn is_no_worse(offer: Offer, risks: Risks, monthly_cents: Int) -> Bool {
+  (offer.risks.unrecorded.size, offer.risks.shared.size, offer.monthly_cents)
+    <= (risks.unrecorded.size, risks.shared.size, monthly_cents)
+}
+
+// These claims go from what the salesperson asks to what they read, without the search's terms.
 fn offers(available: [Circuit], wanted: Wanted) -> List<Offer> {
+  claim result.size <= wanted.limit
+  claim every offer in result {
+    any main in available {
+      any backup in available {
+        describes(offer, main, backup) and has_room(main, backup, wanted)
+      }
+    }
+  }
+
+  claim every later in 0..result.size {
+    every at in 0..later {
+      is_no_worse(result[at], result[later].risks, result[later].monthly_cents)
+    }
+  }
+
+  claim if available.all_distinct(circuit => circuit.id.value) {
+    every later in 0..result.size {
+      every at in 0..later {
+        not is_of(result[at], result[later].main.id, result[later].backup.id)
+      }
+    }
+  }
+
+  // A customer who could have a separate pair is offered no other kind.
+  claim every main in available {
+    every backup in available {
+      if has_room(main, backup, wanted) and separation.is_separate(main.path, backup.path) {
+        result.size > 0 and every offer in result { offer.is_separate }
+      }
+    }
+  }
+
+  // A pair with room is only left out for others that are at least as good, and then only if the
+  // quote is full, or has separate pairs and this isn't one.
+  claim every main in available {
+    every backup in available {
+      if has_room(main, backup, wanted)
+          and not any offer in result { is_of(offer, main.id.value, backup.id.value) }
+          and separation.risks_of(main, backup) returns risks {
+        cents = main.monthly_cents + backup.monthly_cents
+        result.size > 0
+          and (every offer in result { is_no_worse(offer, risks, cents) })
+          and (result.size == wanted.limit or (result[0].is_separate and not risks.is_empty()))
+      }
+    }
+  }
+
   needs = Needs { calls: wanted.calls, backup_calls: wanted.backup_calls }
-  search.best_pairs(available, needs, wanted.limit)
-    .map(pair => Offer(available[pair.main], available[pair.backup]))
+  pairs = search.best_pairs(available, needs, wanted.limit)
+  offered = pairs.map(pair => Offer(available[pair.main], available[pair.backup]))
+  prove every at in 0..pairs.size {
+    offered[at].is_separate == (pairs[at].rank.unrecorded == 0 and pairs[at].rank.shared == 0)
+  }
+
+  offered
 }
 
 // The search can take a second at the largest address, so it holds no transaction and lets other
 // requests run. A facility never changes, so it's safe to describe those in a later snapshot.
 fn quote(_: SignedIn<Text>, request: http.Request, address_id: Int, wanted: Wanted) -> Quote {
+  // The reply has the offers for this request, among all that was loaded for this address.
+  claim before circuits.at_address(_, searched) { searched == address_id }
+  claim before offers(given, asked) {
+    asked == wanted and any circuits.at_address(_, _) returned loaded { identical(given, loaded) }
+  }
+
+  claim if succeeds {
+    any offers(_, _) returned offered { identical(result.pairs, offered) }
+  }
+
   available = db.snapshot(tx => {
     _ = addresses.find(edit tx, address_id)
     circuits.at_address(edit tx, address_id)

@@ -28,6 +28,16 @@ fn rank_of(one: Circuit, other: Circuit) -> Rank {
   }
 }
 
+// A pair is as good whichever circuit is the main one.
+proof fn rank_is_symmetric(one: Circuit, other: Circuit) {
+  claim rank_of(one, other) == rank_of(other, one)
+
+  spec shared = one.path.facilities.keys().filter(code => other.path.facilities.has(code))
+  spec swapped = other.path.facilities.keys().filter(code => one.path.facilities.has(code))
+  pigeonhole(shared, code => code, swapped)
+  pigeonhole(swapped, code => code, shared)
+}
+
 // Two circuits, by their positions in the list that was searched.
 pub data Pair { main: Size, backup: Size, rank: Rank }
 
@@ -76,8 +86,7 @@ spec fn is_sound(pair: Pair, circuits: [Circuit], needs: Needs) -> Bool {
     and pair.backup < circuits.size
     and can_carry(circuits[pair.main], circuits[pair.backup], needs)
     and has_right_main(pair, circuits, needs)
-    and pair.rank
-      == rank_of(circuits[min(pair.main, pair.backup)], circuits[max(pair.main, pair.backup)])
+    and pair.rank == rank_of(circuits[pair.main], circuits[pair.backup])
 }
 
 spec fn fits(circuits: [Circuit], one: Int, other: Int, needs: Needs) -> Bool {
@@ -101,6 +110,7 @@ fn pair_up(circuits: [Circuit], first: Size, second: Size, needs: Needs) -> Pair
   if not fits_in_order and not fits_swapped { return none }
 
   rank = rank_of(one, other)
+  proof rank_is_symmetric(one, other)
   if fits_in_order and (not fits_swapped or one.free_calls() >= other.free_calls()) {
     Pair { main: first, backup: second, rank }
   } else {
@@ -182,16 +192,30 @@ pub fn best_pairs(circuits: [Circuit], needs: Needs, limit: Limit) -> List<Pair>
     result.all(pair => pair.rank.is_separate())
   }
 
-  claim every second in 0..circuits.size {
-    every first in 0..second {
-      if fits(circuits, first, second, needs) {
-        (any pair in result { joins(pair, first, second) })
-          or is_outranked(rank_of(circuits[first], circuits[second]), first, second, result, limit)
+  claim every main in 0..circuits.size {
+    every backup in 0..circuits.size {
+      if can_carry(circuits[main], circuits[backup], needs) {
+        (any pair in result { joins(pair, main, backup) })
+          or is_outranked(rank_of(circuits[main], circuits[backup]), main, backup, result, limit)
       }
     }
   }
 
-  keep_best(all_pairs(circuits, needs), limit)
+  pairs = all_pairs(circuits, needs)
+  prove every main in 0..circuits.size {
+    every backup in 0..circuits.size {
+      if can_carry(circuits[main], circuits[backup], needs) {
+        any pair in pairs {
+          joins(pair, main, backup) and pair.rank == rank_of(circuits[main], circuits[backup])
+        }
+      }
+    }
+  } by {
+    prove fits(circuits, min(main, backup), max(main, backup), needs)
+    rank_is_symmetric(circuits[main], circuits[backup])
+  }
+
+  keep_best(pairs, limit)
 }
 
 // A customer who could have a separate pair isn't offered a risky one, or led with a dearer one.
@@ -214,6 +238,5 @@ pub proof fn separate_pair_is_never_missed(
     is_separate(circuits[pair.main].path, circuits[pair.backup].path)
   }
 
-  prove fits(circuits, min(main, backup), max(main, backup), needs)
-  prove rank_of(circuits[min(main, backup)], circuits[max(main, backup)]).is_separate()
+  prove rank_of(circuits[main], circuits[backup]).is_separate()
 }

@@ -27,6 +27,7 @@ pub data Risks is Json {
 pub fn Risks.is_empty(self) -> Bool { @shared.is_empty() and @unrecorded.is_empty() }
 
 pub fn risks_of(main: Circuit, backup: Circuit) -> Risks {
+  claim never panics
   claim every code: Code {
     result.shared.has(code) == (main.path.facilities.has(code) and backup.path.facilities.has(code))
   }
