@@ -113,5 +113,18 @@ pub Migrations is db.Schema {
       "index_order_standing",
       "create index order_by_standing on service_order (standing, id)",
     ),
+
+    // `standing_matches_paths` can't tell `lost` from `never_separate`, which depends on the past.
+    // Earlier builds keep these rules too.
+    db_rules.on_insert("new_order_has_lost_nothing", "service_order", "new.standing <> 'lost'")
+      .ignorable(),
+    db_rules.on_update(
+      "standing_follows_history",
+      "service_order",
+      """
+        new.standing in (old.standing, 'separate')
+          or (old.standing = 'separate' and new.standing = 'lost')
+        """,
+    ).ignorable(),
   ]
 }

@@ -560,6 +560,42 @@ test "the database refuses a write that breaks a rule, whoever sends it" {
   })
 }
 
+test "the database keeps a lost order listed, and lists none that had nothing to lose" {
+  with_server(() => {
+    Site { address, a, b } = set_up_pair()
+    c = add_circuit(address, "C", "E3 D1 X3")
+    order = post_order(admin(), (a, b)).int_at("id")
+    risky = post_order(admin(), (a, c), accepted: `{"shared":["D1"]}`).int_at("id")
+
+    // This is a reroute that would hide its victim.
+    expect is_refused_by(
+      "standing_follows_history",
+      """
+        with moved as (update circuit set facilities = array['E2', 'D1', 'X2'] where id = {b})
+        update service_order set standing = 'never_separate' where id = {order}
+        """,
+    )
+
+    expect order_ids(reroute(b, "E2 D1 X2"), "lost_separation") == [order]
+    for (id, standing) in [(order, "never_separate"), (risky, "lost")] {
+      expect is_refused_by(
+        "standing_follows_history",
+        "update service_order set standing = {standing} where id = {id}",
+      )
+    }
+
+    expect is_refused_by(
+      "new_order_has_lost_nothing",
+      """
+        insert into service_order
+          (customer_id, address_id, main_id, backup_id, calls, backup_calls, standing)
+        values (1, {address}, {a}, {c}, 1, 1, 'lost')
+        """,
+    )
+    expect lost_orders() == [order]
+  })
+}
+
 // ## Against a model
 
 // Five circuits make ten pairs, which all fit in one quote.
