@@ -126,5 +126,17 @@ pub Migrations is db.Schema {
           or (old.standing = 'separate' and new.standing = 'lost')
         """,
     ).ignorable(),
+
+    // What a path names never changes, so it only has to be checked when the path is written.
+    db_rules.on_insert("path_is_valid_when_added", "circuit", new_path_is_valid).ignorable(),
+    db_rules.on_update("path_is_valid_when_changed", "circuit", new_path_is_valid).ignorable(),
   ]
 }
+
+// Each facility is registered and named once, and a path that's fully recorded has all three
+// kinds. This is part of two steps, so it can't be edited either.
+const new_path_is_valid: Literal = """
+  (select count(*) = cardinality(new.facilities)
+      and (count(distinct kind) = 3 or not new.is_fully_recorded)
+    from facility where code = any(new.facilities))
+  """

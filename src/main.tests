@@ -560,6 +560,45 @@ test "the database refuses a write that breaks a rule, whoever sends it" {
   })
 }
 
+test "the database takes a path as fully recorded only if it lists each kind of facility" {
+  with_server(() => {
+    Site { address, a, .. } = set_up_pair()
+    for (path, is_full) in [
+      ("", true),
+      ("D1 X1", true),
+      ("E1 X1", true),
+      ("E1 D1", true),
+      ("D1 D2 D3", true),
+      ("E1 D1 X1 d2", true),
+      ("D9", false),
+      ("D1 D1", false),
+    ] {
+      expect is_refused_by(
+        "path_is_valid_when_added",
+        """
+          insert into circuit
+            (address_id, reference, capacity, monthly_cents, facilities, is_fully_recorded)
+          values ({address}, 'C', 1, 0, string_to_array({path}, ' '), {is_full})
+          """,
+      )
+      expect is_refused_by(
+        "path_is_valid_when_changed",
+        """
+          update circuit set facilities = string_to_array({path}, ' '), is_fully_recorded = {is_full}
+          where id = {a}
+          """,
+      )
+    }
+
+    partial = add_circuit(address, "C", "E3 ?")
+    expect is_refused_by(
+      "path_is_valid_when_changed",
+      "update circuit set is_fully_recorded = true where id = {partial}",
+    )
+    expect is_refused_by("path_is_valid", "update circuit set facilities[4] = null where id = {a}")
+  })
+}
+
 test "the database keeps a lost order listed, and lists none that had nothing to lose" {
   with_server(() => {
     Site { address, a, b } = set_up_pair()
