@@ -27,22 +27,51 @@ fn with_standing(view: OrderView, standing: Standing) -> OrderView {
   OrderView { order: format.Flat(Order { ..view.order.value, standing }), risks: view.risks }
 }
 
+spec fn is_hurt(view: OrderView) -> Bool {
+  view.order.value.standing == :separate and not view.risks.is_empty()
+}
+
+spec fn is_still_lost(view: OrderView) -> Bool {
+  view.order.value.standing == :lost and not view.risks.is_empty()
+}
+
+spec fn is_helped(view: OrderView) -> Bool {
+  view.order.value.standing != :separate and view.risks.is_empty()
+}
+
+// `listed` is the same order, with its customer and its risks, and with this standing.
+spec fn reports(listed: OrderView, view: OrderView, standing: Standing) -> Bool {
+  listed.order.value == Order { ..view.order.value, standing } and listed.risks == view.risks
+}
+
 // Each of `views` has its standing from before the reroute, and its risks from after it. One that
 // was never separate and still isn't has no place in the result.
 fn effects_on(views: [OrderView]) -> Effects {
   // No customer's loss goes unreported, and nobody else is alarmed.
   claim every view in views {
-    if view.order.value.standing == :separate and not view.risks.is_empty() {
-      any listed in result.lost_separation { listed.order.value.id == view.order.value.id }
+    if is_hurt(view) {
+      any listed in result.lost_separation { reports(listed, view, :lost) }
     }
   }
 
   claim every listed in result.lost_separation {
-    listed.order.value.standing == :lost and any view in views {
-      view.order.value.id == listed.order.value.id
-        and view.order.value.standing == :separate
-        and not view.risks.is_empty()
+    any view in views { is_hurt(view) and reports(listed, view, :lost) }
+  }
+
+  // A customer stays listed for as long as there's a risk, and no longer.
+  claim every view in views {
+    if is_still_lost(view) { result.still_lost.has(view) }
+  }
+
+  claim every listed in result.still_lost { views.has(listed) and is_still_lost(listed) }
+  claim every view in views {
+    if is_helped(view) {
+      any listed in result.gained_separation { reports(listed, view, :separate) }
     }
+  }
+
+  claim every listed in result.gained_separation {
+    any view in views { is_helped(view) and reports(listed, view, :separate) }
   }
 
   at_risk = views.filter(view => not view.risks.is_empty())
@@ -65,6 +94,16 @@ fn save_standing(planner: Planner, edit tx: Tx, views: [OrderView], standing: St
 data Rerouted is Json { circuit: Circuit, effects: format.Flat<Effects> }
 
 fn reroute(planner: Planner, edit tx: Tx, id: Int, new: NewPath) -> Rerouted {
+  // The reply has the effects on all the orders that were found on this circuit.
+  claim before orders.on_circuit(_, searched) { searched == id }
+  claim before effects_on(given) {
+    any orders.on_circuit(_, _) returned found { identical(given, found) }
+  }
+
+  claim if succeeds {
+    any effects_on(_) returned all { identical(result.effects.value, all) }
+  }
+
   circuit = Circuit { ..circuits.find(edit tx, id), path: circuits.checked_path(edit tx, new) }
   tx.must_change("""
     update {planner.circuits()}
