@@ -55,6 +55,8 @@ pub Planner is verbs.Caller<Text> {
   checks = ["not sales"]
 
   fn admit(take by: SignedIn<Text>, _given: (), edit _tx: NoDatabase) -> Planner {
+    claim succeeds == (by.role == Int(Role.planner) or by.role == Int(Role.admin))
+
     require_role(by, :planner)
     Planner {}
   }
@@ -67,6 +69,8 @@ pub Salesperson is verbs.Caller<Text> {
   checks = ["not planner"]
 
   fn admit(take by: SignedIn<Text>, _given: (), edit _tx: NoDatabase) -> Salesperson {
+    claim succeeds == (by.role == Int(Role.sales) or by.role == Int(Role.admin))
+
     require_role(by, :sales)
     Salesperson {}
   }

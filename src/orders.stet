@@ -115,6 +115,21 @@ fn check_quota(edit tx: Tx, circuit_id: Int) {
 }
 
 fn place_order(seller: Salesperson, edit tx: Tx, new: NewOrder) -> Created<OrderView> {
+  // Nothing is saved until the circuits that were asked for have passed the check, with the calls
+  // and the accepted risks that are in the request.
+  claim before access.Salesperson.orders(_) {
+    any sale.refusal(one, other, asked, accepted) returned none {
+      asked == Needs { calls: new.calls, backup_calls: new.backup_calls }
+        and identical(accepted, new.accepted_risks)
+        and (any circuits.find(_, id) returned found {
+          id == new.main_id and identical(found, one)
+        })
+        and (any circuits.find(_, id) returned found {
+          id == new.backup_id and identical(found, other)
+        })
+    }
+  }
+
   _ = customers.find(edit tx, new.customer_id)
   main = circuits.find(edit tx, new.main_id)
   backup = circuits.find(edit tx, new.backup_id)

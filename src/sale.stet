@@ -55,6 +55,13 @@ pub fn refusal(main: Circuit, backup: Circuit, needs: Needs, accepted: Risks) ->
     result is none
   }
 
+  // So can any other pair with room, once the customer has accepted what the quote named.
+  claim if main.address_id == backup.address_id
+      and can_carry(main, backup, needs)
+      and accepted == separation.risks_of(main, backup) {
+    result is none
+  }
+
   if main.id == backup.id { return :same_circuit }
   if main.address_id != backup.address_id { return :different_addresses }
   if needs.calls > main.free_calls() { return :main_is_full }

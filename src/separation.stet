@@ -53,5 +53,7 @@ pub Standing is Json
 pub Standing is Row
 
 pub fn Standing.at_sale(main: Path, backup: Path) -> Standing {
+  claim (result == :separate) == is_separate(main, backup) and result != :lost
+
   if is_separate(main, backup) { :separate } else { :never_separate }
 }
