@@ -1,5 +1,5 @@
 // These tests run the real server beside an empty database, on a simulated network and clock.
-import json
+import json { Json }
 import keys { FakeKeys }
 import random
 import sql
@@ -9,7 +9,7 @@ import server/db { Schema }
 import server/request_search
 import server/scenarios { Reply, TestClient, anonymous, as_user, kill, start }
 import server/test_db
-import ./model { Deal, Line, Model }
+import ./model { Dangers, Deal, Line, Listing, Model, Proposal }
 
 with scenarios
 
@@ -637,101 +637,203 @@ test "the database keeps a lost order listed, and lists none that had nothing to
 
 // ## Against a model
 
-// Five circuits make ten pairs, which all fit in one quote.
-const model_circuits = 5
+// `reached` names the cases that the run has tried, so that it can't quietly stop trying one.
+data Run { rng: random.Rng, expected: Model = Model {}, reached: Set<Text> = Set() }
 
-fn draw_path(edit rng: random.Rng, edit line: Line) -> Text {
-  line.codes = ["E{1 + rng.below(3)}", "D{1 + rng.below(3)}", "X{1 + rng.below(3)}"]
-  line.is_full = rng.below(6) > 0
-  line.codes.join(" ") + if line.is_full { "" } else { " ?" }
+fn Run.between(edit self, low: Int, high: Int) -> Int { low + @rng.below(high - low + 1) }
+
+fn Run.any_line(edit self) -> Line { @expected.lines[@rng.below(@expected.lines.size)] }
+
+fn decoded<T: Json + Owned>(reply: Reply, field: Str) -> T { json.decode<T>(reply.json_at(field)) }
+
+// Gives the line a path of up to six facilities, in any order. Returns it as `path_json` takes it.
+fn Run.draw_path(edit self, edit line: Line) -> Text {
+  var codes: List<Text> = ["E{@between(1, 3)}", "X{@between(1, 3)}"]
+  for _ in 0..@between(1, 4) { codes.push("D{@between(1, 12)}") }
+  @rng.shuffle(edit codes)
+  line.is_full = @rng.below(6) > 0
+  if not line.is_full { codes.truncate(@rng.below(codes.size + 1)) }
+  line.codes = Set.of(codes).keys()
+  codes.join(" ") + if line.is_full { "" } else { " ?" }
 }
 
-fn compare_reroute(edit rng: random.Rng, edit expected: Model) {
-  lost_before = expected.lost()
-  id = 1 + rng.below(model_circuits)
-  reply = reroute(id, draw_path(edit rng, edit expected.lines[id - 1]))
-  expect order_ids(reply, "lost_separation")
-    == expected.lost().filter(order => not lost_before.has(order))
+fn Run.add_line(edit self, address: Int, reference: Str) {
+  (capacity, cents) = (@between(4, 15), @between(0, 3))
+  var line = Line { id: 0, address, codes: [], is_full: false, capacity, cents }
+  path = @draw_path(edit line)
+  line.id = add_circuit(address, reference, path, capacity, cents)
+  @expected.lines.push(line)
 }
 
-fn compare_order(edit rng: random.Rng, edit expected: Model) {
-  (main_id, backup_id) = (1 + rng.below(model_circuits), 1 + rng.below(model_circuits))
-  (calls, backup_calls) = (1 + rng.below(4), 1 + rng.below(4))
-  accepts_all = rng.below(2) == 0
-  every_risk = json.object()
-    .put("shared", expected.lines[main_id - 1].codes)
-    .put("unrecorded", Set.of([main_id, backup_id]))
-    .finish()
-  accepted: Text = if accepts_all { every_risk } else { `{}` }
-  reply = post_order(admin(), (main_id, backup_id), (calls, backup_calls), accepted)
-  if expected.has_room(main_id, backup_id, calls, backup_calls)
-      and (accepts_all or expected.is_separate(main_id, backup_id)) {
-    expected.deals.push(Deal {
-      id: reply.int_at("id"),
-      main: main_id,
-      backup: backup_id,
-      calls,
-      backup_calls,
-    })
-  } else {
-    expect reply.status() == if main_id == backup_id { 422 } else { 409 }
+fn Run.compare_reroute(edit self) {
+  before = @expected.listings()
+  at = @rng.below(@expected.lines.size)
+  var line = copy @expected.lines[at]
+  reply = reroute(line.id, @draw_path(edit line))
+  @expected.lines[at] = line
+  @expected.note_separate_deals()
+
+  var lists = Map<Text, List<Listing>>()
+  for index, now in @expected.listings() {
+    list: Text = match (before[index].standing[..], now.standing[..]) {
+      ("separate", "lost") => "lost_separation"
+      ("lost", "lost") if now.deal.value.uses_line(line.id) => "still_lost"
+      ("lost" | "never_separate", "separate") => "gained_separation"
+      else => continue
+    }
+
+    @reached.add(list)
+    lists.get_or_insert(list, []).push(now)
+  }
+
+  for list in ["lost_separation", "still_lost", "gained_separation"] {
+    expect decoded<List<Listing>>(reply, list) == (lists.get(list) else [])
   }
 }
 
-fn compare_quote(edit rng: random.Rng, expected: Model, address: Int) {
-  (calls, backup_calls) = (1 + rng.below(6), 1 + rng.below(6))
-  reply = get_pairs(address, calls, backup_calls)
-  scores = List.filled_by(reply.int_at("pairs.size"), at => {
-    pair = "pairs.{at}"
-    (main_id, backup_id) = (reply.int_at("{pair}.main.id"), reply.int_at("{pair}.backup.id"))
-    expect expected.has_room(main_id, backup_id, calls, backup_calls)
-    expect reply.json_at("{pair}.is_separate") == "{expected.is_separate(main_id, backup_id)}"
-    score = (
-      reply.int_at("{pair}.risks.unrecorded.size"),
-      reply.int_at("{pair}.risks.shared.size"),
-      reply.int_at("{pair}.monthly_cents"),
-    )
-    expect score == expected.score(main_id, backup_id)
-    score
-  })
-
-  expect scores == expected.quote(calls, backup_calls)
+fn Run.compare_terms(edit self) {
+  at = @rng.below(@expected.lines.size)
+  id = @expected.lines[at].id
+  (capacity, cents) = (max(1, @expected.committed(id) + @between(-2, 6)), @between(0, 3))
+  terms = json.object().put("capacity", capacity).put("monthly_cents", cents).finish()
+  reply = admin().patch("/circuits/{id}", terms)
+  if capacity < @expected.committed(id) {
+    expect reply.text_at("code") == "below_committed"
+    @reached.add("below_committed")
+  } else {
+    expect reply.int_at("committed") == @expected.committed(id)
+    @expected.lines[at].capacity = capacity
+    @expected.lines[at].cents = cents
+  }
 }
 
-test "orders, reroutes and quotes agree with a plain model" {
+// A line that's withdrawn is replaced, so that the address doesn't run out.
+fn Run.compare_withdrawal(edit self) {
+  line = @any_line()
+  reply = admin().delete("/circuits/{line.id}")
+  if @expected.deals.any(deal => deal.uses_line(line.id)) {
+    expect reply.text_at("code") == "circuit_in_use"
+    @reached.add("circuit_in_use")
+  } else {
+    expect reply.status() == 204
+    @reached.add("withdrawn")
+    @expected.lines.retain(other => other.id != line.id)
+    @add_line(line.address, "AFTER-{line.id}")
+  }
+}
+
+// The customer accepts all of the pair's risks, all but one, or none.
+fn Run.compare_order(edit self, main_id: Int, backup_id: Int, calls: Int, backup_calls: Int) {
+  var accepted = @expected.dangers(main_id, backup_id)
+  match @rng.below(5) {
+    0 => _ = accepted.shared.pop()
+    1 => _ = accepted.unrecorded.pop()
+    2 => accepted = Dangers { shared: [], unrecorded: [] }
+    else => {}
+  }
+
+  deal = Deal { id: 0, customer_id: @between(1, 2), main_id, backup_id, calls, backup_calls }
+  risks = json.encode(accepted)
+  reply = post_order(admin(), (main_id, backup_id), (calls, backup_calls), risks, deal.customer_id)
+  if @expected.refusal(deal, accepted) is some(code) {
+    expect reply.text_at("code") == code
+    expect reply.status() == if code is "same_circuit" | "different_addresses" { 422 } else { 409 }
+    @reached.add(code)
+  } else {
+    @expected.deals.push(Deal { ..deal, id: reply.int_at("id") })
+    @expected.note_separate_deals()
+    expect json.decode<Listing>(reply.body) == @expected.listings().last()
+  }
+}
+
+fn Run.compare_cancel(edit self) {
+  if @expected.deals.is_empty() { return }
+  canceled = @expected.deals.remove(@rng.below(@expected.deals.size))
+  expect admin().delete("/orders/{canceled.id}").status() == 204
+}
+
+fn Run.compare_lists(edit self) {
+  all = @expected.listings()
+  expect decoded<List<Listing>>(admin().get("/orders"), "items") == all
+  expect decoded<List<Listing>>(admin().get("/orders?standing=lost"), "items")
+    == all.filter(order => order.standing == "lost")
+
+  (customer, line) = (@between(1, 2), @any_line().id)
+  filtered = admin().get("/orders?customer_id={customer}&circuit_id={line}")
+  expect decoded<List<Listing>>(filtered, "items") == all.filter(
+    order => order.deal.value.customer_id == customer and order.deal.value.uses_line(line)
+  )
+}
+
+data Described is Json { code: Text }
+
+// Returns the pairs that were offered. Half of the quotes have the default limit.
+fn Run.compare_quote(edit self, calls: Int, backup_calls: Int) -> List<Proposal> {
+  address = @any_line().address
+  limit = if @rng.below(2) == 0 { 10 } else { @between(1, 3) }
+  url = "/addresses/{address}/pairs?calls={calls}&backup_calls={backup_calls}"
+  reply = admin().get(if limit == 10 { url } else { "{url}&limit={limit}" })
+
+  all = @expected.quote(address, calls, backup_calls)
+  pairs = decoded<List<Proposal>>(reply, "pairs")
+  expect pairs == all.first_items(limit)
+  expect decoded<List<Described>>(reply, "shared_facilities").map(facility => facility.code)
+    == Set.of(pairs.flat_map(pair => pair.risks.shared)).keys().sorted()
+
+  if all.size > limit {
+    @reached.add(if all[0].is_separate { "separate pairs cut" } else { "closest pairs cut" })
+    if limit == 10 { @reached.add("default limit") }
+    if all[limit - 1].score() == all[limit].score() { @reached.add("tie at the limit") }
+  }
+
+  if pairs.any(pair => pair.main.free_calls < pair.backup.free_calls) { @reached.add("small main") }
+  if pairs.any(pair => pair.main.free_calls == pair.backup.free_calls) {
+    @reached.add("equal room")
+  }
+
+  pairs
+}
+
+fn Run.step(edit self) {
+  (calls, backup_calls) = (@between(1, 5), @between(1, 5))
+  pairs = @compare_quote(calls, backup_calls)
+  match @rng.below(12) {
+    0..=2 => @compare_reroute()
+    3 => @compare_terms()
+    4 => @compare_withdrawal()
+    5..=6 => @compare_cancel()
+    7..=8 if pairs.last() is some(pair) =>
+      @compare_order(pair.main.id, pair.backup.id, calls, backup_calls)
+    else => @compare_order(@any_line().id, @any_line().id, calls, backup_calls)
+  }
+
+  @compare_lists()
+}
+
+test "quotes, orders and changes to the network agree with a plain model" {
   set_time_limit(5m)
   with_server(() => {
-    var rng = random.new(each(1, 2, 3)), expected = Model {}
-    address = set_up_site()
-    expect post_customer(admin(), "Acme").int_at("id") == 1
-    for id in 1..=model_circuits {
-      var line = Line {
-        id,
-        codes: [],
-        is_full: false,
-        capacity: 4 + rng.below(12),
-        cents: rng.below(4),
-      }
-
-      path = draw_path(edit rng, edit line)
-      expect add_circuit(address, "C{id}", path, line.capacity, line.cents) == id
-      expected.lines.push(line)
+    var run = Run { rng: random.new(each(1, 2, 3)) }
+    (large, small) = (set_up_site(), add_address("2 Mill Lane"))
+    for number in 4..=12 {
+      expect register(admin(), "D{number}", "duct").status() == 201
     }
 
-    for _ in 0..150 {
-      match rng.below(8) {
-        0..=2 => compare_reroute(edit rng, edit expected)
-        3 if not expected.deals.is_empty() => {
-          canceled = expected.deals.remove(rng.below(expected.deals.size))
-          expect admin().delete("/orders/{canceled.id}").status() == 204
-        }
-        else => compare_order(edit rng, edit expected)
-      }
-
-      expected.note_separate_deals()
-      expect lost_orders() == expected.lost()
-      compare_quote(edit rng, expected, address)
+    for name in ["Acme", "Bolt"] { expect post_customer(admin(), name).status() == 201 }
+    for n in 0..10 {
+      run.add_line(if n % 3 == 1 { small } else { large }, "C{n}")
     }
+
+    for _ in 0..300 { run.step() }
+
+    cases = [
+      "lost_separation", "still_lost", "gained_separation",
+      "below_committed", "circuit_in_use", "withdrawn",
+      "same_circuit", "different_addresses", "main_is_full", "backup_is_full", "not_separate",
+      "separate pairs cut", "closest pairs cut", "default limit", "tie at the limit",
+      "small main", "equal room",
+    ]
+    expect cases.filter(case => not run.reached.has(case)) == []
   })
 }
 

@@ -1,64 +1,135 @@
-// A slow, plain version of the service at one address. It shares no code with the real one.
+// A slow, plain version of the service. It shares no code with the real one.
+import format
+import json { Json }
 
-// `codes` has an entrance, a duct and an exchange.
-pub data Line { id: Int, codes: List<Text>, is_full: Bool, capacity: Int, cents: Int }
+// ## What's recorded
 
-pub data Deal {
+pub data Line { id: Int, address: Int, codes: List<Text>, is_full: Bool, capacity: Int, cents: Int }
+
+pub data Deal is Json {
   id: Int,
-  main: Int,
-  backup: Int,
+  customer_id: Int,
+  main_id: Int,
+  backup_id: Int,
   calls: Int,
   backup_calls: Int,
-  was_ever_separate: Bool = false,
 }
 
-// A line's id is its position plus one.
-pub data Model { lines: List<Line> = [], deals: List<Deal> = [] }
+pub fn Deal.uses_line(self, id: Int) -> Bool { @main_id == id or @backup_id == id }
+
+pub data Model {
+  lines: List<Line> = [],
+  deals: List<Deal> = [],
+  once_separate: Set<Int> = Set(),  // The ids of the deals that have ever been separate.
+}
+
+pub fn Model.line(self, id: Int) -> Line {
+  @lines.first_where(line => line.id == id) else panic("the test only names its own lines")
+}
+
+// ## Pairs
+
+pub data Dangers is Json { shared: List<Text>, unrecorded: List<Int> }
+
+pub fn Model.dangers(self, main: Int, backup: Int) -> Dangers {
+  Dangers {
+    shared: @line(main).codes.filter(code => @line(backup).codes.has(code)),
+    unrecorded: Set.of([main, backup]).keys().filter(id => not @line(id).is_full),
+  }
+}
+
+pub fn Model.is_separate(self, main: Int, backup: Int) -> Bool {
+  @dangers(main, backup) == Dangers { shared: [], unrecorded: [] }
+}
 
 pub fn Model.committed(self, id: Int) -> Int {
-  @deals.filter(deal => deal.main == id).sum(deal => deal.calls)
-    + @deals.filter(deal => deal.backup == id).sum(deal => deal.backup_calls)
+  @deals.filter(deal => deal.main_id == id).sum(deal => deal.calls)
+    + @deals.filter(deal => deal.backup_id == id).sum(deal => deal.backup_calls)
 }
 
-pub fn Model.has_room(self, main: Int, backup: Int, calls: Int, backup_calls: Int) -> Bool {
-  main != backup
-    and @committed(main) + calls <= @lines[main - 1].capacity
-    and @committed(backup) + backup_calls <= @lines[backup - 1].capacity
+fn Model.free(self, id: Int) -> Int { @line(id).capacity - @committed(id) }
+
+// ## Quotes
+
+pub data Side is Json { id: Int, free_calls: Int, monthly_cents: Int }
+
+pub data Proposal is Json {
+  main: Side,
+  backup: Side,
+  monthly_cents: Int,
+  is_separate: Bool,
+  risks: Dangers,
 }
 
-// The numbers of paths with gaps and of shared facilities, and the price.
-pub fn Model.score(self, main: Int, backup: Int) -> (Int, Int, Int) {
-  (one, other) = (@lines[main - 1], @lines[backup - 1])
-  gaps = [one.is_full, other.is_full].count(is_full => not is_full)
-  (gaps, one.codes.count(code => other.codes.has(code)), one.cents + other.cents)
+pub fn Proposal.score(self) -> (Int, Int, Int) {
+  (@risks.unrecorded.size, @risks.shared.size, @monthly_cents)
 }
 
-pub fn Model.is_separate(self, main: Int, backup: Int) -> Bool { @score(main, backup) is (0, 0, _) }
+fn Model.side(self, id: Int) -> Side {
+  Side { id, free_calls: @free(id), monthly_cents: @line(id).cents }
+}
 
-// The scores of the pairs that a quote should have, in order.
-pub fn Model.quote(self, calls: Int, backup_calls: Int) -> List<(Int, Int, Int)> {
-  var scores = List<(Int, Int, Int)>()
-  for one in 1..=@lines.size {
-    for other in 1..one {
-      if @has_room(one, other, calls, backup_calls) or @has_room(other, one, calls, backup_calls) {
-        scores.push(@score(one, other))
-      }
+// The pairs that a quote with no limit would have, in order.
+pub fn Model.quote(self, address: Int, calls: Int, backup_calls: Int) -> List<Proposal> {
+  ids = @lines.filter(line => line.address == address).map(line => line.id)
+  var all = List<Proposal>()
+  for one in ids {
+    for other in ids.filter(id => id > one) {
+      (main, backup) = [(one, other), (other, one)]
+          .filter(((first, second)) => @free(first) >= calls and @free(second) >= backup_calls)
+          .min_by(((first, _)) => (-@free(first), first))
+        else continue
+      all.push(Proposal {
+        main: @side(main),
+        backup: @side(backup),
+        monthly_cents: @line(main).cents + @line(backup).cents,
+        is_separate: @is_separate(main, backup),
+        risks: @dangers(main, backup),
+      })
     }
   }
 
-  separate = scores.filter(score => score is (0, 0, _))
-  if separate.is_empty() { scores.sorted() } else { separate.sorted() }
+  all.sort_by(pair => {
+    (pair.score(), max(pair.main.id, pair.backup.id), min(pair.main.id, pair.backup.id))
+  })
+
+  separate = all.filter(pair => pair.is_separate)
+  if separate.is_empty() { all } else { separate }
 }
 
-// Call this after each change.
+// ## Orders
+
+// Returns the code of the error that the deal should get, if any.
+pub fn Model.refusal(self, deal: Deal, accepted: Dangers) -> Text? {
+  if deal.main_id == deal.backup_id { return "same_circuit" }
+  if @line(deal.main_id).address != @line(deal.backup_id).address { return "different_addresses" }
+  if @free(deal.main_id) < deal.calls { return "main_is_full" }
+  if @free(deal.backup_id) < deal.backup_calls { return "backup_is_full" }
+
+  dangers = @dangers(deal.main_id, deal.backup_id)
+  if dangers.shared.any(code => not accepted.shared.has(code)) { return "not_separate" }
+  if dangers.unrecorded.any(id => not accepted.unrecorded.has(id)) { return "not_separate" }
+  none
+}
+
+// Call this after each sale or reroute.
 pub fn Model.note_separate_deals(edit self) {
-  for at in 0..@deals.size {
-    if @is_separate(@deals[at].main, @deals[at].backup) { @deals[at].was_ever_separate = true }
-  }
+  separate = @deals.filter(deal => @is_separate(deal.main_id, deal.backup_id))
+  @once_separate.extend(separate.map(deal => deal.id))
 }
 
-pub fn Model.lost(self) -> List<Int> {
-  @deals
-    .filter(deal => deal.was_ever_separate and not @is_separate(deal.main, deal.backup))
-    .map(deal => deal.id)
+pub data Listing is Json { deal: format.Flat<Deal>, standing: Text, risks: Dangers }
+
+pub fn Model.listings(self) -> List<Listing> {
+  @deals.map(deal => Listing {
+    deal: format.Flat(deal),
+    standing: if @is_separate(deal.main_id, deal.backup_id) {
+      "separate"
+    } else if @once_separate.has(deal.id) {
+      "lost"
+    } else {
+      "never_separate"
+    },
+    risks: @dangers(deal.main_id, deal.backup_id),
+  })
 }
