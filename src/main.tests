@@ -366,6 +366,36 @@ test "when an order races a cut in capacity, only one of them goes through" {
   })
 }
 
+test "when an order races a withdrawal, only one of them goes through" {
+  with_server(() => {
+    Site { a, b, .. } = set_up_pair()
+    statuses = simulate(only: [], () => tasks.map_index(2, i => {
+      if i == 0 {
+        post_order(admin(), (a, b)).status()
+      } else {
+        admin().delete("/circuits/{b}").status()
+      }
+    }))
+
+    expect statuses == [201, 409] or statuses == [404, 204]
+    expect committed(a) == if statuses[0] == 201 { 10 } else { 0 }
+  })
+}
+
+test "a new price that races a cut in capacity doesn't undo it" {
+  with_server(() => {
+    Site { a, .. } = set_up_pair()
+    changes = [`{"capacity":10}`, `{"monthly_cents":7}`]
+    statuses = simulate(only: [], () => tasks.map_index(2, i => {
+      admin().patch("/circuits/{a}", changes[i]).status()
+    }))
+
+    circuit = admin().get("/circuits/{a}")
+    expect statuses == [200, 200]
+    expect (circuit.int_at("capacity"), circuit.int_at("monthly_cents")) == (10, 7)
+  })
+}
+
 // ## Reroutes
 
 fn reroute(circuit: Int, path: Str) -> Reply {
@@ -459,6 +489,22 @@ test "an order that races a reroute is either refused or listed" {
   })
 }
 
+test "a repair that races a new fault leaves the customer listed" {
+  with_server(() => {
+    Site { a, b, .. } = set_up_pair()
+    order = post_order(admin(), (a, b)).int_at("id")
+    expect order_ids(reroute(b, "E2 D1 X2"), "lost_separation") == [order]
+    replies = simulate(only: [], () => tasks.map_index(2, i => {
+      if i == 0 { reroute(b, "E2 D2 X2") } else { reroute(a, "E1 D1 X2") }
+    }))
+
+    // If the repair came first, the fault is a new loss. Otherwise nothing was ever repaired.
+    expect order_ids(replies[0], "gained_separation") == order_ids(replies[1], "lost_separation")
+    expect order_ids(replies[1], "lost_separation") + order_ids(replies[1], "still_lost") == [order]
+    expect lost_orders() == [order]
+  })
+}
+
 test "a retried reroute gets its list, even if a reply is lost" {
   with_server(() => {
     Site { a, b, .. } = set_up_pair()
@@ -467,6 +513,19 @@ test "a retried reroute gets its list, even if a reply is lost" {
     (url, path) = ("/circuits/{b}/path", path_json("E2 D1 X2"))
     _ = simulate(only: [:lost_reply], () => client.put(url, path))
     expect order_ids(client.put(url, path), "lost_separation") == [order]
+  })
+}
+
+test "a retry whose first reply can't be sent again says so, and the list still has the rest" {
+  with_server(() => {
+    Site { a, b, .. } = set_up_pair()
+    orders = List.filled_by(2, _ => post_order(admin(), (a, b)).int_at("id"))
+    client = admin().with_header("idempotency-key", "k")
+    (url, path) = ("/circuits/{b}/path", path_json("E2 D1 X2"))
+    expect order_ids(client.put(url, path), "lost_separation") == orders
+    expect admin().delete("/orders/{orders[0]}").status() == 204
+    expect client.put(url, path).text_at("code") == "already_done"
+    expect lost_orders() == [orders[1]]
   })
 }
 
