@@ -529,6 +529,34 @@ test "a retry whose first reply can't be sent again says so, and the list still 
   })
 }
 
+// ## Limits
+
+// test/largest.py has the limits on how many there may be of something.
+test "each value is taken at its limit, and refused just past it" {
+  with_server(() => {
+    address = add_address("1 High Street")
+    for (over, status) in [(0, 201), (1, 400)] {
+      expect register(admin(), "D".repeat(64 + over), "duct").status() == status
+      described = json.object()
+        .put("code", "D{over}")
+        .put("kind", "duct")
+        .put("description", "é".repeat(500 + over))
+      expect admin().post("/facilities", described.finish()).status() == status
+      expect post_address("é".repeat(200 + over)).status() == status
+      expect post_customer(admin(), "é".repeat(200 + over)).status() == status
+      expect post_circuit(address, "A{over}", "?", 1_000_000 + over, 0).status() == status
+      expect post_circuit(address, "B{over}", "?", 1, 1_000_000_000_000 + over).status() == status
+    }
+
+    url = "/addresses/{address}/pairs?calls=1000000&backup_calls=1"
+    expect admin().get("{url}&limit=100").int_at("pairs.0.monthly_cents") == 1_000_000_000_000
+    expect admin().get("{url}&limit=101").status() == 400
+    expect admin().get("{url}&limit=0").status() == 400
+    expect post_order(admin(), (1, 2), (1, 0), `{"unrecorded":[1,2]}`).status() == 400
+    expect post_order(admin(), (1, 2), (1_000_000, 1), `{"unrecorded":[1,2]}`).status() == 201
+  })
+}
+
 // ## Long lists
 
 // Follows `next` to the end of a list, and returns one field of each item. `url` ends in ? or &.

@@ -43,6 +43,9 @@ with running() as server:
     sold = [server.ok("POST", "/orders", new_order)["id"] for _ in range(ORDERS - 1)]
     sold.append(timed("POST", "/orders", new_order)["id"])
     assert server.call("POST", "/orders", new_order)[1]["code"] == "too_many_orders"
+    # The backup is separate from every other circuit, and is at its limit in either place.
+    for pair in [(ids[2], backup), (backup, ids[2])]:
+        assert server.call("POST", "/orders", order(customer, *pair, calls=1))[1]["code"] == "too_many_orders"
     assert timed("PATCH", f"/circuits/{main}", {"capacity": ORDERS})["committed"] == ORDERS
 
     lost = timed("PUT", f"/circuits/{backup}/path", full_path(north))["lost_separation"]
