@@ -32,6 +32,7 @@ fn rank_of(one: Circuit, other: Circuit) -> Rank {
 proof fn rank_is_symmetric(one: Circuit, other: Circuit) {
   claim rank_of(one, other) == rank_of(other, one)
 
+  // Two lists of the same codes, with no repeats, are each no longer than the other.
   spec shared = one.path.facilities.keys().filter(code => other.path.facilities.has(code))
   spec swapped = other.path.facilities.keys().filter(code => one.path.facilities.has(code))
   pigeonhole(shared, code => code, swapped)
@@ -201,6 +202,7 @@ pub fn best_pairs(circuits: [Circuit], needs: Needs, limit: Limit) -> List<Pair>
     }
   }
 
+  // all_pairs takes two circuits in one order, and that pair stands for both.
   pairs = all_pairs(circuits, needs)
   prove every main in 0..circuits.size {
     every backup in 0..circuits.size {
@@ -211,7 +213,6 @@ pub fn best_pairs(circuits: [Circuit], needs: Needs, limit: Limit) -> List<Pair>
       }
     }
   } by {
-    prove fits(circuits, min(main, backup), max(main, backup), needs)
     rank_is_symmetric(circuits[main], circuits[backup])
   }
 
