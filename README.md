@@ -61,18 +61,29 @@ Every route but `GET /healthz` needs a bearer token. The roles are `sales`, `pla
 | `GET /accounts`, `POST /accounts` | admin | A new one has `name` and `role` |
 | `POST` or `DELETE /accounts/:id/token` | admin | Replaces or revokes the account's token |
 
-A pair's `risks` are the codes of its `shared` facilities, and the ids of its circuits whose paths are `unrecorded`. A list has up to 100 `items`, and a `next` to pass as `after` if there are more. An error has `error`, and often a `code`. To retry a write safely, send it with an `Idempotency-Key` header.
+A pair's `risks` are the codes of its `shared` facilities, and the ids of its circuits whose paths are `unrecorded`. A list has up to 100 `items`, and a `next` to pass as `after` if there are more. An error has `error`, and often a `code`. To retry a write safely, send it with an `Idempotency-Key` header. A retry gets 409 `already_done` if the first reply was over 1 MiB, or named an order that's since been canceled. After a reroute, `GET /orders?standing=lost` still has everyone whom it hurt.
 
 ## What's proved, and what's tested
-**Proved,** for any circuits and orders that these decisions are given:
-- A quote calls a pair separate exactly when both paths are marked fully recorded and share no listed facility. Otherwise it names every shared one.
-- The search only picks two different circuits that each have room for their own share of the calls.
-- If such a pair is separate, the search picks only separate ones, cheapest first. Otherwise it picks the closest first. It leaves out no better pair, and only stops short of the limit when there are no more of that sort.
-- The check on a new order passes only two circuits at one address that have room, with every shared point and unrecorded path accepted. It always passes such circuits if they're separate.
-- Of the orders found on a rerouted circuit, `lost_separation` has exactly those that were separate and now have a risk.
+**Proved,** for any circuits and orders that were loaded. The numbers are those of the rules in NOTES.md.
+- A quote calls a pair separate exactly when both paths are marked fully recorded and share no listed facility. Otherwise it names every shared facility and unrecorded path, and no other (1).
+- Each pair in a quote is two different circuits, with room for the calls and the backup calls that were asked for. It shows their own prices, and no committed call as free (2, 3).
+- If such a pair is separate, the quote has only separate ones, cheapest first. Otherwise it has the closest first. It lists two circuits once, leaves out no better pair, and only stops short of its limit when there are no more of that sort (4).
+- The search breaks ties and picks the main circuit as NOTES.md says, if it's given the oldest circuit first. That the reply keeps those two choices is only tested.
+- The check on a new order passes only two circuits at one address that have room, with every shared point and unrecorded path accepted. It always passes such circuits if they're separate, or if their risks are accepted as quoted. No order is saved until the request's own circuits, calls and accepted risks have passed it (2, 3, 5).
+- Of the orders found on a rerouted circuit, the reply's `lost_separation` has just those that were separate and now have a risk. `still_lost` has just those that were lost and still have one, and `gained_separation` just those that weren't separate and now have none (6).
+- A planner's or a salesperson's route lets in exactly that role and the admin's, given the role that sign-in found (7).
 
-**Checked by the database at every commit,** whichever program writes: committed calls never exceed a circuit's capacity, an order has two different circuits at one address, and it stands as `separate` exactly when its paths are.
+The proofs stop at SQL and at JSON. They don't say which rows a statement reads or writes, or how a reply is written out. Nor do they say that a request succeeds, since it could run out of time or lose the database.
 
-**Only tested:** loading the right rows, adding up committed calls, finding a circuit's orders, and what the routes save and send. Those are compared with a plain model, and tried with races, lost replies and two real servers. `still_lost`, `gained_separation`, sign-in, each route's role, and the checks that a path's facilities are registered and of every kind have example tests.
+**Checked by the compiler:** a table can only be written with a caller in the right role. Only placing and canceling can write orders as a salesperson, and only a reroute's saving of standings can as a planner (5, 7).
+
+**Checked by the database at every commit,** whichever program writes:
+- Committed calls never exceed a circuit's capacity, and an order has two different circuits at one address (2, 3).
+- A path that's written names only registered facilities, and has a duct, an entrance and an exchange if it's marked fully recorded. Paths that were stored before this check was added aren't read again (1).
+- An order stands as `separate` exactly when its paths are. It can only become `lost` from `separate`, and only leave `lost` for `separate`. It can't become `never_separate` after its sale (1, 6).
+
+The database doesn't know which risks a customer accepted, or anyone's role.
+
+**Only tested:** loading the right rows, adding up committed calls, finding a circuit's orders, describing shared facilities, and what the routes save and send. Those are compared with a plain model, on a network of two addresses whose circuits are rerouted, repriced, resized and withdrawn. They're also tried with races, lost replies and two real servers. Paging through each list, the limits, sign-in, which role each route asks for, and the refusal of a bad path have example tests.
 
 Nothing can check that the records match what's in the ground, or that one duct wasn't registered under two codes.
