@@ -7,7 +7,7 @@ import tasks
 import server/access_test { Customer }
 import server/db { Schema }
 import server/request_search
-import server/scenarios { Reply, TestClient, anonymous, as_user, kill, start }
+import server/scenarios { Reply, TestClient, anonymous, as_user, kill, start, wait }
 import server/test_db
 import ./model { Dangers, Deal, Line, Listing, Model, Proposal }
 
@@ -52,6 +52,32 @@ test "an admin finds a leaver's account, and revokes its token" {
     expect sam.get("/facilities").status() == 200
     expect admin().delete("/accounts/2/token").status() == 204
     expect sam.get("/facilities").status() == 401
+  })
+}
+
+// The client takes a second to send its request, and `interruption` comes halfway through that.
+fn send_across(client: TestClient, method: Str, path: Str, interruption: fn() -> Reply) -> Reply {
+  replies = tasks.map_index(2, i => {
+    if i == 0 {
+      return client.with_slow_body(1s).call(method, path, `{        }`)
+    }
+
+    wait(500ms)
+    interruption()
+  })
+
+  expect replies[1].status() is 201 | 204
+  replies[0]
+}
+
+test "an admin whose token is revoked can't get a new one by a request that's on its way" {
+  with_server(() => {
+    eve = hire("eve", :admin)
+    renewal =
+      send_across(eve, "POST", "/accounts/2/token", () => { admin().delete("/accounts/2/token") })
+
+    expect renewal.status() == 401
+    expect test_db.rows("select id from account where token_hash is not null").is_empty()
   })
 }
 
