@@ -7,7 +7,9 @@ import tasks
 import server/access_test { Customer }
 import server/db { Schema }
 import server/request_search
-import server/scenarios { Reply, TestClient, anonymous, as_user, kill, start, wait }
+import server/scenarios {
+  Reply, TestClient, anonymous, as_user, fill_in_path, kill, served_routes, start, wait,
+}
 import server/test_db
 import ./model { Dangers, Deal, Line, Listing, Model, Proposal }
 
@@ -1002,6 +1004,28 @@ fn set_up_team(name: Str) -> Customer {
 test "each route refuses the wrong role" {
   set_time_limit(5m)
   access_test.run(with_server, set_up_team, [:shared("/*")])
+}
+
+test "no route saves for a token that was revoked or replaced while the request was on its way" {
+  with_server(() => {
+    ending = each("DELETE", "POST")
+    Site { a, b, .. } = set_up_pair()
+    expect post_order(admin(), (a, b)).status() == 201
+    _ = hire("eve", :admin)
+
+    writes = served_routes().filter(((method, _)) => method != "GET")
+    expect writes.size >= 12
+    let_in = writes.filter(((method, pattern)) => {
+      eve = with_token("eve", admin().post("/accounts/2/token", "").text_at("token"))
+      reply = send_across(eve, method, fill_in_path(pattern, ["1"])[0], () => {
+        admin().call(ending, "/accounts/2/token", "")
+      })
+
+      reply.status() != 401
+    })
+
+    expect let_in == []
+  })
 }
 
 // Each seed sends tens of thousands of statements to Postgres, so there are only two.
