@@ -15,6 +15,7 @@
 5. Nobody is sold a shared point or an unrecorded path that they didn't accept.
 6. A reroute lists every customer who lost their separation by it, and they stay listed until it's restored or their order is canceled.
 7. Only planners change the network's records, and only salespeople change customers and orders. An admin may do both.
+8. A token that's been revoked or replaced can't start a change, even by a request that was already on its way.
 
 ## Other rules
 - Everyone who signs in may read the whole network, and every customer and order.

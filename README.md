@@ -71,7 +71,7 @@ A pair's `risks` are the codes of its `shared` facilities, and the ids of its ci
 - The search breaks ties and picks the main circuit as NOTES.md says, if it's given the oldest circuit first. That the reply keeps those two choices is only tested.
 - The check on a new order passes only two circuits at one address that have room, with every shared point and unrecorded path accepted. It always passes such circuits if they're separate, or if their risks are accepted as quoted. No order is saved until the request's own circuits, calls and accepted risks have passed it (2, 3, 5).
 - Of the orders found on a rerouted circuit, the reply's `lost_separation` has just those that were separate and now have a risk. `still_lost` has just those that were lost and still have one, and `gained_separation` just those that weren't separate and now have none (6).
-- A planner's or a salesperson's route lets in exactly that role and the admin's, given the role that sign-in found (7).
+- A planner's or a salesperson's route lets in only that role and the admin's, given the role that sign-in found. It turns those away only if a second lookup of their token fails, and neither it nor an admin's route lets anyone in without that lookup (7, 8).
 
 The proofs stop at SQL and at JSON. They don't say which rows a statement reads or writes, or how a reply is written out. Nor do they say that a request succeeds, since it could run out of time or lose the database.
 
@@ -84,6 +84,6 @@ The proofs stop at SQL and at JSON. They don't say which rows a statement reads 
 
 The database doesn't know which risks a customer accepted, or anyone's role.
 
-**Only tested:** loading the right rows, adding up committed calls, finding a circuit's orders, describing shared facilities, and what the routes save and send. Those are compared with a plain model, on a network of two addresses whose circuits are rerouted, repriced, resized and withdrawn. They're also tried with races, lost replies and two real servers. Paging through each list, the limits, sign-in, which role each route asks for, and the refusal of a bad path have example tests.
+**Only tested:** loading the right rows, adding up committed calls, finding a circuit's orders, describing shared facilities, and what the routes save and send. Those are compared with a plain model, on a network of two addresses whose circuits are rerouted, repriced, resized and withdrawn. They're also tried with races, lost replies and two real servers. Paging through each list, the limits, sign-in, the lookup that refuses a revoked token, which role each route asks for, and the refusal of a bad path have example tests.
 
 Nothing can check that the records match what's in the ground, or that one duct wasn't registered under two codes.

@@ -1,16 +1,17 @@
 // Who is calling, and which tables they may change. Everyone who signs in works for the provider
 // and may read the network and the orders. A table can only be written through a function here,
-// which takes a caller in the right role.
+// which takes a caller in the right role whose token still works.
 
 import error
 import json { Json }
 import keys
 import sql { Row }
 import server/auth
+import server/db { Tx }
 import server/http { SignedIn, Staff }
 import server/row_ids
 import server/tables
-import server/verbs { NoDatabase }
+import server/verbs
 
 // ## Callers
 
@@ -19,29 +20,51 @@ pub type Role = sales | planner | admin
 pub Role is Json
 pub Role is Row
 
+// An account, and the token that it signed in with. There's no hash for ADMIN_TOKEN.
+pub type User { id: Int, token_hash: [u8; 32]? }
+
 // The first migration adds this account, which is an admin.
-const admin_id: Str = "1"
+const admin_id = 1
 
 data TokenOwner is Row { id: Int, role: Role }
 
 // The admin's token is a setting. Every other is stored, as its hash.
-pub fn sign_in(request: http.SignInRequest, admin_token: keys.Key) -> auth.SignIn<Text> {
+pub fn sign_in(request: http.SignInRequest, admin_token: keys.Key) -> auth.SignIn<User> {
   proof = auth.verify_key("ADMIN_TOKEN", request.bearer(), admin_token) catch e {
     return auth.key_unavailable(e)
   }
 
   if proof is not none {
-    return auth.by_proof_lookup(proof, _ => :found(copy admin_id, Int(Role.admin)))
+    admin = User { id: admin_id, token_hash: none }
+    return auth.by_proof_lookup_with_id(proof, _ => :found(admin, Int(Role.admin)), account_id)
   }
 
-  auth.by_hash(request.bearer(), hash => {
-    owner = Accounts.whole().find_by_token<TokenOwner>("token_hash", hash) else return :unknown
-    :found("{owner.id}", Int(owner.role))
-  })
+  auth.by_hash_with_id(request.bearer(), find_user, account_id)
 }
 
-fn require_role(caller: SignedIn<Text>, role: Role) {
-  claim succeeds == (caller.role == Int(role) or caller.role == Int(Role.admin))
+fn find_user(take hash: [u8; 32]) -> auth.LookupResult<User> {
+  owner = Accounts.whole().find_by_token<TokenOwner>("token_hash", hash) else return :unknown
+  :found(User { id: owner.id, token_hash: hash }, Int(owner.role))
+}
+
+fn account_id(user: User) -> Text { "{user.id}" }
+
+// A client can hold a request back after it has signed in. So its token is looked up again in the
+// transaction, which then counts as coming before any revocation.
+fn require_live_token(caller: SignedIn<User>, edit tx: Tx) {
+  hash = caller.id.token_hash else return
+  own = Accounts.readable(caller.owner())
+  if tx.one<Int>("select id from {own} where token_hash = {hash}") is none {
+    fail error.new(401, "that token has been revoked", code: "token_revoked")
+  }
+}
+
+spec fn may_act_as(caller: SignedIn<User>, role: Role) -> Bool {
+  caller.role == Int(role) or caller.role == Int(Role.admin)
+}
+
+fn require_role(caller: SignedIn<User>, role: Role) {
+  claim succeeds == may_act_as(caller, role)
 
   if caller.role != Int(role) and caller.role != Int(Role.admin) {
     fail error.forbidden("that needs the {role} role")
@@ -51,13 +74,15 @@ fn require_role(caller: SignedIn<Text>, role: Role) {
 // A planner or an admin.
 pub check Planner {}
 
-pub Planner is verbs.Caller<Text> {
+pub Planner is verbs.Caller<User> {
   checks = ["not sales"]
 
-  fn admit(take by: SignedIn<Text>, _given: (), edit _tx: NoDatabase) -> Planner {
-    claim succeeds == (by.role == Int(Role.planner) or by.role == Int(Role.admin))
+  fn admit(take by: SignedIn<User>, _given: (), edit tx: Tx) -> Planner {
+    claim if succeeds { may_act_as(by, :planner) and require_live_token returned _ }
+    claim if fails { not may_act_as(by, :planner) or require_live_token failed _ }
 
     require_role(by, :planner)
+    require_live_token(by, edit tx)
     Planner {}
   }
 }
@@ -65,14 +90,30 @@ pub Planner is verbs.Caller<Text> {
 // A salesperson or an admin.
 pub check Salesperson {}
 
-pub Salesperson is verbs.Caller<Text> {
+pub Salesperson is verbs.Caller<User> {
   checks = ["not planner"]
 
-  fn admit(take by: SignedIn<Text>, _given: (), edit _tx: NoDatabase) -> Salesperson {
-    claim succeeds == (by.role == Int(Role.sales) or by.role == Int(Role.admin))
+  fn admit(take by: SignedIn<User>, _given: (), edit tx: Tx) -> Salesperson {
+    claim if succeeds { may_act_as(by, :sales) and require_live_token returned _ }
+    claim if fails { not may_act_as(by, :sales) or require_live_token failed _ }
 
     require_role(by, :sales)
+    require_live_token(by, edit tx)
     Salesperson {}
+  }
+}
+
+// An admin. The library has checked the role.
+pub check Admin { staff: Staff<User> }
+
+pub Admin is verbs.Caller<User> {
+  checks = ["admin"]
+
+  fn admit(take by: Staff<User>, _given: (), edit tx: Tx) -> Admin {
+    claim succeeds == (require_live_token returned _)
+
+    require_live_token(http.caller_of_staff(by), edit tx)
+    Admin { staff: by }
   }
 }
 
@@ -85,8 +126,8 @@ Accounts is tables.OfMember {
   member_column = "id"
 }
 
-pub fn accounts_for_admin(admin: Staff<Text>) -> sql.Writable<Accounts, sql.Everyone> {
-  Accounts.whole().for_staff(admin)
+pub fn Admin.accounts(self) -> sql.Writable<Accounts, sql.Everyone> {
+  Accounts.whole().for_staff(@staff)
 }
 
 pub type Facilities {}

@@ -8,10 +8,10 @@ import server/http { Created, SignedIn }
 import server/owned
 import server/row_ids { Id }
 import server/verbs { Verbs }
-import ./access { Addresses, Planner }
+import ./access { Addresses, Planner, User }
 import ./labels { Label }
 
-pub fn add_routes(edit router: http.Router<Text>) {
+pub fn add_routes(edit router: http.Router<User>) {
   router.read("GET /addresses", list_addresses)
   router.query("GET /addresses/:id", show_address)
   router.change("POST /addresses", add_address)
@@ -26,7 +26,7 @@ pub fn find(edit tx: Tx, id: Int) -> Address {
   error.found(tx.find<Address>(access.addresses(), id))
 }
 
-fn list_addresses(_: SignedIn<Text>, filter: Filter, paging: owned.Wanted<100>) -> Page<Address> {
+fn list_addresses(_: SignedIn<User>, filter: Filter, paging: owned.Wanted<100>) -> Page<Address> {
   var rows = access.addresses()
   if filter.search is some(part) {
     rows = rows.where("strpos(label_key, {unicode.name_key(part)}) > 0")
@@ -35,7 +35,7 @@ fn list_addresses(_: SignedIn<Text>, filter: Filter, paging: owned.Wanted<100>) 
   db.page<Address>(rows, "id", paging.page())
 }
 
-fn show_address(_: SignedIn<Text>, edit tx: Tx, id: Int) -> Address { find(edit tx, id) }
+fn show_address(_: SignedIn<User>, edit tx: Tx, id: Int) -> Address { find(edit tx, id) }
 
 fn add_address(planner: Planner, edit tx: Tx, new: NewAddress) -> Created<Address> {
   added = tx.execute_one<Address>("""

@@ -7,12 +7,12 @@ import server/http { Created, SignedIn }
 import server/owned
 import server/row
 import server/verbs { Verbs }
-import ./access { Planner }
+import ./access { Planner, User }
 import ./addresses
 import ./facilities { Code }
 import ./network { Calls, Cents, Circuit, Path }
 
-pub fn add_routes(edit router: http.Router<Text>) {
+pub fn add_routes(edit router: http.Router<User>) {
   router.query("GET /addresses/:address_id/circuits", list_circuits)
   router.change("POST /addresses/:address_id/circuits", add_circuit)
   router.query("GET /circuits/:id", show_circuit)
@@ -47,7 +47,7 @@ pub fn at_address(edit tx: Tx, address_id: Int) -> List<Circuit> {
 }
 
 fn list_circuits(
-  _: SignedIn<Text>,
+  _: SignedIn<User>,
   edit tx: Tx,
   address_id: Int,
   paging: owned.Wanted<100>,
@@ -56,7 +56,7 @@ fn list_circuits(
   tx.page<Circuit>(rows().where("address_id = {address_id}"), "id", paging.page())
 }
 
-fn show_circuit(_: SignedIn<Text>, edit tx: Tx, id: Int) -> Circuit { find(edit tx, id) }
+fn show_circuit(_: SignedIn<User>, edit tx: Tx, id: Int) -> Circuit { find(edit tx, id) }
 
 // Neither field has a default, since a path is only fully recorded if a planner says so.
 pub data NewPath is Json { facilities: PathCodes, is_fully_recorded: Bool }

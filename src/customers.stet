@@ -8,10 +8,10 @@ import server/owned
 import server/row
 import server/row_ids { Id }
 import server/verbs { Verbs }
-import ./access { Customers, Salesperson }
+import ./access { Customers, Salesperson, User }
 import ./labels { Label }
 
-pub fn add_routes(edit router: http.Router<Text>) {
+pub fn add_routes(edit router: http.Router<User>) {
   router.read("GET /customers", list_customers)
   router.query("GET /customers/:id", show_customer)
   router.change("POST /customers", add_customer)
@@ -26,11 +26,11 @@ pub fn find(edit tx: Tx, id: Int) -> Customer {
   error.found(tx.find<Customer>(access.customers(), id))
 }
 
-fn list_customers(_: SignedIn<Text>, paging: owned.Wanted<100>) -> Page<Customer> {
+fn list_customers(_: SignedIn<User>, paging: owned.Wanted<100>) -> Page<Customer> {
   db.page<Customer>(access.customers(), "id", paging.page())
 }
 
-fn show_customer(_: SignedIn<Text>, edit tx: Tx, id: Int) -> Customer { find(edit tx, id) }
+fn show_customer(_: SignedIn<User>, edit tx: Tx, id: Int) -> Customer { find(edit tx, id) }
 
 fn add_customer(seller: Salesperson, edit tx: Tx, new: NewCustomer) -> Created<Customer> {
   Created(

@@ -8,9 +8,9 @@ import server/http { Created, SignedIn }
 import server/owned
 import server/row_ids { Id }
 import server/verbs { Verbs }
-import ./access { Facilities, Planner }
+import ./access { Facilities, Planner, User }
 
-pub fn add_routes(edit router: http.Router<Text>) {
+pub fn add_routes(edit router: http.Router<User>) {
   router.read("GET /facilities", list_facilities)
   router.read("GET /facilities/:code", show_facility)
   router.change("POST /facilities", add_facility)
@@ -38,11 +38,11 @@ pub fn find_all(edit tx: Tx, codes: [Code]) -> List<Facility> {
   tx.all<Facility>("select * from {access.facilities()} where code = any({codes}) order by code")
 }
 
-fn list_facilities(_: SignedIn<Text>, paging: owned.Wanted<100>) -> Page<Facility> {
+fn list_facilities(_: SignedIn<User>, paging: owned.Wanted<100>) -> Page<Facility> {
   db.page<Facility>(access.facilities(), "code", paging.page())
 }
 
-fn show_facility(_: SignedIn<Text>, code: Code) -> Facility {
+fn show_facility(_: SignedIn<User>, code: Code) -> Facility {
   error.found(db.one<Facility>("select * from {access.facilities()} where code = {code}"))
 }
 

@@ -9,7 +9,7 @@ import system
 import server/config
 import server/db { Db, Tx }
 import server/http
-import ./access { Role }
+import ./access { Role, User }
 import ./accounts
 import ./addresses
 import ./circuits
@@ -25,7 +25,7 @@ import ./reroutes
 claim never uses access.Salesperson.orders except [orders.place_order, orders.cancel_order]
 claim never uses access.Planner.order_standings except [reroutes.save_standing]
 
-fn add_routes(edit router: http.Router<Text>) {
+fn add_routes(edit router: http.Router<User>) {
   accounts.add_routes(edit router)
   facilities.add_routes(edit router)
   addresses.add_routes(edit router)

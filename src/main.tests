@@ -83,6 +83,19 @@ test "an admin whose token is revoked can't get a new one by a request that's on
   })
 }
 
+test "an admin who races their own revocation for a new token is left with none" {
+  with_server(() => {
+    eve = hire("eve", :admin)
+    statuses = simulate(only: [], () => tasks.map_index(2, i => {
+      if i == 0 { return eve.post("/accounts/2/token", "").status() }
+      admin().delete("/accounts/2/token").status()
+    }))
+
+    expect statuses == [201, 204] or statuses == [401, 204]
+    expect test_db.rows("select id from account where token_hash is not null").is_empty()
+  })
+}
+
 // ## Facilities
 
 fn register(client: TestClient, code: Str, kind: Str) -> Reply {

@@ -9,14 +9,14 @@ import server/owned
 import server/row
 import server/row_ids { Id }
 import server/verbs { Verbs }
-import ./access { Orders, Salesperson }
+import ./access { Orders, Salesperson, User }
 import ./circuits
 import ./customers
 import ./network { Calls }
 import ./sale { Needs }
 import ./separation { Risks, Standing }
 
-pub fn add_routes(edit router: http.Router<Text>) {
+pub fn add_routes(edit router: http.Router<User>) {
   router.query("GET /orders", list_orders)
   router.query("GET /orders/:id", show_order)
   router.change("POST /orders", place_order)
@@ -78,7 +78,7 @@ data Filter is http.Query {
 }
 
 fn list_orders(
-  _: SignedIn<Text>,
+  _: SignedIn<User>,
   edit tx: Tx,
   filter: Filter,
   paging: owned.Wanted<100>,
@@ -91,7 +91,7 @@ fn list_orders(
   Page { items: with_risks(edit tx, page.items), next: page.next }
 }
 
-fn show_order(_: SignedIn<Text>, edit tx: Tx, id: Int) -> OrderView { find(edit tx, id) }
+fn show_order(_: SignedIn<User>, edit tx: Tx, id: Int) -> OrderView { find(edit tx, id) }
 
 data NewOrder is Json {
   customer_id: Int,

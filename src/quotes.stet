@@ -3,6 +3,7 @@ import json { Json }
 import server/db
 import server/http { SignedIn }
 import server/verbs { Verbs }
+import ./access { User }
 import ./addresses
 import ./circuits
 import ./facilities { Code, Facility }
@@ -11,7 +12,7 @@ import ./sale { Needs }
 import ./search { Limit }
 import ./separation { Risks }
 
-pub fn add_routes(edit router: http.Router<Text>) {
+pub fn add_routes(edit router: http.Router<User>) {
   router.read("GET /addresses/:address_id/pairs", quote)
 }
 
@@ -156,7 +157,7 @@ fn offers(available: [Circuit], wanted: Wanted) -> List<Offer> {
 
 // The search can take a second at the largest address, so it holds no transaction and lets other
 // requests run. A facility never changes, so it's safe to describe those in a later snapshot.
-fn quote(_: SignedIn<Text>, request: http.Request, address_id: Int, wanted: Wanted) -> Quote {
+fn quote(_: SignedIn<User>, request: http.Request, address_id: Int, wanted: Wanted) -> Quote {
   // The reply has the offers for this request, among all that was loaded for this address.
   claim before circuits.at_address(_, searched) { searched == address_id }
   claim before offers(given, asked) {

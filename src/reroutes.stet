@@ -5,13 +5,13 @@ import json { Json }
 import server/db { Tx }
 import server/http
 import server/verbs { Verbs }
-import ./access { Planner }
+import ./access { Planner, User }
 import ./circuits { NewPath }
 import ./network { Circuit }
 import ./orders { Order, OrderView }
 import ./separation { Standing }
 
-pub fn add_routes(edit router: http.Router<Text>) {
+pub fn add_routes(edit router: http.Router<User>) {
   // At the limits, a reply names 500 shared facilities for each of 1,000 orders.
   router.with(http.Options { cpu: 5s }, group => group.change("PUT /circuits/:id/path", reroute))
 }
