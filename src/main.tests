@@ -57,6 +57,13 @@ test "an admin finds a leaver's account, and revokes its token" {
   })
 }
 
+test "the first admin's token is a setting, so it can't be revoked or given a twin" {
+  with_server(() => {
+    reply = admin().call(each("DELETE", "POST"), "/accounts/1/token", "")
+    expect reply.status() == 409 and reply.text_at("code") == "token_is_a_setting"
+  })
+}
+
 // The client takes a second to send its request, and `interruption` comes halfway through that.
 fn send_across(client: TestClient, method: Str, path: Str, interruption: fn() -> Reply) -> Reply {
   replies = tasks.map_index(2, i => {
