@@ -64,6 +64,19 @@ test "the first admin's token is a setting, so it can't be revoked or given a tw
   })
 }
 
+test "an account's token stops working exactly when the admin is told that it has ended" {
+  with_server(() => {
+    clients = [admin()] + Role.all.map(role => hire(role.name, role))
+    expect admin().get("/accounts").int_at("items.size") == clients.size
+
+    ending = each("DELETE", "POST")
+    for at, client in clients {
+      has_ended = admin().call(ending, "/accounts/{at + 1}/token", "").status() is 201 | 204
+      expect client.get("/facilities").status() == if has_ended { 401 } else { 200 }
+    }
+  })
+}
+
 // The client takes a second to send its request, and `interruption` comes halfway through that.
 fn send_across(client: TestClient, method: Str, path: Str, interruption: fn() -> Reply) -> Reply {
   replies = tasks.map_index(2, i => {
