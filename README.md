@@ -59,7 +59,7 @@ Every route but `GET /healthz` needs a bearer token. The roles are `sales`, `pla
 | `GET /facilities`, `/addresses`, `/addresses/:id/circuits`, `/customers` | any | Lists. `/addresses` takes `search` |
 | `GET /facilities/:code`, `/addresses/:id`, `/circuits/:id`, `/customers/:id`, `/orders/:id` | any | One record |
 | `GET /accounts`, `POST /accounts` | admin | A new one has `name` and `role` |
-| `POST` or `DELETE /accounts/:id/token` | admin | Replaces or revokes the account's token |
+| `POST` or `DELETE /accounts/:id/token` | admin | Replaces or revokes the account's token. Account 1 gets 409, since its token is `ADMIN_TOKEN`: change that setting, and restart every copy |
 
 A pair's `risks` are the codes of its `shared` facilities, and the ids of its circuits whose paths are `unrecorded`. A list has up to 100 `items`, and a `next` to pass as `after` if there are more. An error has `error`, and often a `code`. To retry a write safely, send it with an `Idempotency-Key` header. A retry gets 409 `already_done` if the first reply was over 1 MiB, or named an order that's since been canceled. After a reroute, `GET /orders?standing=lost` still has everyone whom it hurt.
 

@@ -23,8 +23,8 @@ pub Role is Row
 // An account, and the token that it signed in with. There's no hash for ADMIN_TOKEN.
 pub type User { id: Int, token_hash: [u8; 32]? }
 
-// The first migration adds this account, which is an admin.
-const admin_id = 1
+// The first migration adds this account. It's an admin, and its only token is ADMIN_TOKEN.
+pub const admin_id = 1
 
 data TokenOwner is Row { id: Int, role: Role }
 

@@ -130,6 +130,21 @@ pub Migrations is db.Schema {
     // What a path names never changes, so it only has to be checked when the path is written.
     db_rules.on_insert("path_is_valid_when_added", "circuit", new_path_is_valid).ignorable(),
     db_rules.on_update("path_is_valid_when_changed", "circuit", new_path_is_valid).ignorable(),
+
+    // The first account's token is a setting. One that's stored for it moves to an account of its
+    // own, where it still works and can be revoked.
+    db.step(
+      "first_account_stores_no_token",
+      """
+        with cleared as (
+          update account set token_hash = null from account stored
+          where account.id = 1 and stored.id = 1 and stored.token_hash is not null
+          returning stored.token_hash)
+        insert into account (name, role, token_hash)
+        select 'admin (issued token)', 'admin', token_hash from cleared;
+        alter table account add constraint token_is_a_setting check (id <> 1 or token_hash is null)
+        """,
+    ).ignorable(),
   ]
 }
 

@@ -77,6 +77,18 @@ test "an account's token stops working exactly when the admin is told that it ha
   })
 }
 
+test "a token that an older build gave the first admin still works, and can be revoked" {
+  up_to_accounts = database.Migrations.steps[..3]
+  issued: Sql = "update account set token_hash = sha256('an issued token')"
+  test_db.run(main, up_to_accounts, inserts: [issued], () => {
+    holder = with_token("holder", "an issued token")
+    expect holder.get("/accounts").text_at("items.1.name") == "admin (issued token)"
+    expect admin().delete("/accounts/2/token").status() == 204
+    expect holder.get("/accounts").status() == 401
+    expect is_refused_by("token_is_a_setting", "update account set token_hash = 'x' where id = 1")
+  })
+}
+
 // The client takes a second to send its request, and `interruption` comes halfway through that.
 fn send_across(client: TestClient, method: Str, path: Str, interruption: fn() -> Reply) -> Reply {
   replies = tasks.map_index(2, i => {
