@@ -400,6 +400,33 @@ test "a quote has the separate pair until that's full, and then the closest" {
   })
 }
 
+// Gives customer 1 this many one-call orders on a separate pair, without a request for each.
+fn insert_orders(address: Int, circuits: (Int, Int), count: Int) {
+  with db.Pool = db.new_pool(), db.Db = test_db.of_scene() {
+    _ = db.execute("""
+      insert into service_order
+        (customer_id, address_id, main_id, backup_id, calls, backup_calls, standing)
+      select 1, {address}, {circuits.0}, {circuits.1}, 1, 1, 'separate'
+      from generate_series(1, {count}::int)
+      """)
+  }
+}
+
+test "a quote passes over a circuit that can take no more orders" {
+  with_server(() => {
+    Site { address, a, b } = set_up_pair(capacity: 5_000)
+    c = add_circuit(address, "C", "E3 D3 X3", cents: 900)
+    d = add_circuit(address, "D", "E1 D3 X2", cents: 900)
+    insert_orders(address, (a, b), 999)
+    expect get_pairs(address, 1, 1).int_at("pairs.0.main.id") == a
+
+    expect post_order(admin(), (a, b), (1, 1)).status() == 201
+    expect post_order(admin(), (a, b), (1, 1)).text_at("code") == "too_many_orders"
+    pairs = decoded<List<Proposal>>(get_pairs(address, 1, 1), "pairs")
+    expect pairs.map(pair => (pair.main.id, pair.backup.id)) == [(c, d)]
+  })
+}
+
 test "a quote needs a known address and both numbers of calls" {
   with_server(() => {
     address = add_address("1 High Street")
