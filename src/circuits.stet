@@ -30,7 +30,9 @@ fn rows() -> sql.Rows<Circuit> {
     select circuit.*, (
       (select coalesce(sum(calls), 0) from {access.orders()} where main_id = circuit.id)
       + (select coalesce(sum(backup_calls), 0) from {access.orders()} where backup_id = circuit.id)
-    )::bigint as committed
+    )::bigint as committed, (
+      select count(*) from {access.orders()} where main_id = circuit.id or backup_id = circuit.id
+    ) as order_count
     from {access.circuits()}
     """
 }

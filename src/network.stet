@@ -16,16 +16,18 @@ pub type Cents = Int where 0 <= it <= 1_000_000_000_000
 // any number of others.
 pub data Path is Json, Row { facilities: Set<Code>, is_fully_recorded: Bool }
 
-pub data Circuit is Json, Row {
+pub data Circuit is Row {
   id: Id<Circuits>,
   address_id: Int,
   reference: Text,
   capacity: Calls,
   committed: CallsInUse = 0,  // The calls of all orders that have it as their main or their backup.
+  order_count: Int = 0,       // How many of those orders there are.
   monthly_cents: Cents,
   path: Path,
 }
 
+pub Circuit is Json { skip order_count }
 pub Circuit is row_ids.Searchable { skip path }
 
 pub fn Circuit.free_calls(self) -> Int { @capacity - @committed }

@@ -23,9 +23,6 @@ pub fn add_routes(edit router: http.Router<User>) {
   router.change("DELETE /orders/:id", cancel_order)
 }
 
-// A reroute answers with all of a circuit's affected orders at once.
-const max_orders_per_circuit = 1_000
-
 pub data Order is Json, Row {
   id: Id<Orders>,
   customer_id: Int,
@@ -102,18 +99,6 @@ data NewOrder is Json {
   accepted_risks: Risks = Risks {},
 }
 
-fn check_quota(edit tx: Tx, circuit_id: Int) {
-  count = row.required(tx.one<Int>("""
-    select count(*) from {access.orders()} where main_id = {circuit_id} or backup_id = {circuit_id}
-    """))
-  if count >= max_orders_per_circuit {
-    fail error.conflict(
-      "a circuit can have at most {max_orders_per_circuit} orders",
-      code: "too_many_orders",
-    )
-  }
-}
-
 fn place_order(seller: Salesperson, edit tx: Tx, new: NewOrder) -> Created<OrderView> {
   // Nothing is saved until the circuits that were asked for have passed the check, with the calls
   // and the accepted risks that are in the request.
@@ -138,8 +123,6 @@ fn place_order(seller: Salesperson, edit tx: Tx, new: NewOrder) -> Created<Order
     fail error.new(refusal.status, "{refusal.reason}", code: "{refusal}")
   }
 
-  check_quota(edit tx, new.main_id)
-  check_quota(edit tx, new.backup_id)
   id = row.required(tx.execute_one<Int>("""
     insert into {seller.orders()}
       (customer_id, address_id, main_id, backup_id, calls, backup_calls, standing)

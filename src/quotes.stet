@@ -90,6 +90,12 @@ spec fn is_of(offer: Offer, one_id: Int, other_id: Int) -> Bool {
     or (offer.main.id == other_id and offer.backup.id == one_id)
 }
 
+// An order for the offer, with its risks accepted, passes the check that every order gets.
+spec fn can_be_ordered(offer: Offer, main: Circuit, backup: Circuit, wanted: Wanted) -> Bool {
+  needs = Needs { calls: wanted.calls, backup_calls: wanted.backup_calls }
+  sale.refusal(main, backup, needs, offer.risks) is none
+}
+
 // Gaps in the records count first, then shared points, and then the price.
 spec fn is_no_worse(offer: Offer, risks: Risks, monthly_cents: Int) -> Bool {
   (offer.risks.unrecorded.size, offer.risks.shared.size, offer.monthly_cents)
@@ -102,7 +108,11 @@ fn offers(available: [Circuit], wanted: Wanted) -> List<Offer> {
   claim every offer in result {
     any main in available {
       any backup in available {
-        describes(offer, main, backup) and has_room(main, backup, wanted)
+        describes(offer, main, backup)
+          and has_room(main, backup, wanted)
+          and if main.address_id == backup.address_id {
+            can_be_ordered(offer, main, backup, wanted)
+          }
       }
     }
   }

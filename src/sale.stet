@@ -7,6 +7,11 @@ import ./separation { Risks }
 // while that's cut.
 pub data Needs { calls: Calls, backup_calls: Calls }
 
+// A reroute answers with all of a circuit's affected orders at once.
+const max_orders_per_circuit = 1_000
+
+fn takes_orders(circuit: Circuit) -> Bool { circuit.order_count < max_orders_per_circuit }
+
 pub fn can_carry(main: Circuit, backup: Circuit, needs: Needs) -> Bool {
   claim result
     == (main.id != backup.id
@@ -25,6 +30,7 @@ pub table Refusal     | status: u16 | reason: Literal {
   main_is_full        | 409         | "the main circuit has too few calls free"
   backup_is_full      | 409         | "the backup circuit has too few calls free"
   not_separate        | 409         | "the pair has a risk that isn't in accepted_risks"
+  too_many_orders     | 409         | "a circuit can have at most 1000 orders"
 }
 
 // A customer accepts risks one by one, since a path can change between a quote and its order.
@@ -68,9 +74,8 @@ pub fn refusal(main: Circuit, backup: Circuit, needs: Needs, accepted: Risks) ->
   if needs.backup_calls > backup.free_calls() { return :backup_is_full }
 
   risks = separation.risks_of(main, backup)
-  if accepted.shared.has_all(risks.shared) and accepted.unrecorded.has_all(risks.unrecorded) {
-    return none
-  }
-
-  :not_separate
+  if not accepted.shared.has_all(risks.shared) { return :not_separate }
+  if not accepted.unrecorded.has_all(risks.unrecorded) { return :not_separate }
+  if not takes_orders(main) or not takes_orders(backup) { return :too_many_orders }
+  none
 }
