@@ -25,7 +25,7 @@
 - Two addresses can't have labels that differ only in case or in spaces at the ends. Two customers can have one name.
 - Circuits are only paired at one address.
 - A quote lists two circuits once. If either could be the main one, that's the one with more calls free, or else the older. Pairs that tie go by the age of their newer circuit, oldest first.
-- A quote holds no calls and no price, and is empty if no two circuits have room. An order doesn't record a price.
+- A quote holds no calls and no price, and is empty if no two circuits have room. A circuit that's at its limit of orders has no room, whatever calls it has free. An order doesn't record a price.
 - `backup_calls` is at least 1, and may be more than `calls`.
 - Customers share a circuit up to its capacity, which can't be cut below its committed calls.
 - An order can't be edited. To move a customer, place a new order and cancel the old one. A canceled order is deleted.

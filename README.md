@@ -66,7 +66,7 @@ A pair's `risks` are the codes of its `shared` facilities, and the ids of its ci
 ## What's proved, and what's tested
 **Proved,** for any circuits and orders that were loaded. The numbers are those of the rules in NOTES.md.
 - A quote calls a pair separate exactly when both paths are marked fully recorded and share no listed facility. Otherwise it names every shared facility and unrecorded path, and no other (1).
-- Each pair in a quote is two different circuits, with room for the calls and the backup calls that were asked for. It shows their own prices, and no committed call as free (2, 3).
+- Each pair in a quote is two different circuits, with room for one more order, and for the calls and the backup calls that were asked for. It shows their own prices, and no committed call as free. If they're at one address, they'd pass the check on a new order with their risks accepted (2, 3).
 - If such a pair is separate, the quote has only separate ones, cheapest first. Otherwise it has the closest first. It lists two circuits once, leaves out no better pair, and only stops short of its limit when there are no more of that sort (4).
 - The search breaks ties and picks the main circuit as NOTES.md says, if it's given the oldest circuit first. That the reply keeps those two choices is only tested.
 - The check on a new order passes only two circuits at one address that have room, with every shared point and unrecorded path accepted. It always passes such circuits if they're separate, or if their risks are accepted as quoted. No order is saved until the request's own circuits, calls and accepted risks have passed it (2, 3, 5).
@@ -84,6 +84,6 @@ The proofs stop at SQL and at JSON. They don't say which rows a statement reads 
 
 The database doesn't know which risks a customer accepted, or anyone's role.
 
-**Only tested:** loading the right rows, adding up committed calls, finding a circuit's orders, describing shared facilities, and what the routes save and send. Those are compared with a plain model, on a network of two addresses whose circuits are rerouted, repriced, resized and withdrawn. They're also tried with races, lost replies and two real servers. Paging through each list, the limits, sign-in, the lookup that refuses a revoked token, which role each route asks for, and the refusal of a bad path have example tests.
+**Only tested:** loading the right rows, adding up committed calls and orders, finding a circuit's orders, describing shared facilities, and what the routes save and send. Those are compared with a plain model, on a network of two addresses whose circuits are rerouted, repriced, resized and withdrawn. They're also tried with races, lost replies and two real servers. Paging through each list, the limits, sign-in, the lookup that refuses a revoked token, which role each route asks for, and the refusal of a bad path have example tests.
 
 Nothing can check that the records match what's in the ground, or that one duct wasn't registered under two codes.

@@ -83,6 +83,7 @@ spec fn has_room(main: Circuit, backup: Circuit, wanted: Wanted) -> Bool {
   main.id != backup.id
     and main.committed + wanted.calls <= main.capacity
     and backup.committed + wanted.backup_calls <= backup.capacity
+    and max(main.order_count, backup.order_count) < sale.max_orders_per_circuit
 }
 
 spec fn is_of(offer: Offer, one_id: Int, other_id: Int) -> Bool {

@@ -8,7 +8,7 @@ import ./separation { Risks }
 pub data Needs { calls: Calls, backup_calls: Calls }
 
 // A reroute answers with all of a circuit's affected orders at once.
-const max_orders_per_circuit = 1_000
+pub const max_orders_per_circuit = 1_000
 
 fn takes_orders(circuit: Circuit) -> Bool { circuit.order_count < max_orders_per_circuit }
 
@@ -16,11 +16,14 @@ pub fn can_carry(main: Circuit, backup: Circuit, needs: Needs) -> Bool {
   claim result
     == (main.id != backup.id
       and main.committed + needs.calls <= main.capacity
-      and backup.committed + needs.backup_calls <= backup.capacity)
+      and backup.committed + needs.backup_calls <= backup.capacity
+      and max(main.order_count, backup.order_count) < max_orders_per_circuit)
 
   main.id != backup.id
     and needs.calls <= main.free_calls()
     and needs.backup_calls <= backup.free_calls()
+    and takes_orders(main)
+    and takes_orders(backup)
 }
 
 // A case's name is the `code` of its reply.
@@ -40,6 +43,7 @@ pub fn refusal(main: Circuit, backup: Circuit, needs: Needs, accepted: Risks) ->
       and main.address_id == backup.address_id
       and main.committed + needs.calls <= main.capacity
       and backup.committed + needs.backup_calls <= backup.capacity
+      and max(main.order_count, backup.order_count) < max_orders_per_circuit
   }
 
   // Nobody is sold a shared point or a gap in the records that they didn't accept.
