@@ -1,6 +1,7 @@
 #!/usr/bin/env python3
 """Fills an address to every limit, and sends the routes their largest requests."""
 import time
+from concurrent.futures import ThreadPoolExecutor
 
 from support.service import circuit, full_path, order, running
 
@@ -54,4 +55,13 @@ with running() as server:
     assert server.all_ids("/orders?standing=lost&") == sold
     assert len(timed("PUT", f"/circuits/{backup}/path", full_path(north))["still_lost"]) == ORDERS
     assert len(timed("PUT", f"/circuits/{backup}/path", full_path(south))["gained_separation"]) == ORDERS
+
+    # Reroutes that touch this many orders take turns, and none may run out of time in the queue.
+    def turn_round(by):
+        return server.call("PUT", f"/circuits/{backup}/path", full_path(south[by:] + south[:by]))[0]
+
+    with ThreadPoolExecutor(10) as pool:
+        statuses = list(pool.map(turn_round, range(1, 11)))
+    assert statuses == [200] * 10, statuses
+
     timed("DELETE", f"/orders/{sold[0]}")
