@@ -145,6 +145,23 @@ pub Migrations is db.Schema {
         alter table account add constraint token_is_a_setting check (id <> 1 or token_hash is null)
         """,
     ).ignorable(),
+
+    // This says what `standing_matches_paths` did. But `&&` compares every two codes, for each of a
+    // rerouted circuit's orders, and other writers wait meanwhile. `intersect` hashes or sorts
+    // them.
+    db_rules.always(
+      "standing_agrees_with_paths",
+      "service_order",
+      """
+        (standing = 'separate') = exists (
+          select 1 from circuit main, circuit backup
+          where main.id = service_order.main_id and backup.id = service_order.backup_id
+            and main.is_fully_recorded and backup.is_fully_recorded
+            and not exists (
+              select unnest(main.facilities) intersect select unnest(backup.facilities)))
+        """,
+    ).ignorable(),
+    db_rules.drop("standing_matches_paths").ignorable(),
   ]
 }
 

@@ -736,10 +736,13 @@ test "the database refuses a write that breaks a rule, whoever sends it" {
     expect is_refused_by("calls_fit_capacity", "update service_order set calls = 31")
     expect is_refused_by("calls_fit_capacity", "update service_order set backup_calls = 31")
     expect is_refused_by("two_circuits", "update service_order set backup_id = main_id")
-    expect is_refused_by("standing_matches_paths", "update service_order set standing = 'lost'")
-    expect is_refused_by("standing_matches_paths", "update circuit set facilities = array['D1']")
+    expect is_refused_by("standing_agrees_with_paths", "update service_order set standing = 'lost'")
     expect is_refused_by(
-      "standing_matches_paths",
+      "standing_agrees_with_paths",
+      "update circuit set facilities = array['E1', 'D1', 'X1']",
+    )
+    expect is_refused_by(
+      "standing_agrees_with_paths",
       "update circuit set is_fully_recorded = false where id = {each(a, b)}",
     )
     expect is_refused_by("facility_is_kept", "delete from facility")
