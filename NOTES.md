@@ -6,6 +6,9 @@
 - **What does a pair cost?** Here, the sum of its two circuits' monthly prices, however many calls the customer takes.
 - **Are a backup's calls committed while it's idle?** Here they are, in full. One cut can send every customer to their backup at once.
 - **May a pair that isn't separate be sold?** Here it may, if the order names each risk that the customer accepts. It's never called separate.
+- **Should a reroute list a customer who was never separate, if it adds to their risks?** Here it doesn't, since they had no separation to lose. So one who accepted a shared exchange can be moved into a shared duct with nobody told, though their order shows its risks as they are now. Listing them would need each order to keep the risks that were accepted.
+- **Should a retried write show things as they are now?** Here it gets its first reply, so an order can still read `separate` after a reroute has spoiled it. If that reply can't be sent again, it gets 409, and a planner then can't tell this reroute's losses from earlier ones. The alternative is to keep the orders' ids, and make each reply afresh.
+- **Has another program ever written paths to the database?** Here it's assumed not, so paths from before the database's own check aren't read again. One that's wrongly marked fully recorded could be quoted as separate, and a change to its terms gets 500 until it's rerouted. The alternative is a migration that marks such paths as having gaps, and their orders as lost.
 
 ## Rules that must always hold
 1. A pair is called separate only if both paths are fully recorded and share no listed facility.
@@ -31,5 +34,5 @@
 - An order can't be edited. To move a customer, place a new order and cancel the old one. A canceled order is deleted.
 - A reroute is never refused for its effect on customers, and their calls stay committed.
 - A path that's no longer fully recorded loses its customers their separation, even with nothing known to be shared.
-- An order that was never separate can't lose its separation, so a reroute that adds to its risks doesn't list it. The order shows its risks as they are now. Once a reroute makes it separate, it's like any other.
-- Limits: 200 circuits at an address, 500 facilities in a path, 1,000 orders on a circuit, 1,000,000 calls, 10^12 cents a month, 200 characters in a label or a customer's name, and 500 in a description.
+- An order that was never separate is like any other once a reroute makes it separate.
+- Limits: 200 circuits at an address, 500 facilities in a path, 1,000 orders on a circuit, 1,000,000 calls, 10^12 cents a month, 200 characters in a label or a customer's name, 100 in an account's name, and 500 in a description.

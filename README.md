@@ -61,17 +61,17 @@ Every route but `GET /healthz` needs a bearer token. The roles are `sales`, `pla
 | `GET /accounts`, `POST /accounts` | admin | A new one has `name` and `role` |
 | `POST` or `DELETE /accounts/:id/token` | admin | Replaces or revokes the account's token. Account 1 gets 409, since its token is `ADMIN_TOKEN`: change that setting, and restart every copy |
 
-A pair's `risks` are the codes of its `shared` facilities, and the ids of its circuits whose paths are `unrecorded`. A list has up to 100 `items`, and a `next` to pass as `after` if there are more. An error has `error`, and often a `code`. To retry a write safely, send it with an `Idempotency-Key` header. A retry gets 409 `already_done` if the first reply was over 1 MiB, or named an order that's since been canceled. After a reroute, `GET /orders?standing=lost` still has everyone whom it hurt.
+A pair's `risks` are the codes of its `shared` facilities, and the ids of its circuits whose paths are `unrecorded`. A list has up to 100 `items`, and a `next` to pass as `after` if there are more. An error has `error`, and often a `code`. To retry a write safely, send it with an `Idempotency-Key` header. A retry gets the first reply, whatever has changed since. It gets 409 `already_done` if the first reply was over 1 MiB, or named an order that's since been canceled. After a reroute, `GET /orders?standing=lost` still has everyone whom it hurt.
 
 ## What's proved, and what's tested
 **Proved,** for any circuits and orders that were loaded. The numbers are those of the rules in NOTES.md.
 - A quote calls a pair separate exactly when both paths are marked fully recorded and share no listed facility. Otherwise it names every shared facility and unrecorded path, and no other (1).
 - Each pair in a quote is two different circuits, with room for one more order, and for the calls and the backup calls that were asked for. It shows their own prices, and no committed call as free. If they're at one address, they'd pass the check on a new order with their risks accepted (2, 3).
-- If such a pair is separate, the quote has only separate ones, cheapest first. Otherwise it has the closest first. It lists two circuits once, leaves out no better pair, and only stops short of its limit when there are no more of that sort (4).
+- If such a pair is separate, the quote has only separate ones, cheapest first. Otherwise it has the closest first. It lists two circuits once, given that their ids are unique, leaves out no better pair, and only stops short of its limit when there are no more of that sort (4).
 - The search breaks ties and picks the main circuit as NOTES.md says, if it's given the oldest circuit first. That the reply keeps those two choices is only tested.
 - The check on a new order passes only two circuits at one address that have room, with every shared point and unrecorded path accepted. It always passes such circuits if they're separate, or if their risks are accepted as quoted. No order is saved until the request's own circuits, calls and accepted risks have passed it (2, 3, 5).
 - Of the orders found on a rerouted circuit, the reply's `lost_separation` has just those that were separate and now have a risk. `still_lost` has just those that were lost and still have one, and `gained_separation` just those that weren't separate and now have none (6).
-- A planner's or a salesperson's route lets in only that role and the admin's, given the role that sign-in found. It turns those away only if a second lookup of their token fails, and neither it nor an admin's route lets anyone in without that lookup (7, 8).
+- A planner's or a salesperson's route lets in only that role and the admin's, given the role that sign-in found. It always lets those in if their token passes a second check. Neither it nor an admin's route lets anyone in without that check (7, 8).
 
 The proofs stop at SQL and at JSON. They don't say which rows a statement reads or writes, or how a reply is written out. Nor do they say that a request succeeds, since it could run out of time or lose the database.
 
@@ -84,6 +84,6 @@ The proofs stop at SQL and at JSON. They don't say which rows a statement reads 
 
 The database doesn't know which risks a customer accepted, or anyone's role.
 
-**Only tested:** loading the right rows, adding up committed calls and orders, finding a circuit's orders, describing shared facilities, and what the routes save and send. Those are compared with a plain model, on a network of two addresses whose circuits are rerouted, repriced, resized and withdrawn. They're also tried with races, lost replies and two real servers. Paging through each list, the limits, sign-in, the lookup that refuses a revoked token, which role each route asks for, and the refusal of a bad path have example tests.
+**Only tested:** loading the right rows, adding up committed calls and orders, finding a circuit's orders, describing shared facilities, and what the routes save and send. Those are compared with a plain model, on a network of two addresses whose circuits are rerouted, repriced, resized and withdrawn. They're also tried with races, lost replies and two real servers. Paging through each list, the limits, sign-in, which role each route asks for, and the refusal of a bad path have example tests. That the second check refuses a token that has ended is tested on every route that writes (8). A script checks that requests don't slow down much faster than their paths grow.
 
 Nothing can check that the records match what's in the ground, or that one duct wasn't registered under two codes.
