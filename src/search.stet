@@ -130,6 +130,7 @@ fn all_pairs(circuits: [Circuit], needs: Needs) -> List<Pair> {
     }
   }
 
+  // Each pair is newer than all that were found before it, so pushing it keeps the order.
   var pairs = List<Pair>()
   for second in 0..circuits.size {
     invariant is_oldest_first(pairs)
