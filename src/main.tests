@@ -629,6 +629,145 @@ test "a retry whose first reply can't be sent again says so, and the list still 
   })
 }
 
+// ## Risks that weren't accepted
+
+fn worsened_orders() -> List<Int> { order_ids(admin().get("/orders?worsened=true"), "items") }
+
+// Describes each of a reroute's lists that isn't empty, as in "worsened [1, 2]".
+fn affected(reply: Reply) -> Text {
+  ["lost_separation", "still_lost", "gained_separation", "worsened"]
+    .filter(list => not order_ids(reply, list).is_empty())
+    .map(list => "{list} {order_ids(reply, list)}")
+    .join(", ")
+}
+
+// The JSON of the risks of sharing these facilities, as in "D1 X1".
+fn sharing(codes: Str) -> Text {
+  json.encode(Dangers { shared: codes.words().map(code => "{code}"), unrecorded: [] })
+}
+
+// Adds customer 1, and an address with two circuits that share only the exchange X1.
+fn set_up_shared_exchange() -> Site {
+  site = set_up_pair()
+  expect reroute(site.b, "E2 D2 X1").status() == 200
+  site
+}
+
+test "a customer is listed for as long as their pair has a risk that they didn't accept" {
+  with_server(() => {
+    Site { a: main, b: backup, .. } = set_up_shared_exchange()
+    sold = post_order(admin(), (main, backup), accepted: sharing("X1"))
+    first = sold.int_at("id")
+    expect sold.text_at("standing") == "never_separate"
+
+    // The backup moves into the main's duct.
+    for _ in 0..2 {
+      moved = reroute(backup, "E2 D1 X1")
+      expect affected(moved) == "worsened [{first}]"
+      expect moved.text_at("worsened.0.standing") == "never_separate"
+      expect moved.json_at("worsened.0.risks") == sharing("D1 X1")
+      expect moved.json_at("worsened.0.unaccepted_risks") == sharing("D1")
+      expect moved.json_at("worsened.0") == admin().get("/orders/{first}").body
+    }
+
+    expect sold.json_at("unaccepted_risks") == `{"shared":[],"unrecorded":[]}`
+    expect worsened_orders() == [first]
+    kill()
+    start([])
+    expect worsened_orders() == [first] and lost_orders().is_empty()
+    expect admin().get("/orders?worsened=false").int_at("items.size") == 0
+
+    // What counts is which risks there are, and not how many.
+    second = post_order(admin(), (main, backup), accepted: sharing("D1 X1")).int_at("id")
+    swapped = reroute(backup, "E2 D1 X2")
+    expect affected(swapped) == "worsened [{first}]"
+    expect swapped.json_at("worsened.0.unaccepted_risks") == sharing("D1")
+    expect affected(reroute(backup, "E2 D2 X1")) == "" and worsened_orders().is_empty()
+
+    // A gap in the records is a risk too.
+    gap = reroute(main, "E1 D1 X1 ?")
+    expect affected(gap) == "worsened [{first}, {second}]"
+    for at in 0..2 {
+      expect gap.json_at("worsened.{at}.unaccepted_risks") == `{"shared":[],"unrecorded":[1]}`
+    }
+
+    expect admin().delete("/orders/{second}").status() == 204
+    expect worsened_orders() == [first]
+    expect affected(reroute(main, "E1 D1 X1")) == "" and worsened_orders().is_empty()
+
+    // Once the pair has been separate, nothing is accepted.
+    expect affected(reroute(backup, "E2 D2 X2")) == "gained_separation [{first}]"
+    lost = reroute(backup, "E2 D2 X1")
+    expect affected(lost) == "lost_separation [{first}]"
+    expect lost.json_at("lost_separation.0.unaccepted_risks") == sharing("X1")
+    expect admin().get("/orders?standing=lost&worsened=true").int_at("items.size") == 0
+  })
+}
+
+test "naming a risk that the pair doesn't have accepts nothing" {
+  with_server(() => {
+    Site { a, b, .. } = set_up_shared_exchange()
+    order = post_order(admin(), (a, b), accepted: sharing("E1 X1")).int_at("id")
+    moved = reroute(b, "E1 D2 X1")
+    expect affected(moved) == "worsened [{order}]"
+    expect moved.json_at("worsened.0.unaccepted_risks") == sharing("E1")
+  })
+}
+
+test "the filter on worsened orders is true or false" {
+  with_server(() => {
+    for value in ["maybe", "", "1", "0", "on", "TRUE", "true%20"] {
+      expect admin().get("/orders?worsened={value}").status() == 400
+    }
+
+    expect admin().get("/orders?worsened=true&standing=&customer_id=").status() == 200
+  })
+}
+
+// Returns the migrations of the last build that kept no accepted risks, and compared labels with
+// their spacing.
+fn early_migrations() -> List<db.Step> { database.Migrations.steps[..20] }
+
+const early_facilities: Sql = """
+  insert into facility (code, kind, description)
+  select letter || number, kind, ''
+  from (values ('E', 'entrance'), ('D', 'duct'), ('X', 'exchange')) kinds (letter, kind),
+    generate_series(1, 3) number
+  """
+
+test "an older build's order that was never separate has accepted the risks that it has" {
+  sales: Sql = """
+    insert into customer (name) values ('Acme');
+    insert into address (label, label_key) values ('1', '1'), ('2', '2'), ('3', '3');
+    insert into circuit
+      (address_id, reference, capacity, monthly_cents, facilities, is_fully_recorded)
+    values (1, 'A', 9, 0, array['E1', 'D1', 'X1'], true), (1, 'B', 9, 0, array['E2', 'D1', 'X1'], true),
+      (2, 'C', 9, 0, array['E1', 'D1', 'X1'], true), (2, 'D', 9, 0, array['E2', 'D2', 'X2'], true),
+      (3, 'E', 9, 0, array['E1'], false), (3, 'F', 9, 0, array['E2', 'D2', 'X2'], true);
+    insert into service_order
+      (customer_id, address_id, main_id, backup_id, calls, backup_calls, standing)
+    values (1, 1, 1, 2, 1, 1, 'never_separate'), (1, 2, 3, 4, 1, 1, 'separate'),
+      (1, 3, 5, 6, 1, 1, 'never_separate'), (1, 3, 6, 5, 1, 1, 'never_separate')
+    """
+  loss: Sql = """
+    with moved as (update circuit set facilities = array['E2', 'D1', 'X2'] where id = 4)
+    update service_order set standing = 'lost' where id = 2
+    """
+  test_db.run(main, early_migrations(), inserts: [early_facilities, sales, loss], () => {
+    expect [1, 2, 3, 4].map(id => admin().get("/orders/{id}").json_at("unaccepted_risks"))
+      == [sharing(""), sharing("D1"), sharing(""), sharing("")]
+    expect lost_orders() == [2] and worsened_orders().is_empty()
+
+    moved = reroute(2, "E1 D1 X1")
+    expect affected(moved) == "worsened [1]"
+    expect moved.json_at("worsened.0.unaccepted_risks") == sharing("E1")
+
+    gap = reroute(6, "E2 ?")
+    expect affected(gap) == "worsened [3, 4]"
+    expect gap.json_at("worsened.0.unaccepted_risks") == `{"shared":[],"unrecorded":[6]}`
+  })
+}
+
 // ## Limits
 
 // test/largest.py has the limits on how many there may be of something.
