@@ -994,6 +994,20 @@ fn Run.add_line(edit self, address: Int, reference: Str) {
   @expected.lines.push(line)
 }
 
+fn Run.note_history(edit self, was: Listing, now: Listing) {
+  if now.standing != "never_separate" or was == now { return }
+  if was.is_worsened() {
+    @reached.add(if now.is_worsened() { "still worsened" } else { "eased" })
+  }
+
+  if not now.unaccepted_risks.unrecorded.is_empty() { @reached.add("unaccepted gap") }
+
+  returned = now.risks.shared.filter(code => not was.risks.shared.has(code))
+  if returned.any(code => not now.unaccepted_risks.shared.has(code)) {
+    @reached.add("accepted risk came back")
+  }
+}
+
 fn Run.compare_reroute(edit self) {
   before = @expected.listings()
   at = @rng.below(@expected.lines.size)
@@ -1004,10 +1018,12 @@ fn Run.compare_reroute(edit self) {
 
   var lists = Map<Text, List<Listing>>()
   for index, now in @expected.listings() {
+    @note_history(before[index], now)
     list: Text = match (before[index].standing[..], now.standing[..]) {
       ("separate", "lost") => "lost_separation"
       ("lost", "lost") if now.deal.value.uses_line(line.id) => "still_lost"
       ("lost" | "never_separate", "separate") => "gained_separation"
+      _ if now.is_worsened() and now.deal.value.uses_line(line.id) => "worsened"
       else => continue
     }
 
@@ -1015,7 +1031,7 @@ fn Run.compare_reroute(edit self) {
     lists.get_or_insert(list, []).push(now)
   }
 
-  for list in ["lost_separation", "still_lost", "gained_separation"] {
+  for list in ["lost_separation", "still_lost", "gained_separation", "worsened"] {
     expect decoded<List<Listing>>(reply, list) == (lists.get(list) else [])
   }
 }
@@ -1051,13 +1067,17 @@ fn Run.compare_withdrawal(edit self) {
   }
 }
 
-// The customer accepts all of the pair's risks, all but one, or none.
+// The customer accepts all of the pair's risks, all but one, or none, or names every risk there is.
 fn Run.compare_order(edit self, main_id: Int, backup_id: Int, calls: Int, backup_calls: Int) {
   var accepted = @expected.dangers(main_id, backup_id)
   match @rng.below(5) {
     0 => _ = accepted.shared.pop()
     1 => _ = accepted.unrecorded.pop()
     2 => accepted = Dangers { shared: [], unrecorded: [] }
+    3 => accepted = Dangers {
+      shared: Set.of(@expected.lines.flat_map(line => line.codes)).keys(),
+      unrecorded: @expected.lines.map(line => line.id),
+    }
     else => {}
   }
 
@@ -1069,8 +1089,7 @@ fn Run.compare_order(edit self, main_id: Int, backup_id: Int, calls: Int, backup
     expect reply.status() == if code is "same_circuit" | "different_addresses" { 422 } else { 409 }
     @reached.add(code)
   } else {
-    @expected.deals.push(Deal { ..deal, id: reply.int_at("id") })
-    @expected.note_separate_deals()
+    @expected.sell(Deal { ..deal, id: reply.int_at("id") })
     expect json.decode<Listing>(reply.body) == @expected.listings().last()
   }
 }
@@ -1081,17 +1100,27 @@ fn Run.compare_cancel(edit self) {
   expect admin().delete("/orders/{canceled.id}").status() == 204
 }
 
+fn listed(url: Str) -> List<Listing> { decoded<List<Listing>>(admin().get(url), "items") }
+
 fn Run.compare_lists(edit self) {
   all = @expected.listings()
-  expect decoded<List<Listing>>(admin().get("/orders"), "items") == all
-  expect decoded<List<Listing>>(admin().get("/orders?standing=lost"), "items")
-    == all.filter(order => order.standing == "lost")
+  (lost, worsened) = (listed("/orders?standing=lost"), listed("/orders?worsened=true"))
+  expect listed("/orders") == all
+  expect lost == all.filter(order => order.standing == "lost")
+  expect worsened == all.filter(order => order.is_worsened())
 
-  (customer, line) = (@between(1, 2), @any_line().id)
-  filtered = admin().get("/orders?customer_id={customer}&circuit_id={line}")
-  expect decoded<List<Listing>>(filtered, "items") == all.filter(
+  // Whoever has a risk that they didn't accept is listed once, and nobody else is.
+  expect (lost + worsened).sorted_by(order => order.deal.value.id)
+    == all.filter(order => order.is_exposed())
+
+  (customer, line, is_worsened) = (@between(1, 2), @any_line().id, @rng.below(2) == 0)
+  url = "/orders?customer_id={customer}&circuit_id={line}"
+  filtered = all.filter(
     order => order.deal.value.customer_id == customer and order.deal.value.uses_line(line)
   )
+  expect listed(url) == filtered
+  expect listed("{url}&worsened={is_worsened}")
+    == filtered.filter(order => order.is_worsened() == is_worsened)
 }
 
 data Described is Json { code: Text }
@@ -1156,11 +1185,28 @@ test "quotes, orders and changes to the network agree with a plain model" {
     for _ in 0..300 { run.step() }
 
     cases = [
-      "lost_separation", "still_lost", "gained_separation",
-      "below_committed", "circuit_in_use", "withdrawn",
-      "same_circuit", "different_addresses", "main_is_full", "backup_is_full", "not_separate",
-      "separate pairs cut", "closest pairs cut", "default limit", "tie at the limit",
-      "small main", "equal room",
+      "lost_separation",
+      "still_lost",
+      "gained_separation",
+      "worsened",
+      "still worsened",
+      "eased",
+      "unaccepted gap",
+      "accepted risk came back",
+      "below_committed",
+      "circuit_in_use",
+      "withdrawn",
+      "same_circuit",
+      "different_addresses",
+      "main_is_full",
+      "backup_is_full",
+      "not_separate",
+      "separate pairs cut",
+      "closest pairs cut",
+      "default limit",
+      "tie at the limit",
+      "small main",
+      "equal room",
     ]
     expect cases.filter(case => not run.reached.has(case)) == []
   })

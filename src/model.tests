@@ -20,7 +20,8 @@ pub fn Deal.uses_line(self, id: Int) -> Bool { @main_id == id or @backup_id == i
 pub data Model {
   lines: List<Line> = [],
   deals: List<Deal> = [],
-  once_separate: Set<Int> = Set(),  // The ids of the deals that have ever been separate.
+  once_separate: Set<Int> = Set(),      // The ids of the deals that have ever been separate.
+  accepted: Map<Int, Dangers> = Map(),  // What each deal's customer accepts now, by its id.
 }
 
 pub fn Model.line(self, id: Int) -> Line {
@@ -112,13 +113,41 @@ pub fn Model.refusal(self, deal: Deal, accepted: Dangers) -> Text? {
   none
 }
 
-// Call this after each sale or reroute.
-pub fn Model.note_separate_deals(edit self) {
-  separate = @deals.filter(deal => @is_separate(deal.main_id, deal.backup_id))
-  @once_separate.extend(separate.map(deal => deal.id))
+pub fn Model.sell(edit self, deal: Deal) {
+  @deals.push(deal)
+  @accepted[deal.id] = @dangers(deal.main_id, deal.backup_id)
+  @note_separate_deals()
 }
 
-pub data Listing is Json { deal: format.Flat<Deal>, standing: Text, risks: Dangers }
+// Call this after each reroute.
+pub fn Model.note_separate_deals(edit self) {
+  for deal in @deals.filter(deal => @is_separate(deal.main_id, deal.backup_id)) {
+    @once_separate.add(deal.id)
+    @accepted[deal.id] = Dangers { shared: [], unrecorded: [] }
+  }
+}
+
+fn Model.unaccepted(self, deal: Deal) -> Dangers {
+  now = @dangers(deal.main_id, deal.backup_id)
+  accepted = @accepted.get(deal.id) else panic("each deal was sold")
+  Dangers {
+    shared: now.shared.filter(code => not accepted.shared.has(code)),
+    unrecorded: now.unrecorded.filter(id => not accepted.unrecorded.has(id)),
+  }
+}
+
+pub data Listing is Json {
+  deal: format.Flat<Deal>,
+  standing: Text,
+  risks: Dangers,
+  unaccepted_risks: Dangers,
+}
+
+pub fn Listing.is_exposed(self) -> Bool {
+  @unaccepted_risks != Dangers { shared: [], unrecorded: [] }
+}
+
+pub fn Listing.is_worsened(self) -> Bool { @standing == "never_separate" and @is_exposed() }
 
 pub fn Model.listings(self) -> List<Listing> {
   @deals.map(deal => Listing {
@@ -131,5 +160,6 @@ pub fn Model.listings(self) -> List<Listing> {
       "never_separate"
     },
     risks: @dangers(deal.main_id, deal.backup_id),
+    unaccepted_risks: @unaccepted(deal),
   })
 }
