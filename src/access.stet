@@ -187,7 +187,10 @@ pub type Orders {}
 
 Orders is tables.Shared {
   name = "service_order"
-  fixed = ["customer_id", "address_id", "main_id", "backup_id", "calls", "backup_calls"]
+  fixed = [
+    "customer_id", "address_id", "main_id", "backup_id", "calls", "backup_calls", "accepted_shared",
+    "accepted_unrecorded",
+  ]
 }
 
 pub Orders is row_ids.Table {
@@ -198,5 +201,5 @@ pub Orders is row_ids.Table {
 pub fn orders() -> sql.Rows<Orders> { Orders.rows().read_only() }
 pub fn Salesperson.orders(self) -> sql.Writable<Orders, sql.Everyone> { Orders.rows() }
 
-// A reroute updates `standing`, which is the one column that isn't fixed.
+// A reroute updates `standing` and `is_worsened`, which are the only columns that aren't fixed.
 pub fn Planner.order_standings(self) -> sql.Writable<Orders, sql.Everyone> { Orders.rows() }

@@ -162,6 +162,47 @@ pub Migrations is db.Schema {
         """,
     ).ignorable(),
     db_rules.drop("standing_matches_paths").ignorable(),
+
+    // Earlier orders have no record of what was accepted, so one that was never separate is taken
+    // to have accepted the risks that it has now. Earlier builds can't keep these columns right.
+    db.step(
+      "add_accepted_risks",
+      """
+        alter table service_order
+          add column accepted_shared text[] not null default '\{}',
+          add column accepted_unrecorded bigint[] not null default '\{}',
+          add column is_worsened boolean not null default false;
+        create index order_by_worsened on service_order (is_worsened, id);
+        update service_order set
+          accepted_shared = array(
+            select unnest(facilities) from circuit where id = main_id
+            intersect select unnest(facilities) from circuit where id = backup_id),
+          accepted_unrecorded = array(
+            select id from circuit where id in (main_id, backup_id) and not is_fully_recorded)
+        where standing = 'never_separate'
+        """,
+    ).block_rollback(),
+
+    // The mark is stored so that a list can find worsened orders without comparing every path.
+    db_rules.always(
+      "worsened_agrees_with_paths",
+      "service_order",
+      """
+        is_worsened = (standing = 'never_separate' and exists (
+          select 1 from circuit main, circuit backup
+          where main.id = service_order.main_id and backup.id = service_order.backup_id
+            and (not (main.is_fully_recorded or main.id = any(service_order.accepted_unrecorded))
+              or not (backup.is_fully_recorded or backup.id = any(service_order.accepted_unrecorded))
+              or exists (
+                select unnest(main.facilities) intersect select unnest(backup.facilities)
+                except select unnest(service_order.accepted_shared)))))
+        """,
+    ),
+    db_rules.on_update(
+      "accepted_risks_are_kept",
+      "service_order",
+      "new.accepted_shared = old.accepted_shared and new.accepted_unrecorded = old.accepted_unrecorded",
+    ),
   ]
 }
 

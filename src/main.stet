@@ -20,10 +20,14 @@ import ./orders
 import ./quotes
 import ./reroutes
 
-// The database doesn't know which risks a customer accepted, or who is writing. So a new route
+// The database doesn't know which risks a request accepted, or who is writing. So a new route
 // mustn't get round the check on an order, or use a planner's reach into orders for anything else.
 claim never uses access.Salesperson.orders except [orders.place_order, orders.cancel_order]
-claim never uses access.Planner.order_standings except [reroutes.save_standing]
+
+claim never uses access.Planner.order_standings except [
+  reroutes.save_standing,
+  reroutes.save_worsened,
+]
 
 fn add_routes(edit router: http.Router<User>) {
   accounts.add_routes(edit router)

@@ -589,6 +589,33 @@ test "an order that races a reroute is either refused or listed" {
   })
 }
 
+test "two reroutes into one duct at once report a worsened customer exactly once" {
+  with_server(() => {
+    Site { a, b, .. } = set_up_shared_exchange()
+    order = post_order(admin(), (a, b), accepted: sharing("X1")).int_at("id")
+    replies = simulate(only: [], () => tasks.map_index(2, i => {
+      if i == 0 { reroute(a, "E1 D3 X1") } else { reroute(b, "E2 D3 X1") }
+    }))
+
+    expect replies.flat_map(reply => order_ids(reply, "worsened")) == [order]
+    expect worsened_orders() == [order]
+  })
+}
+
+test "an order that races a reroute has accepted only the risks that it was sold with" {
+  with_server(() => {
+    Site { a, b, .. } = set_up_shared_exchange()
+    replies = simulate(only: [], () => tasks.map_index(2, i => {
+      if i == 1 { return reroute(b, "E2 D1 X1") }
+      post_order(admin(), (a, b), accepted: sharing("D1 X1"))
+    }))
+
+    was_sold_first = replies[0].json_at("risks") == sharing("X1")
+    expected: List<Int> = if was_sold_first { [replies[0].int_at("id")] } else { [] }
+    expect order_ids(replies[1], "worsened") == expected and worsened_orders() == expected
+  })
+}
+
 test "a repair that races a new fault leaves the customer listed" {
   with_server(() => {
     Site { a, b, .. } = set_up_pair()
@@ -836,6 +863,20 @@ test "customers who lost their separation are all listed, beyond the first hundr
   })
 }
 
+test "worsened orders, and the others, go on to their next page" {
+  with_server(() => {
+    Site { address, a, b } = set_up_shared_exchange()
+    c = add_circuit(address, "C", "E3 D3 X3")
+    for backup in [b, c, b, c, b, c] {
+      expect post_order(admin(), (a, backup), (1, 1), sharing("X1")).status() == 201
+    }
+
+    expect affected(reroute(a, "E1 D2 X1")) == "worsened [1, 3, 5]"
+    expect read_all("/orders?worsened=true&limit=2&") == ["1", "3", "5"]
+    expect read_all("/orders?worsened=false&limit=2&") == ["2", "4", "6"]
+  })
+}
+
 test "every other list goes on to its next page" {
   with_server(() => {
     address = set_up_site()
@@ -964,6 +1005,33 @@ test "the database keeps a lost order listed, and lists none that had nothing to
   })
 }
 
+test "the database marks an order as worsened exactly when it has an unaccepted risk" {
+  with_server(() => {
+    Site { a, b, .. } = set_up_shared_exchange()
+    order = post_order(admin(), (a, b), accepted: sharing("X1")).int_at("id")
+    rule = "worsened_agrees_with_paths"
+    expect is_refused_by(rule, "update service_order set is_worsened = true")
+    for id in [a, b] {
+      expect is_refused_by(rule, "update circuit set is_fully_recorded = false where id = {id}")
+      expect is_refused_by(
+        rule,
+        "update circuit set facilities = array['E3', 'D1', 'D2', 'X1'] where id = {id}",
+      )
+    }
+
+    expect affected(reroute(b, "E2 D1 X1")) == "worsened [{order}]"
+    expect is_refused_by(rule, "update service_order set is_worsened = false")
+    expect is_refused_by(
+      "accepted_risks_are_kept",
+      "update service_order set accepted_shared = array['D1', 'X1'], is_worsened = false",
+    )
+    expect is_refused_by(
+      "accepted_risks_are_kept",
+      "update service_order set accepted_unrecorded = array[main_id]",
+    )
+  })
+}
+
 // ## Against a model
 
 // `reached` names the cases that the run has tried, so that it can't quietly stop trying one.
@@ -975,7 +1043,12 @@ fn Run.any_line(edit self) -> Line { @expected.lines[@rng.below(@expected.lines.
 
 fn decoded<T: Json + Owned>(reply: Reply, field: Str) -> T { json.decode<T>(reply.json_at(field)) }
 
-// Gives the line a path of up to six facilities, in any order. Returns it as `path_json` takes it.
+// Returns a path as `path_json` takes it.
+fn path_text(codes: [Text], is_full: Bool) -> Text {
+  codes.join(" ") + if is_full { "" } else { " ?" }
+}
+
+// Gives the line a path of up to six facilities, in any order, and returns its text.
 fn Run.draw_path(edit self, edit line: Line) -> Text {
   var codes: List<Text> = ["E{@between(1, 3)}", "X{@between(1, 3)}"]
   for _ in 0..@between(1, 4) { codes.push("D{@between(1, 12)}") }
@@ -983,7 +1056,7 @@ fn Run.draw_path(edit self, edit line: Line) -> Text {
   line.is_full = @rng.below(6) > 0
   if not line.is_full { codes.truncate(@rng.below(codes.size + 1)) }
   line.codes = Set.of(codes).keys()
-  codes.join(" ") + if line.is_full { "" } else { " ?" }
+  path_text(codes, line.is_full)
 }
 
 fn Run.add_line(edit self, address: Int, reference: Str) {
@@ -1008,11 +1081,22 @@ fn Run.note_history(edit self, was: Listing, now: Listing) {
   }
 }
 
-fn Run.compare_reroute(edit self) {
-  before = @expected.listings()
+// Half of the lines are then moved back, so that risks go and return.
+fn Run.compare_reroutes(edit self) {
   at = @rng.below(@expected.lines.size)
-  var line = copy @expected.lines[at]
-  reply = reroute(line.id, @draw_path(edit line))
+  original = copy @expected.lines[at]
+  var line = copy original
+  path = @draw_path(edit line)
+  @compare_reroute(at, line, path)
+  if @rng.below(2) == 0 {
+    @compare_lists()
+    @compare_reroute(at, original, path_text(original.codes, original.is_full))
+  }
+}
+
+fn Run.compare_reroute(edit self, at: Int, line: Line, path: Str) {
+  before = @expected.listings()
+  reply = reroute(line.id, path)
   @expected.lines[at] = line
   @expected.note_separate_deals()
 
@@ -1156,7 +1240,7 @@ fn Run.step(edit self) {
   (calls, backup_calls) = (@between(1, 5), @between(1, 5))
   pairs = @compare_quote(calls, backup_calls)
   match @rng.below(12) {
-    0..=2 => @compare_reroute()
+    0..=2 => @compare_reroutes()
     3 => @compare_terms()
     4 => @compare_withdrawal()
     5..=6 => @compare_cancel()
@@ -1182,7 +1266,7 @@ test "quotes, orders and changes to the network agree with a plain model" {
       run.add_line(if n % 3 == 1 { small } else { large }, "C{n}")
     }
 
-    for _ in 0..300 { run.step() }
+    for _ in 0..400 { run.step() }
 
     cases = [
       "lost_separation",

@@ -12,7 +12,8 @@ import server/verbs { Verbs }
 import ./access { Orders, Salesperson, User }
 import ./circuits
 import ./customers
-import ./network { Calls }
+import ./facilities { Code }
+import ./network { Calls, Circuit }
 import ./sale { Needs }
 import ./separation { Risks, Standing }
 
@@ -35,36 +36,62 @@ pub data Order is Json, Row {
   standing: Standing,
 }
 
-// An order, with the risks of its two paths as they are now.
-pub data OrderView is Json { order: format.Flat<Order>, risks: Risks }
-pub OrderView is row_ids.Searchable { skip risks }
+// An order, with the risks of its two paths as they are now, and those of them that its customer
+// hasn't accepted.
+pub data OrderView is Json { order: format.Flat<Order>, risks: Risks, unaccepted_risks: Risks }
 
-fn rows() -> sql.Rows<Order> {
+pub OrderView is row_ids.Searchable {
+  skip risks
+  skip unaccepted_risks
+}
+
+data StoredOrder is Row { order: Order, accepted: Risks, is_worsened: Bool }
+
+fn rows() -> sql.Rows<StoredOrder> {
   """
     select service_order.*, customer.name as customer_name
     from {access.orders()} join {access.customers()} on customer.id = service_order.customer_id
     """
 }
 
-fn with_risks(edit tx: Tx, orders: [Order]) -> List<OrderView> {
-  ids = orders.map(order => order.main_id) + orders.map(order => order.backup_id)
+fn view_of(stored: StoredOrder, main: Circuit, backup: Circuit) -> OrderView {
+  claim result.order.value == stored.order and result.risks == separation.risks_of(main, backup)
+  claim result.unaccepted_risks
+    == separation.unaccepted(result.risks, stored.accepted, stored.order.standing)
+
+  // No point at which one cut would take both lines goes unshown, unless the customer accepted it.
+  claim every cut: Code {
+    if main.path.facilities.has(cut) and backup.path.facilities.has(cut) {
+      result.unaccepted_risks.shared.has(cut) or stored.accepted.shared.has(cut)
+    }
+  }
+
+  risks = separation.risks_of(main, backup)
+  unaccepted_risks = separation.unaccepted(risks, stored.accepted, stored.order.standing)
+  OrderView { order: format.Flat(stored.order), risks, unaccepted_risks }
+}
+
+fn with_risks(edit tx: Tx, orders: [StoredOrder]) -> List<OrderView> {
+  ids = orders.map(stored => stored.order.main_id) + orders.map(stored => stored.order.backup_id)
   by_id = Map.of(circuits.find_all(edit tx, ids), circuit => (circuit.id.value, circuit))
-  orders.map(order => {
+  orders.map(stored => {
+    order = stored.order
     main = by_id.get(order.main_id) else panic("a foreign key keeps an order's circuits")
     backup = by_id.get(order.backup_id) else panic("a foreign key keeps an order's circuits")
-    OrderView { order: format.Flat(order), risks: separation.risks_of(main, backup) }
+    view_of(stored, main, backup)
   })
 }
 
 fn find(edit tx: Tx, id: Int) -> OrderView {
-  order = error.found(tx.find<Order>(rows(), id))
+  order = error.found(tx.find<StoredOrder>(rows(), id))
   with_risks(edit tx, [order])[0]
 }
 
 // Returns every order that has this circuit as its main or its backup.
 pub fn on_circuit(edit tx: Tx, id: Int) -> List<OrderView> {
-  found =
-    tx.all<Order>("select * from {rows()} where main_id = {id} or backup_id = {id} order by id")
+  found = tx.all<StoredOrder>(
+    "select * from {rows()} where main_id = {id} or backup_id = {id} order by id"
+  )
   with_risks(edit tx, found)
 }
 
@@ -74,17 +101,24 @@ data Filter is http.Query {
   standing: Standing? = none,
 }
 
+// A Bool would take other words too, and in `Filter` an empty value would filter nothing.
+type TrueOrFalse = Text where it is "true" | "false", "must be true or false"
+data WorsenedFilter { worsened: TrueOrFalse? = none }
+WorsenedFilter is http.Query { null_is_none = false }
+
 fn list_orders(
   _: SignedIn<User>,
   edit tx: Tx,
   filter: Filter,
+  only: WorsenedFilter,
   paging: owned.Wanted<100>,
 ) -> Page<OrderView> {
   var wanted = rows()
   if filter.customer_id is some(id) { wanted = wanted.where("customer_id = {id}") }
   if filter.circuit_id is some(id) { wanted = wanted.where("main_id = {id} or backup_id = {id}") }
   if filter.standing is some(standing) { wanted = wanted.where("standing = {standing}") }
-  page = tx.page<Order>(wanted, "id", paging.page())
+  if only.worsened is some(word) { wanted = wanted.where("is_worsened = {word == "true"}") }
+  page = tx.page<StoredOrder>(wanted, "id", paging.page())
   Page { items: with_risks(edit tx, page.items), next: page.next }
 }
 
@@ -123,11 +157,15 @@ fn place_order(seller: Salesperson, edit tx: Tx, new: NewOrder) -> Created<Order
     fail error.new(refusal.status, "{refusal.reason}", code: "{refusal}")
   }
 
+  // The request may name more risks than the pair has, but only these are accepted.
+  risks = separation.risks_of(main, backup)
   id = row.required(tx.execute_one<Int>("""
     insert into {seller.orders()}
-      (customer_id, address_id, main_id, backup_id, calls, backup_calls, standing)
+      (customer_id, address_id, main_id, backup_id, calls, backup_calls, standing,
+        accepted_shared, accepted_unrecorded)
     values ({new.customer_id}, {main.address_id}, {main.id}, {backup.id}, {needs.calls},
-      {needs.backup_calls}, {Standing.at_sale(main.path, backup.path)})
+      {needs.backup_calls}, {Standing.at_sale(main.path, backup.path)},
+      {risks.shared}::text[], {risks.unrecorded}::bigint[])
     returning id
     """))
   Created(find(edit tx, id))

@@ -12,19 +12,24 @@ import ./orders { Order, OrderView }
 import ./separation { Standing }
 
 pub fn add_routes(edit router: http.Router<User>) {
-  // At the limits, a reply names 500 shared facilities for each of 1,000 orders.
-  router.with(http.Options { cpu: 5s }, group => group.change("PUT /circuits/:id/path", reroute))
+  // At the limits, a reply names 500 shared facilities twice for each of 1,000 orders.
+  router.with(
+    http.Options { cpu: 5s, memory: 1 << 30 },
+    group => group.change("PUT /circuits/:id/path", reroute),
+  )
 }
 
-// With `still_lost`, a planner who sends a reroute again is still shown whom it hurt.
+// With `still_lost` and `worsened`, a planner who sends a reroute again is still shown whom it
+// hurt.
 data Effects is Json {
   lost_separation: List<OrderView>,
   still_lost: List<OrderView>,
   gained_separation: List<OrderView>,
+  worsened: List<OrderView>,
 }
 
 fn with_standing(view: OrderView, standing: Standing) -> OrderView {
-  OrderView { order: format.Flat(Order { ..view.order.value, standing }), risks: view.risks }
+  OrderView { ..view, order: format.Flat(Order { ..view.order.value, standing }) }
 }
 
 spec fn is_hurt(view: OrderView) -> Bool {
@@ -39,13 +44,19 @@ spec fn is_helped(view: OrderView) -> Bool {
   view.order.value.standing != :separate and view.risks.is_empty()
 }
 
+spec fn is_worsened(view: OrderView) -> Bool {
+  view.order.value.standing == :never_separate and not view.unaccepted_risks.is_empty()
+}
+
 // `listed` is the same order, with its customer and its risks, and with this standing.
 spec fn reports(listed: OrderView, view: OrderView, standing: Standing) -> Bool {
-  listed.order.value == Order { ..view.order.value, standing } and listed.risks == view.risks
+  listed.order.value == Order { ..view.order.value, standing }
+    and listed.risks == view.risks
+    and listed.unaccepted_risks == view.unaccepted_risks
 }
 
 // Each of `views` has its standing from before the reroute, and its risks from after it. One that
-// was never separate and still isn't has no place in the result.
+// was never separate, and has only risks that were accepted, has no place in the result.
 fn effects_on(views: [OrderView]) -> Effects {
   // No customer's loss goes unreported, and nobody else is alarmed.
   claim every view in views {
@@ -74,6 +85,12 @@ fn effects_on(views: [OrderView]) -> Effects {
     any view in views { is_helped(view) and reports(listed, view, :separate) }
   }
 
+  claim every view in views {
+    if is_worsened(view) { result.worsened.has(view) }
+  }
+
+  claim every listed in result.worsened { views.has(listed) and is_worsened(listed) }
+
   at_risk = views.filter(view => not view.risks.is_empty())
   Effects {
     lost_separation: at_risk
@@ -83,12 +100,24 @@ fn effects_on(views: [OrderView]) -> Effects {
     gained_separation: views
       .filter(view => view.risks.is_empty() and view.order.value.standing != :separate)
       .map(view => with_standing(view, :separate)),
+    worsened: views.filter(
+      view => view.order.value.standing == :never_separate and not view.unaccepted_risks.is_empty()
+    ),
   }
 }
 
 fn save_standing(planner: Planner, edit tx: Tx, views: [OrderView], standing: Standing) {
   ids = views.map(view => view.order.value.id.value)
   tx.execute("update {planner.order_standings()} set standing = {standing} where id = any({ids})")
+}
+
+// Marks these as the circuit's worsened orders, and its others as not.
+fn save_worsened(planner: Planner, edit tx: Tx, circuit_id: Int, views: [OrderView]) {
+  ids = views.map(view => view.order.value.id.value)
+  tx.execute("""
+    update {planner.order_standings()} set is_worsened = not is_worsened
+    where (main_id = {circuit_id} or backup_id = {circuit_id}) and is_worsened <> (id = any({ids}))
+    """)
 }
 
 data Rerouted is Json { circuit: Circuit, effects: format.Flat<Effects> }
@@ -115,5 +144,6 @@ fn reroute(planner: Planner, edit tx: Tx, id: Int, new: NewPath) -> Rerouted {
   effects = effects_on(orders.on_circuit(edit tx, id))
   save_standing(planner, edit tx, effects.lost_separation, :lost)
   save_standing(planner, edit tx, effects.gained_separation, :separate)
+  save_worsened(planner, edit tx, id, effects.worsened)
   Rerouted { circuit, effects: format.Flat(effects) }
 }

@@ -24,6 +24,12 @@ pub data Risks is Json {
   unrecorded: Set<Int> = Set(),  // The ids of the circuits whose paths aren't fully recorded.
 }
 
+// An order stores the risks that it was sold with.
+pub Risks is Row {
+  shared as "accepted_shared"
+  unrecorded as "accepted_unrecorded"
+}
+
 pub fn Risks.is_empty(self) -> Bool { @shared.is_empty() and @unrecorded.is_empty() }
 
 pub fn risks_of(main: Circuit, backup: Circuit) -> Risks {
@@ -56,4 +62,26 @@ pub fn Standing.at_sale(main: Path, backup: Path) -> Standing {
   claim (result == :separate) == is_separate(main, backup) and result != :lost
 
   if is_separate(main, backup) { :separate } else { :never_separate }
+}
+
+// Returns those of an order's present `risks` that its customer hasn't accepted. What they accepted
+// at the sale only counts until the order has been separate.
+pub fn unaccepted(risks: Risks, accepted: Risks, standing: Standing) -> Risks {
+  claim every code: Code {
+    result.shared.has(code)
+      == (risks.shared.has(code)
+        and not (standing == :never_separate and accepted.shared.has(code)))
+  }
+
+  claim every id: Int {
+    result.unrecorded.has(id)
+      == (risks.unrecorded.has(id)
+        and not (standing == :never_separate and accepted.unrecorded.has(id)))
+  }
+
+  if standing != :never_separate { return risks }
+  Risks {
+    shared: risks.shared.difference(accepted.shared),
+    unrecorded: risks.unrecorded.difference(accepted.unrecorded),
+  }
 }

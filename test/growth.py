@@ -13,17 +13,20 @@ codes = [f"{n:064}" for n in range(2 * LONG)]
 
 
 def set_up_requests(length):
-    """Sells a pair whose paths have this length. Returns requests that leave it as it began."""
+    """Sells pairs whose paths have this length. Returns requests that leave them as they began."""
     north, south = codes[:length], codes[LONG : LONG + length]
     address = server.ok("POST", "/addresses", {"label": f"{length} High Street"})["id"]
-    main, backup = [
+    main, backup, risky_main, risky_backup = [
         server.ok("POST", f"/addresses/{address}/circuits", circuit(f"{name}{length}", path, 10**6))["id"]
-        for name, path in [("N", north), ("S", south)]
+        for name, path in [("N", north), ("S", south), ("RN", north), ("RS", north)]
     ]
+    risky_order = {**order(customer, risky_main, risky_backup, calls=1), "accepted_risks": {"shared": north}}
     for _ in range(ORDERS):
         server.ok("POST", "/orders", order(customer, main, backup, calls=1))
+        server.ok("POST", "/orders", risky_order)
 
     path_url = f"/circuits/{backup}/path"
+    risky_url = f"/circuits/{risky_backup}/path"
     return {
         "a reroute that keeps separation": ("PUT", path_url, full_path(south[::-1])),
         "a reroute that loses it at one point": ("PUT", path_url, full_path(south[1:] + north[-1:])),
@@ -33,6 +36,9 @@ def set_up_requests(length):
         "a reroute that restores separation": ("PUT", path_url, full_path(south)),
         "an order": ("POST", "/orders", order(customer, main, backup, calls=1)),
         "a new price": ("PATCH", f"/circuits/{main}", {"monthly_cents": 7}),
+        "a reroute that worsens": ("PUT", risky_url, {"facilities": north[::-1], "is_fully_recorded": False}),
+        "a page of worsened orders": ("GET", f"/orders?worsened=true&circuit_id={risky_backup}"),
+        "a reroute that leaves only accepted risks": ("PUT", risky_url, full_path(north)),
     }
 
 

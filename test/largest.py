@@ -65,3 +65,15 @@ with running() as server:
     assert statuses == [200] * 10, statuses
 
     timed("DELETE", f"/orders/{sold[0]}")
+
+    # These customers accept as many shared points as there can be, and are moved into as many others.
+    main, backup = ids[2:4]
+    new_order = {**order(customer, main, backup, calls=1), "accepted_risks": {"shared": north}}
+    sold = [server.ok("POST", "/orders", new_order)["id"] for _ in range(ORDERS)]
+    assert timed("PUT", f"/circuits/{backup}/path", full_path(north[::-1]))["worsened"] == []
+    timed("PUT", f"/circuits/{main}/path", {"facilities": south, "is_fully_recorded": False})
+    timed("PUT", f"/circuits/{backup}/path", full_path(south))
+    worsened = timed("PUT", f"/circuits/{main}/path", full_path(south))["worsened"]
+    assert [(each["id"], each["unaccepted_risks"]["shared"]) for each in worsened] == [(id, south) for id in sold]
+    assert len(timed("GET", "/orders?worsened=true")["items"]) == 100
+    assert server.all_ids("/orders?worsened=true&") == sold
