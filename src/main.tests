@@ -187,6 +187,61 @@ test "an address is recorded once, and found by part of its label" {
   })
 }
 
+fn search(part: Str) -> List<Int> {
+  order_ids(admin().get("/addresses?search={part.percent_encode()}"), "items")
+}
+
+test "a label that differs only in spacing or zero-width characters is the same address" {
+  with_server(() => {
+    id = add_address("7 Mill Lane")
+    for twin in [
+      "7  Mill Lane",
+      "7\tMill Lane",
+      "7\u{a0}MILL Lane",
+      "7 Mi\u{200b}ll Lane",
+      "\u{feff} 7 \u{200b} Mill Lane",
+    ] {
+      refused = post_address(twin)
+      expect refused.status() == 409 and refused.text_at("code") == "address_taken"
+      expect search(twin) == [id]
+    }
+
+    expect post_address("7 MillLane").status() == 201
+    spaced = add_address("9  Mill Lane")
+    expect search("9 Mill") == [spaced]
+    expect admin().get("/addresses/{spaced}").text_at("label") == "9  Mill Lane"
+  })
+}
+
+test "an older build's twin addresses both stay, and can't be given a third" {
+  sales: Sql = """
+    insert into customer (name) values (U&'\\200B');
+    insert into address (label, label_key)
+    values ('9  Mill Lane', '9  mill lane'), (U&'9\\00A0Mill Lane', U&'9\\00A0mill lane'),
+      (U&'\\200B', U&'\\200B');
+    insert into circuit
+      (address_id, reference, capacity, monthly_cents, facilities, is_fully_recorded)
+    select id, 'C' || id || side, 9, 0, array['E' || side, 'D' || side, 'X' || side], true
+    from address, generate_series(1, 2) side order by id, side;
+    insert into service_order
+      (customer_id, address_id, main_id, backup_id, calls, backup_calls, standing)
+    select 1, id, 2 * id - 1, 2 * id, 1, 1, 'separate' from address order by id
+    """
+  test_db.run(main, early_migrations(), inserts: [early_facilities, sales], () => {
+    expect search("9 mill") == [1, 2]
+    expect post_address("9 Mill Lane").text_at("code") == "address_taken"
+    expect admin().get("/customers/1").text_at("name") == "\u{200b}"
+    for at, label in ["9  Mill Lane", "9\u{a0}Mill Lane", "\u{200b}"] {
+      id = at + 1
+      expect admin().get("/addresses/{id}").text_at("label") == label
+      pairs = decoded<List<Proposal>>(get_pairs(id, 1, 1), "pairs")
+      expect pairs.map(pair => (pair.main.id, pair.backup.id)) == [(2 * id - 1, 2 * id)]
+      order = admin().get("/orders/{id}")
+      expect order.int_at("address_id") == id and order.text_at("customer_name") == "\u{200b}"
+    }
+  })
+}
+
 // ## Circuits
 
 // Registers entrances E1 to E3, ducts D1 to D3 and exchanges X1 to X3, and returns a new address.
