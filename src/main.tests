@@ -4,6 +4,7 @@ import keys { FakeKeys }
 import random
 import sql
 import tasks
+import unicode
 import server/access_test { Customer }
 import server/db { Schema }
 import server/request_search
@@ -238,6 +239,73 @@ test "an older build's twin addresses both stay, and can't be given a third" {
       expect pairs.map(pair => (pair.main.id, pair.backup.id)) == [(2 * id - 1, 2 * id)]
       order = admin().get("/orders/{id}")
       expect order.int_at("address_id") == id and order.text_at("customer_name") == "\u{200b}"
+    }
+  })
+}
+
+const zero_widths: Str = "\u{200b}\u{200c}\u{200d}\u{2060}\u{feff}"
+
+// All of Unicode's white space.
+const spaces: Text = [
+  " \t\n\u{b}\u{c}\r\u{85}\u{a0}\u{1680}\u{2028}\u{2029}\u{202f}\u{205f}\u{3000}",
+  "\u{2000}\u{2001}\u{2002}\u{2003}\u{2004}\u{2005}\u{2006}\u{2007}\u{2008}\u{2009}\u{200a}",
+].join("")
+
+// Returns `least` of these characters, and up to `extra` more.
+fn draw_chars(edit rng: random.Rng, chars: Str, least: Int, extra: Int) -> Text {
+  all = chars.char_list()
+  List.filled_by(least + rng.below(extra + 1), _ => "{all[rng.below(all.size)]}").join("")
+}
+
+fn draw_blank(edit rng: random.Rng) -> Text { draw_chars(edit rng, spaces + zero_widths, 0, 2) }
+
+// Returns text that differs from `plain` only in ways that don't count. A zero-width character may
+// even come between a letter and its accent.
+fn respell(edit rng: random.Rng, plain: Str) -> Text {
+  var typed = draw_blank(edit rng)
+  letters = if rng.below(2) == 0 { unicode.nfd(plain) } else { unicode.nfc(plain) }
+  for letter in letters.chars {
+    typed.add(match letter {
+      ' ' => draw_chars(edit rng, spaces, 1, 0) + draw_blank(edit rng)
+      _ if rng.below(2) == 0 => unicode.upper("{letter}")
+      else => "{letter}"
+    })
+
+    typed.add(draw_chars(edit rng, zero_widths, 0, 1))
+  }
+
+  typed + draw_blank(edit rng)
+}
+
+test "however a building is spelled, it's added once and found, even if an older build has it" {
+  buildings: List<Text> = [
+    "7 mill lane", "7 milllane", "7 mil llane", "7 mill lane 2", "7 mill-lane",
+    "1 école road", "1 ecole road", "2 weiße gasse", "3 οδός ερμού", "4 한강로",
+  ]
+  var rng = random.new(each(1, 2, 3))
+  var recorded = Map<Int, Text>(), rows = List<Sql>()
+  for id in 1..=8 {
+    building = buildings[rng.below(buildings.size)]
+    label = respell(edit rng, building)
+    rows.push("insert into address (label, label_key) values ({label}, {unicode.name_key(label)})")
+    recorded[id] = building
+  }
+
+  test_db.run(main, early_migrations(), inserts: rows, () => {
+    for building in buildings + buildings + buildings {
+      label = respell(edit rng, building)
+      reply = post_address(label)
+      if recorded.values().has(building) {
+        expect reply.status() == 409 and reply.text_at("code") == "address_taken"
+      } else {
+        expect reply.text_at("label") == label
+        recorded[reply.int_at("id")] = building
+      }
+
+      for part in [building[..], building[2..]] {
+        matches = recorded.filter((_, other) => other.contains(part))
+        expect search(respell(edit rng, part)) == matches.keys()
+      }
     }
   })
 }
