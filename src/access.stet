@@ -1,6 +1,6 @@
 // Who is calling, and which tables they may change. Everyone who signs in works for the provider
 // and may read the network and the orders. A table can only be written through a function here,
-// which takes a caller in the right role whose token still works.
+// which takes a caller in the right role whose token still works. `address_keys` is the exception.
 
 import error
 import json { Json }
@@ -146,7 +146,10 @@ pub fn Planner.facilities(self) -> sql.Writable<Facilities, sql.Everyone> { Faci
 
 pub type Addresses {}
 
-Addresses is tables.Shared { name = "address" }
+Addresses is tables.Shared {
+  name = "address"
+  fixed = ["label"]
+}
 
 pub Addresses is row_ids.Table {
   Key = Int
@@ -155,6 +158,9 @@ pub Addresses is row_ids.Table {
 
 pub fn addresses() -> sql.Rows<Addresses> { Addresses.rows().read_only() }
 pub fn Planner.addresses(self) -> sql.Writable<Addresses, sql.Everyone> { Addresses.rows() }
+
+// The server renews labels' keys as it starts, when there's no caller.
+pub fn address_keys() -> sql.Writable<Addresses, sql.Everyone> { Addresses.rows() }
 
 pub type Circuits {}
 

@@ -2,7 +2,6 @@
 import error
 import json { Json }
 import sql { Row }
-import unicode
 import server/db { Page, Tx }
 import server/http { Created, SignedIn }
 import server/owned
@@ -29,7 +28,7 @@ pub fn find(edit tx: Tx, id: Int) -> Address {
 fn list_addresses(_: SignedIn<User>, filter: Filter, paging: owned.Wanted<100>) -> Page<Address> {
   var rows = access.addresses()
   if filter.search is some(part) {
-    rows = rows.where("strpos(label_key, {unicode.name_key(part)}) > 0")
+    rows = rows.where("strpos(label_key, {labels.key(part)}) > 0")
   }
 
   db.page<Address>(rows, "id", paging.page())
@@ -39,9 +38,36 @@ fn show_address(_: SignedIn<User>, edit tx: Tx, id: Int) -> Address { find(edit 
 
 fn add_address(planner: Planner, edit tx: Tx, new: NewAddress) -> Created<Address> {
   added = tx.execute_one<Address>("""
-    insert into {planner.addresses()} (label, label_key)
-    values ({new.label}, {unicode.name_key(new.label)})
-    on conflict (label_key) do nothing returning *
+    insert into {planner.addresses()} (label, label_key, twin_number)
+    values ({new.label}, {labels.key(new.label)}, 0)
+    on conflict (label_key, twin_number) do nothing returning *
     """)
   Created(added else fail error.conflict("that address is recorded already", code: "address_taken"))
+}
+
+// Makes the keys of addresses that have no `twin_number`, which is how a migration asks for that.
+// SQL can't make quite the same keys. Call this before serving.
+pub fn renew_keys() {
+  var after = 0
+  loop {
+    after = db.transaction(tx => renew_some_keys(edit tx, after)) else return
+  }
+}
+
+// Returns the id of the last address in this batch, or none if there were no more.
+fn renew_some_keys(edit tx: Tx, after: Int) -> Int? {
+  batch = tx.all<Address>("""
+    select * from {access.addresses()} where twin_number is null and id > {after}
+    order by id limit 1000
+    """)
+  for address in batch {
+    key = labels.key(address.label)
+    tx.execute("""
+      update {access.address_keys()} set label_key = {key}, twin_number = (
+        select count(twin.twin_number) from {access.addresses()} twin where twin.label_key = {key})
+      where id = {address.id}
+      """)
+  }
+
+  batch.last().map(address => address.id.value)
 }

@@ -203,6 +203,19 @@ pub Migrations is db.Schema {
       "service_order",
       "new.accepted_shared = old.accepted_shared and new.accepted_unrecorded = old.accepted_unrecorded",
     ),
+
+    // Addresses that were recorded before keys ignored spacing may turn out to have one key, and
+    // they all stay. `addresses.renew_keys` numbers them from 0. A new address always has 0, so
+    // it can't be another twin.
+    db.step(
+      "number_twin_addresses",
+      """
+        alter table address
+          add column twin_number bigint,
+          drop constraint address_label_key_key,
+          add constraint address_label_key_key unique (label_key, twin_number)
+        """,
+    ).block_rollback(),
   ]
 }
 

@@ -6,3 +6,14 @@ pub type Label = Text where is_label(it), "must have 1 to 200 characters, and no
 fn is_label(text: Str) -> Bool {
   text.char_count() <= 200 and not unicode.trim(text).is_empty()
 }
+
+fn is_zero_width(letter: Char) -> Bool {
+  letter is '\u{200b}'..='\u{200d}' | '\u{2060}' | '\u{feff}'
+}
+
+// Labels that differ only in case, spacing or zero-width characters have the same key. Keys are
+// stored, so a change to this needs a migration that has them made again.
+pub fn key(text: Str) -> Text {
+  visible = unicode.split_where(text, is_zero_width).join("")
+  unicode.name_key(unicode.words(visible).join(" "))
+}

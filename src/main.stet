@@ -30,6 +30,8 @@ claim never uses access.Planner.order_standings except [
 ]
 
 fn add_routes(edit router: http.Router<User>) {
+  claim never uses access.address_keys  // It takes no caller, so no route may reach it.
+
   accounts.add_routes(edit router)
   facilities.add_routes(edit router)
   addresses.add_routes(edit router)
@@ -61,6 +63,7 @@ fn main() {
   // handler has checked is still true when it commits.
   var opened = db.open_from_settings(db.all_serializable())
   opened.migrate<database.Migrations>()
+  with Db = opened { addresses.renew_keys() }
 
   // Up to four cores serve requests. They share what's created above, and the database's
   // connections. Each has its own copy of anything that's created inside this call.

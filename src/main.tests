@@ -243,6 +243,37 @@ test "an older build's twin addresses both stay, and can't be given a third" {
   })
 }
 
+test "when two spellings of a building race, only one is added" {
+  with_server(() => {
+    labels = ["7 Mill Lane", "7\u{a0} Mill Lane"]
+    statuses = simulate(only: [], () => tasks.map_index(2, i => post_address(labels[i]).status()))
+    expect statuses.sorted() == [201, 409]
+  })
+}
+
+test "every one of an older build's addresses gets its new key, even if the start is cut short" {
+  streets: Sql = """
+    insert into address (label, label_key)
+    select n % 700 || repeat(' ', 2 + n / 700) || 'Lane', n % 700 || repeat(' ', 2 + n / 700) || 'lane'
+    from generate_series(1, 1100) n
+    """
+  test_db.run(main, early_migrations(), inserts: [streets], () => {
+    expect search("399 lane") == [399, 1099]
+
+    // This is what a crash between two batches would have left.
+    with db.Pool = db.new_pool(), db.Db = test_db.of_scene() {
+      _ = db.execute(
+        "update address set label_key = lower(label), twin_number = null where id > 1000"
+      )
+    }
+
+    kill()
+    start([])
+    expect search("399 lane") == [399, 1099]
+    expect post_address("399 Lane").status() == 409
+  })
+}
+
 const zero_widths: Str = "\u{200b}\u{200c}\u{200d}\u{2060}\u{feff}"
 
 // All of Unicode's white space.
