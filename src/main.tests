@@ -430,6 +430,23 @@ test "a salesperson adds a customer, and a planner can only look" {
   })
 }
 
+// ## Blank names
+
+fn post_account(name: Str) -> Reply {
+  admin().post("/accounts", json.object().put("name", name).put("role", "sales").finish())
+}
+
+// Sends `name` as an address's label, a customer's name and an account's name.
+fn statuses_for_name(name: Str) -> List<Int> {
+  [post_address(name).status(), post_customer(admin(), name).status(), post_account(name).status()]
+}
+
+test "a label or a name can't be just spaces and zero-width spaces" {
+  with_server(() => {
+    expect statuses_for_name(each(" \u{200b} ", "  ")) == [400, 400, 400]
+  })
+}
+
 // ## Orders
 
 // `accepted` is the JSON of the risks that the customer accepts.
