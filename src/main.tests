@@ -447,6 +447,27 @@ test "a label or a name can't be just spaces and zero-width spaces" {
   })
 }
 
+test "a new label or name is taken exactly when it has something to read" {
+  with_server(() => {
+    var rng = random.new(1)
+    for at, unseen in (spaces + zero_widths).char_list() {
+      blank = "{unseen}{draw_blank(edit rng)}"
+      expect statuses_for_name("{unseen}") == [400, 400, 400]
+      expect statuses_for_name(blank) == [400, 400, 400]
+      expect statuses_for_name("{blank}{at}{blank}") == [201, 201, 201]
+    }
+
+    expect statuses_for_name("") == [400, 400, 400]
+  })
+}
+
+test "an older build's account with a blank name is still listed" {
+  blank: Sql = "insert into account (name, role) values ('  ', 'sales')"
+  test_db.run(main, early_migrations(), inserts: [blank], () => {
+    expect admin().get("/accounts").text_at("items.1.name") == "  "
+  })
+}
+
 // ## Orders
 
 // `accepted` is the JSON of the risks that the customer accepts.
@@ -981,6 +1002,7 @@ test "each value is taken at its limit, and refused just past it" {
       expect admin().post("/facilities", described.finish()).status() == status
       expect post_address("é".repeat(200 + over)).status() == status
       expect post_customer(admin(), "é".repeat(200 + over)).status() == status
+      expect post_account("é".repeat(100 + over)).status() == status
       expect post_circuit(address, "A{over}", "?", 1_000_000 + over, 0).status() == status
       expect post_circuit(address, "B{over}", "?", 1, 1_000_000_000_000 + over).status() == status
     }
