@@ -9,6 +9,7 @@ import server/owned
 import server/row
 import server/verbs { Verbs }
 import ./access { Admin, Role, User }
+import ./labels
 
 pub fn add_routes(edit router: http.Router<User>) {
   router.query("GET /accounts", list_accounts)
@@ -19,7 +20,9 @@ pub fn add_routes(edit router: http.Router<User>) {
   router.change("POST /accounts/:id/token", replace_token, key: :ignored)
 }
 
-type Name = Text where 1 <= it.char_count() <= 100
+type Name = Text
+  where it.char_count() <= 100 and labels.is_visible(it),
+    "must have 1 to 100 characters, and not be blank"
 
 data NewAccount is Json { name: Name, role: Role }
 data Added is Json, Row { id: Int }

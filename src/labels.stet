@@ -3,8 +3,11 @@ import unicode
 // What people call an address or a customer.
 pub type Label = Text where is_label(it), "must have 1 to 200 characters, and not be blank"
 
-fn is_label(text: Str) -> Bool {
-  text.char_count() <= 200 and not unicode.trim(text).is_empty()
+fn is_label(text: Str) -> Bool { text.char_count() <= 200 and is_visible(text) }
+
+// Returns false if the text has nothing but white space and zero-width characters.
+pub fn is_visible(text: Str) -> Bool {
+  text.chars.any(letter => not letter.is_space() and not is_zero_width(letter))
 }
 
 fn is_zero_width(letter: Char) -> Bool {
