@@ -6,11 +6,15 @@
 3. Committed calls never exceed a circuit's capacity.
 4. If a separate pair can carry the calls, I'm offered the cheapest. If none can, I'm offered the closest, with every shared point named.
 5. Nobody is sold a shared point or an unrecorded path that they didn't accept.
-6. A reroute lists every customer who lost their separation by it, and they stay listed until it's restored or their order is canceled.
+6. A reroute lists every customer who lost their separation by it, and they stay listed until it's restored, their order is canceled, or a move sells it anew.
 7. Only planners change the network's records, and only salespeople change customers and orders. An admin may do both.
 8. A token that's been revoked or replaced can't start a change, even by a request that was already on its way.
-9. A customer whose pair has a risk that they didn't accept is always listed, as lost or as worsened and never both, until that risk goes or the order is canceled. Nobody else is listed.
+9. A customer whose pair has a risk that they didn't accept is always listed, as lost or as worsened and never both, until that risk goes, the order is canceled, or a move sells it anew. Nobody else is listed.
 10. No address is added whose label differs from a recorded one only in case, spacing or zero-width characters.
+11. A move happens whole or not at all, even in a race. The customer's calls are always committed exactly once on a main and once on a backup.
+12. No move takes a customer off the lost or worsened list, unless their pair is then separate or the move named each of its risks.
+13. If nothing else has changed, an order can be moved to any pair in its quote, with those calls and that pair's risks accepted.
+14. Every move that succeeds is recorded once, with who made it and the order just before and just after. Nothing alters that record, and it only goes when the order is canceled.
 
 ## Other rules
 - Everyone who signs in may read the whole network, and every customer and order.
@@ -26,13 +30,20 @@
 - A pair costs the sum of its two circuits' monthly prices, however many calls the customer takes.
 - The closest pairs are those with the fewest paths that aren't fully recorded, then the fewest shared facilities, then the lowest price. A duct, an entrance and an exchange each count as one.
 - A quote lists two circuits once. If either could be the main one, that's the one with more calls free, or else the older. Pairs that tie go by the age of their newer circuit, oldest first.
+- An order's own quote is the one that its address would get if the order were canceled. But if either circuit of a pair could be the main one, a circuit that the order is on keeps its role. A change in price is from today's price of the order's two circuits.
 - A quote holds no calls and no price, and is empty if no two circuits have room. A circuit that's at its limit of orders has no room, whatever calls it has free. An order doesn't record a price.
 - `backup_calls` is at least 1, and may be more than `calls`. They're committed in full, even while the backup is idle.
 - A pair that isn't separate may be sold, if the order names each of its risks. It's never called separate.
-- An order accepts the risks that its pair really has when it's sold, and naming others accepts nothing. An accepted risk that goes and comes back is still accepted. Once the order has been separate, none is.
+- An order accepts the risks that its pair really has when it's sold, and naming others accepts nothing. An accepted risk that goes and comes back is still accepted. Once the order has been separate since its latest sale, none is.
 - An order is worsened while it's `never_separate` and has an unaccepted risk. Its standing doesn't change.
 - Customers share a circuit up to its capacity, which can't be cut below its committed calls.
-- An order can't be edited. To move a customer, place a new order and cancel the old one. A canceled order is deleted.
+- A move changes an order's circuits, calls or accepted risks, and never its id, customer or address. Its room, and the limit on a circuit's orders, are judged as if the order were canceled.
+- A move is refused as a new order would be, and in the same order. So one circuit that's named as both main and backup gets `same_circuit`, even if it's at another address.
+- A move that keeps the same two circuits, in either role, and has no `accepted_risks` sells no risk. It's never refused for one, and the standing and accepted risks stay as they are.
+- Any other move is a new sale. It has to name every risk of its pair, even one that was accepted before, and the order's past no longer counts. `never_separate` means not separate since the latest sale.
+- Only what's left out of a move, or of an order's quote, stays as it is. A null or an empty value gets 400.
+- A move that changes nothing is recorded too. A refused move, or a retry that gets its first reply, isn't. The record doesn't stop a circuit from being withdrawn.
+- A canceled order is deleted.
 - A reroute is never refused for its effect on customers, and their calls stay committed.
 - A path that's no longer fully recorded loses its customers their separation, even with nothing known to be shared.
 - An order that was never separate is like any other once a reroute makes it separate.
