@@ -216,6 +216,47 @@ pub Migrations is db.Schema {
           add constraint address_label_key_key unique (label_key, twin_number)
         """,
     ).block_rollback(),
+
+    // A move can sell an order anew, and then its past no longer counts. It says so by raising
+    // `sale_number`. Earlier builds never do, and keep these rules too.
+    db.step(
+      "add_sale_number",
+      "alter table service_order add column sale_number bigint not null default 1",
+    ).ignorable(),
+    db_rules.on_update(
+      "standing_follows_history_since_sale",
+      "service_order",
+      """
+        new.sale_number <> old.sale_number
+          or new.standing in (old.standing, 'separate')
+          or (old.standing = 'separate' and new.standing = 'lost')
+        """,
+    ).ignorable(),
+    db_rules.on_update(
+      "accepted_risks_are_kept_until_sale",
+      "service_order",
+      """
+        new.sale_number <> old.sale_number
+          or (new.accepted_shared = old.accepted_shared
+            and new.accepted_unrecorded = old.accepted_unrecorded)
+        """,
+    ).ignorable(),
+    db_rules.on_update(
+      "pair_is_kept_until_sale",
+      "service_order",
+      """
+        new.sale_number <> old.sale_number
+          or (new.main_id in (old.main_id, old.backup_id)
+            and new.backup_id in (old.main_id, old.backup_id))
+        """,
+    ).ignorable(),
+    db_rules.on_update(
+      "sale_leaves_nothing_unaccepted",
+      "service_order",
+      "new.sale_number = old.sale_number or (new.standing <> 'lost' and not new.is_worsened)",
+    ).ignorable(),
+    db_rules.drop("standing_follows_history").ignorable(),
+    db_rules.drop("accepted_risks_are_kept").ignorable(),
   ]
 }
 

@@ -1174,15 +1174,15 @@ test "the database keeps a lost order listed, and lists none that had nothing to
       "standing_follows_history",
       """
         with moved as (update circuit set facilities = array['E2', 'D1', 'X2'] where id = {b})
-        update service_order set standing = 'never_separate' where id = {order}
+        update service_order set standing = 'never_separate', is_worsened = true where id = {order}
         """,
     )
 
     expect order_ids(reroute(b, "E2 D1 X2"), "lost_separation") == [order]
-    for (id, standing) in [(order, "never_separate"), (risky, "lost")] {
+    for (id, standing, is_worsened) in [(order, "never_separate", true), (risky, "lost", false)] {
       expect is_refused_by(
         "standing_follows_history",
-        "update service_order set standing = {standing} where id = {id}",
+        "update service_order set standing = {standing}, is_worsened = {is_worsened} where id = {id}",
       )
     }
 
@@ -1222,6 +1222,43 @@ test "the database marks an order as worsened exactly when it has an unaccepted 
       "accepted_risks_are_kept",
       "update service_order set accepted_unrecorded = array[main_id]",
     )
+  })
+}
+
+test "the database lets an order change its pair or forget its past only by a whole sale" {
+  with_server(() => {
+    Site { address, a, b } = set_up_pair()
+    c = add_circuit(address, "C", "E3 D3 X3")
+    order = post_order(admin(), (a, b)).int_at("id")
+    for change in ["main", "backup"] {
+      (main, backup) = if change == "main" { (c, b) } else { (a, c) }
+      expect is_refused_by(
+        "pair_is_kept_until_sale",
+        "update service_order set main_id = {main}, backup_id = {backup}",
+      )
+    }
+
+    expect affected(reroute(b, "E2 D1 X1")) == "lost_separation [{order}]"
+    for (rule, standing, accepted, is_worsened) in [
+      ("sale_leaves_nothing_unaccepted", "lost", "D1 X1", false),
+      ("sale_leaves_nothing_unaccepted", "never_separate", "D1", true),
+      ("worsened_agrees_with_paths", "never_separate", "D1", false),
+      ("standing_agrees_with_paths", "separate", "D1 X1", false),
+    ] {
+      expect is_refused_by(rule, """
+        update service_order set sale_number = 2, standing = {standing},
+          accepted_shared = string_to_array({accepted}, ' '), is_worsened = {is_worsened}
+        """)
+    }
+
+    with db.Pool = db.new_pool(), db.Db = test_db.of_scene() {
+      _ = db.execute("""
+        update service_order
+        set sale_number = 2, standing = 'never_separate', accepted_shared = array['D1', 'X1']
+        """)
+    }
+
+    expect lost_orders().is_empty() and worsened_orders().is_empty()
   })
 }
 
