@@ -193,10 +193,7 @@ pub type Orders {}
 
 Orders is tables.Shared {
   name = "service_order"
-  fixed = [
-    "customer_id", "address_id", "main_id", "backup_id", "calls", "backup_calls", "accepted_shared",
-    "accepted_unrecorded",
-  ]
+  fixed = ["customer_id", "address_id"]
 }
 
 pub Orders is row_ids.Table {
@@ -207,5 +204,5 @@ pub Orders is row_ids.Table {
 pub fn orders() -> sql.Rows<Orders> { Orders.rows().read_only() }
 pub fn Salesperson.orders(self) -> sql.Writable<Orders, sql.Everyone> { Orders.rows() }
 
-// A reroute updates `standing` and `is_worsened`, which are the only columns that aren't fixed.
+// A reroute updates `standing` and `is_worsened`. A claim in main.stet keeps other code from this.
 pub fn Planner.order_standings(self) -> sql.Writable<Orders, sql.Everyone> { Orders.rows() }

@@ -16,13 +16,18 @@ import ./circuits
 import ./customers
 import ./database
 import ./facilities
+import ./moves
 import ./orders
 import ./quotes
 import ./reroutes
 
 // The database doesn't know which risks a request accepted, or who is writing. So a new route
 // mustn't get round the check on an order, or use a planner's reach into orders for anything else.
-claim never uses access.Salesperson.orders except [orders.place_order, orders.cancel_order]
+claim never uses access.Salesperson.orders except [
+  orders.place_order,
+  orders.cancel_order,
+  moves.save,
+]
 
 claim never uses access.Planner.order_standings except [
   reroutes.save_standing,
@@ -38,6 +43,7 @@ fn add_routes(edit router: http.Router<User>) {
   circuits.add_routes(edit router)
   customers.add_routes(edit router)
   orders.add_routes(edit router)
+  moves.add_routes(edit router)
   quotes.add_routes(edit router)
   reroutes.add_routes(edit router)
   router.health("/healthz", () => true)

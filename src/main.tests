@@ -987,6 +987,149 @@ test "an older build's order that was never separate has accepted the risks that
   })
 }
 
+// ## Moving an order
+
+fn post_move(order: Int, body: Str, client: TestClient = admin()) -> Reply {
+  client.post("/orders/{order}/move", body)
+}
+
+fn to_backup(circuit: Int) -> Text { json.object().put("backup_id", circuit).finish() }
+fn accepting(codes: Str) -> Text { "\{\"accepted_risks\":{sharing(codes)}}" }
+fn refusal_of(reply: Reply) -> Text { "{reply.status()} {reply.text_at("code")}" }
+
+data LostOrder { address: Int, m: Int, b: Int, s: Int, order: Int }
+
+// The order has 24 calls on M and 8 on B, which has since been moved into M's duct. S is spare.
+fn set_up_lost_order() -> LostOrder {
+  address = set_up_site()
+  expect post_customer(admin(), "Acme").int_at("id") == 1
+  m = add_circuit(address, "M", "E1 D1 X1", capacity: 30, cents: 20_000)
+  b = add_circuit(address, "B", "E2 D2 X2", capacity: 10, cents: 9_000)
+  s = add_circuit(address, "S", "E3 D3 X3", capacity: 40, cents: 12_000)
+  order = post_order(admin(), (m, b), (24, 8)).int_at("id")
+  expect affected(reroute(b, "E2 D1 X2")) == "lost_separation [{order}]"
+  LostOrder { address, m, b, s, order }
+}
+
+// Adds another address, with a circuit of each capacity. No two have a facility in common.
+fn add_separate_circuits(capacities: [Int]) -> (Int, List<Int>) {
+  address = add_address("2 Mill Lane")
+  var ids = List<Int>()
+  for at, capacity in capacities {
+    for (letter, kind) in [("E", "entrance"), ("D", "duct"), ("X", "exchange")] {
+      expect register(admin(), "MILL-{letter}{at}", kind).status() == 201
+    }
+
+    ids.push(add_circuit(address, "MILL-{at}", "MILL-E{at} MILL-D{at} MILL-X{at}", capacity))
+  }
+
+  (address, ids)
+}
+
+test "a lost customer is moved to a separate backup, and can lose that too" {
+  with_server(() => {
+    LostOrder { m, b, s, order, .. } = set_up_lost_order()
+    moved = post_move(order, to_backup(s), hire("sam", :sales))
+    expect moved.status() == 200 and moved.text_at("standing") == "separate"
+    expect moved.int_at("id") == order and moved.text_at("customer_name") == "Acme"
+    expect moved.body == admin().get("/orders/{order}").body
+    expect [m, b, s].map(committed) == [24, 0, 8] and lost_orders().is_empty()
+
+    expect admin().delete("/circuits/{b}").status() == 204
+    expect affected(reroute(s, "E3 D1 X3")) == "lost_separation [{order}]"
+    expect admin().delete("/orders/{order}").status() == 204
+    expect post_move(order, `{}`).status() == 404
+  })
+}
+
+test "a move is refused as a new order would be, and then changes nothing" {
+  with_server(() => {
+    LostOrder { m, b, s, order, .. } = set_up_lost_order()
+    (_, far) = add_separate_circuits([30, 30])
+    before = admin().get("/orders/{order}").body
+    for (body, refusal) in List<(Text, Text)>() + [
+      (`{"calls":31}`, "409 main_is_full"),
+      (`{"backup_calls":11}`, "409 backup_is_full"),
+      (to_backup(m), "422 same_circuit"),
+      (to_backup(far[0]), "422 different_addresses"),
+      ("\{\"main_id\":{far[0]},\"backup_id\":{far[1]}}", "422 different_addresses"),
+      (`{"accepted_risks":{}}`, "409 not_separate"),
+    ] {
+      expect refusal_of(post_move(order, body)) == refusal
+    }
+
+    for body in [
+      `{"calls":0}`,
+      `{"backup_calls":1000001}`,
+      `{"customer_id":1}`,
+      `{"calls":null}`,
+      `{"accepted_risks":null}`,
+    ] {
+      expect post_move(order, body).status() == 400
+    }
+
+    expect post_move(order, to_backup(99)).status() == 404
+    expect post_move(order, `{"main_id":99}`).status() == 404
+    expect post_move(order, to_backup(s), hire("pat", :planner)).status() == 403
+    expect admin().get("/orders/{order}").body == before
+    expect ([m, b, s] + far).map(committed) == [24, 8, 0, 0, 0]
+  })
+}
+
+test "a lost customer can change their calls and swap their circuits, and is still listed" {
+  with_server(() => {
+    LostOrder { m, b, order, .. } = set_up_lost_order()
+    grown = post_move(order, `{"calls":30}`)
+    expect grown.status() == 200 and grown.text_at("standing") == "lost"
+    expect grown.json_at("unaccepted_risks") == sharing("D1")
+
+    client = admin().with_header("idempotency-key", "k")
+    swap = "\{\"main_id\":{b},\"backup_id\":{m},\"calls\":10,\"backup_calls\":30}"
+    swapped = post_move(order, swap, client)
+    expect swapped.text_at("standing") == "lost" and swapped.int_at("main_id") == b
+    expect (committed(b), committed(m)) == (10, 30)
+    expect post_move(order, swap, client).body == swapped.body
+
+    unchanged = post_move(order, `{}`)
+    expect unchanged.status() == 200 and unchanged.body == swapped.body
+    expect lost_orders() == [order]
+  })
+}
+
+test "a customer agrees to their pair's risks by a new sale, in which the past doesn't count" {
+  with_server(() => {
+    LostOrder { b, s, order, .. } = set_up_lost_order()
+    agreed = post_move(order, accepting("D1 X1"))
+    expect agreed.text_at("standing") == "never_separate"
+    expect agreed.json_at("unaccepted_risks") == sharing("")
+    expect lost_orders().is_empty() and worsened_orders().is_empty()
+
+    // X1 was named, but the pair didn't have that risk.
+    worse = reroute(b, "E2 D1 X1")
+    expect affected(worse) == "worsened [{order}]"
+    expect worse.json_at("worsened.0.unaccepted_risks") == sharing("X1")
+    expect post_move(order, `{"calls":20}`).json_at("unaccepted_risks") == sharing("X1")
+    expect refusal_of(post_move(order, accepting("X1"))) == "409 not_separate"
+    expect worsened_orders() == [order]
+    expect post_move(order, accepting("D1 X1")).status() == 200 and worsened_orders().is_empty()
+
+    expect affected(reroute(s, "E3 D1 X3")) == ""
+    expect refusal_of(post_move(order, to_backup(s))) == "409 not_separate"
+  })
+}
+
+test "an order keeps its place on circuits that can take no more, and no other can move there" {
+  with_server(() => {
+    expect post_customer(admin(), "Acme").status() == 201
+    (address, ids) = add_separate_circuits([2_000, 2_000, 2_000, 2_000])
+    insert_orders(address, (ids[0], ids[1]), 1_000)
+    expect post_move(1, `{"calls":2}`).status() == 200
+
+    other = post_order(admin(), (ids[2], ids[3]), (1, 1)).int_at("id")
+    expect refusal_of(post_move(other, to_backup(ids[1]))) == "409 too_many_orders"
+  })
+}
+
 // ## Limits
 
 // test/largest.py has the limits on how many there may be of something.
@@ -1559,8 +1702,9 @@ fn set_up_team(name: Str) -> Customer {
   }
 
   risks = json.object().put("shared", ["{prefix}-DUCT1"]).put("unrecorded", ids[2..]).finish()
-  expect post_order(sam, (ids[2], ids[3]), (1, 1), risks, customer).status() == 201
+  risky = post_order(sam, (ids[2], ids[3]), (1, 1), risks, customer).int_at("id")
   expect sam.get("/addresses/{address}/pairs?calls=1&backup_calls=1").status() == 200
+  expect post_move(risky, `{"calls":2}`, sam).status() == 200
   expect pat.patch("/circuits/{ids[2]}", `{"capacity":2}`).status() == 200
   expect pat.put("/circuits/{ids[2]}/path", path_json("{paths[0]} ?")).status() == 200
 
@@ -1588,7 +1732,7 @@ test "no route saves for a token that was revoked or replaced while the request 
     _ = hire("eve", :admin)
 
     writes = served_routes().filter(((method, _)) => method != "GET")
-    expect writes.size >= 12
+    expect writes.size >= 13
     let_in = writes.filter(((method, pattern)) => {
       eve = with_token("eve", admin().post("/accounts/2/token", "").text_at("token"))
       reply = send_across(eve, method, fill_in_path(pattern, ["1"])[0], () => {

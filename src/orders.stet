@@ -14,7 +14,7 @@ import ./circuits
 import ./customers
 import ./facilities { Code }
 import ./network { Calls, Circuit }
-import ./sale { Needs }
+import ./sale { Holding, Needs }
 import ./separation { Risks, Standing }
 
 pub fn add_routes(edit router: http.Router<User>) {
@@ -43,6 +43,16 @@ pub data OrderView is Json { order: format.Flat<Order>, risks: Risks, unaccepted
 pub OrderView is row_ids.Searchable {
   skip risks
   skip unaccepted_risks
+}
+
+pub fn OrderView.holding(self) -> Holding {
+  order = @order.value
+  Holding {
+    address_id: order.address_id,
+    main_id: order.main_id,
+    backup_id: order.backup_id,
+    needs: Needs { calls: order.calls, backup_calls: order.backup_calls },
+  }
 }
 
 data StoredOrder is Row { order: Order, accepted: Risks, is_worsened: Bool }
@@ -82,7 +92,8 @@ fn with_risks(edit tx: Tx, orders: [StoredOrder]) -> List<OrderView> {
   })
 }
 
-fn find(edit tx: Tx, id: Int) -> OrderView {
+// Fails with 404 if there's no such order.
+pub fn find(edit tx: Tx, id: Int) -> OrderView {
   order = error.found(tx.find<StoredOrder>(rows(), id))
   with_risks(edit tx, [order])[0]
 }
@@ -153,9 +164,7 @@ fn place_order(seller: Salesperson, edit tx: Tx, new: NewOrder) -> Created<Order
   main = circuits.find(edit tx, new.main_id)
   backup = circuits.find(edit tx, new.backup_id)
   needs = Needs { calls: new.calls, backup_calls: new.backup_calls }
-  if sale.refusal(main, backup, needs, new.accepted_risks) is some(refusal) {
-    fail error.new(refusal.status, "{refusal.reason}", code: "{refusal}")
-  }
+  if sale.refusal(main, backup, needs, new.accepted_risks) is some(refusal) { fail refusal.error() }
 
   // The request may name more risks than the pair has, but only these are accepted.
   risks = separation.risks_of(main, backup)

@@ -1,4 +1,5 @@
 // Which two circuits may be sold to a customer, and which their order may be moved to.
+import error
 import ./facilities { Code }
 import ./network { Calls, Circuit }
 import ./separation { Risks }
@@ -6,6 +7,11 @@ import ./separation { Risks }
 // `calls` go on the main circuit. `backup_calls` is the least that the customer can manage with
 // while that's cut.
 pub data Needs { calls: Calls, backup_calls: Calls }
+
+// What's left out stays as it is.
+pub fn Needs.changed(self, calls: Calls?, backup_calls: Calls?) -> Needs {
+  Needs { calls: calls else @calls, backup_calls: backup_calls else @backup_calls }
+}
 
 // A reroute answers with all of a circuit's affected orders at once.
 pub const max_orders_per_circuit = 1_000
@@ -35,6 +41,8 @@ pub table Refusal     | status: u16 | reason: Literal {
   not_separate        | 409         | "the pair has a risk that isn't in accepted_risks"
   too_many_orders     | 409         | "a circuit can have at most 1000 orders"
 }
+
+pub fn Refusal.error(self) -> error.Error { error.new(@status, "{@reason}", code: "{self}") }
 
 // A customer accepts risks one by one, since a path can change between a quote and its order.
 pub fn refusal(main: Circuit, backup: Circuit, needs: Needs, accepted: Risks) -> Refusal? {

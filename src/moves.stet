@@ -1,0 +1,72 @@
+// A salesperson changes an order's circuits, calls or accepted risks, without canceling it.
+import error
+import json { Json }
+import sql
+import server/db { Tx }
+import server/http
+import server/verbs { Verbs }
+import ./access { Orders, Salesperson, User }
+import ./circuits
+import ./network { Calls }
+import ./orders { OrderView }
+import ./sale { Holding, Move, Needs }
+import ./separation { Risks, Standing }
+
+pub fn add_routes(edit router: http.Router<User>) {
+  router.change("POST /orders/:id/move", move_order)
+}
+
+data Changes {
+  main_id: Int? = none,
+  backup_id: Int? = none,
+  calls: Calls? = none,
+  backup_calls: Calls? = none,
+  accepted_risks: Risks? = none,
+}
+
+// Whether `accepted_risks` is there decides if a move is a sale, so a null can't mean either.
+Changes is Json { null_is_none = false }
+
+fn requested(edit tx: Tx, held: Holding, changes: Changes) -> Move {
+  Move {
+    main: circuits.find(edit tx, changes.main_id else held.main_id),
+    backup: circuits.find(edit tx, changes.backup_id else held.backup_id),
+    needs: held.needs.changed(changes.calls, changes.backup_calls),
+    named: changes.accepted_risks,
+  }
+}
+
+// One statement changes the order's own row, so its calls are never committed twice, or not at all.
+fn save(seller: Salesperson, edit tx: Tx, id: Int, move: Move, is_sale: Bool) {
+  var columns: sql.Assign<Orders, sql.Everyone> = """
+    main_id = {move.main.id}, backup_id = {move.backup.id},
+    calls = {move.needs.calls}, backup_calls = {move.needs.backup_calls}
+    """
+  if is_sale {
+    // The request may name more risks than the pair has, but only these are accepted.
+    risks = separation.risks_of(move.main, move.backup)
+    columns.add("""
+      sale_number = sale_number + 1, is_worsened = false,
+      standing = {Standing.at_sale(move.main.path, move.backup.path)},
+      accepted_shared = {risks.shared}::text[], accepted_unrecorded = {risks.unrecorded}::bigint[]
+      """)
+  }
+
+  tx.must_change("update {seller.orders()} set {columns} where id = {id}")
+}
+
+fn move_order(seller: Salesperson, edit tx: Tx, id: Int, changes: Changes) -> OrderView {
+  held = orders.find(edit tx, id).holding()
+  move = requested(edit tx, held, changes)
+  if sale.move_refusal(held, move) is some(refusal) {
+    // The two circuits may be at one address, so a new order's words could be untrue.
+    if refusal == :different_addresses {
+      fail error.new(refusal.status, "a circuit isn't at the order's address", code: "{refusal}")
+    }
+
+    fail refusal.error()
+  }
+
+  save(seller, edit tx, id, move, sale.is_new_sale(held, move))
+  orders.find(edit tx, id)
+}
