@@ -88,18 +88,19 @@ pub Planner is verbs.Caller<User> {
 }
 
 // A salesperson or an admin.
-pub check Salesperson {}
+pub check Salesperson { pub readonly account_id: Int }
 
 pub Salesperson is verbs.Caller<User> {
   checks = ["not planner"]
 
   fn admit(take by: SignedIn<User>, _given: (), edit tx: Tx) -> Salesperson {
     claim if succeeds { may_act_as(by, :sales) and require_live_token returned _ }
+    claim if succeeds { result.account_id == by.id.id }
     claim if fails { not may_act_as(by, :sales) or require_live_token failed _ }
 
     require_role(by, :sales)
     require_live_token(by, edit tx)
-    Salesperson {}
+    Salesperson { account_id: by.id.id }
   }
 }
 
@@ -206,3 +207,10 @@ pub fn Salesperson.orders(self) -> sql.Writable<Orders, sql.Everyone> { Orders.r
 
 // A reroute updates `standing` and `is_worsened`. A claim in main.stet keeps other code from this.
 pub fn Planner.order_standings(self) -> sql.Writable<Orders, sql.Everyone> { Orders.rows() }
+
+pub type Moves {}
+
+Moves is tables.Shared { name = "order_move" }
+
+pub fn moves() -> sql.Rows<Moves> { Moves.rows().read_only() }
+pub fn Salesperson.moves(self) -> sql.Writable<Moves, sql.Everyone> { Moves.rows() }

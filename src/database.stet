@@ -257,6 +257,28 @@ pub Migrations is db.Schema {
     ).ignorable(),
     db_rules.drop("standing_follows_history").ignorable(),
     db_rules.drop("accepted_risks_are_kept").ignorable(),
+
+    // The order is kept as the JSON that was shown, so no later change to a path or to this program
+    // alters it, and it holds on to no circuit.
+    db.step(
+      "create_order_move",
+      """
+        create table order_move (
+          id bigserial primary key,
+          order_id bigint not null references service_order on delete cascade,
+          account_id bigint not null references account,
+          moved_at timestamptz not null,
+          order_before text not null,
+          order_after text not null);
+        create index move_by_order on order_move (order_id, id)
+        """,
+    ).ignorable(),
+    db_rules.on_update("move_is_final", "order_move", "false").ignorable(),
+    db_rules.on_delete(
+      "move_goes_with_its_order",
+      "order_move",
+      "not exists (select 1 from service_order where id = old.order_id)",
+    ).ignorable(),
   ]
 }
 

@@ -29,6 +29,8 @@ claim never uses access.Salesperson.orders except [
   moves.save,
 ]
 
+claim never uses access.Salesperson.moves except [moves.record]
+
 claim never uses access.Planner.order_standings except [
   reroutes.save_standing,
   reroutes.save_worsened,

@@ -4,6 +4,7 @@ import keys { FakeKeys }
 import random
 import sql
 import tasks
+import time
 import unicode
 import server/access_test { Customer }
 import server/db { Schema }
@@ -993,6 +994,8 @@ fn post_move(order: Int, body: Str, client: TestClient = admin()) -> Reply {
   client.post("/orders/{order}/move", body)
 }
 
+fn get_moves(order: Int) -> Reply { admin().get("/orders/{order}/moves") }
+fn move_count(order: Int) -> Int { get_moves(order).int_at("items.size") }
 fn to_backup(circuit: Int) -> Text { json.object().put("backup_id", circuit).finish() }
 fn accepting(codes: Str) -> Text { "\{\"accepted_risks\":{sharing(codes)}}" }
 fn refusal_of(reply: Reply) -> Text { "{reply.status()} {reply.text_at("code")}" }
@@ -1029,6 +1032,7 @@ fn add_separate_circuits(capacities: [Int]) -> (Int, List<Int>) {
 test "a lost customer is moved to a separate backup, and can lose that too" {
   with_server(() => {
     LostOrder { m, b, s, order, .. } = set_up_lost_order()
+    before = admin().get("/orders/{order}")
     moved = post_move(order, to_backup(s), hire("sam", :sales))
     expect moved.status() == 200 and moved.text_at("standing") == "separate"
     expect moved.int_at("id") == order and moved.text_at("customer_name") == "Acme"
@@ -1037,8 +1041,20 @@ test "a lost customer is moved to a separate backup, and can lose that too" {
 
     expect admin().delete("/circuits/{b}").status() == 204
     expect affected(reroute(s, "E3 D1 X3")) == "lost_separation [{order}]"
+
+    kill()
+    start([])
+    moves = hire("pat", :planner).get("/orders/{order}/moves")
+    expect moves.int_at("items.size") == 1 and moves.int_at("items.0.account_id") == 2
+    expect moves.json_at("items.0.from") == before.body
+      and moves.json_at("items.0.to") == moved.body
+    expect before.int_at("backup_id") == b and before.text_at("standing") == "lost"
+    expect before.json_at("risks") == sharing("D1")
+    expect moved.int_at("backup_id") == s and moved.json_at("risks") == sharing("")
+
     expect admin().delete("/orders/{order}").status() == 204
-    expect post_move(order, `{}`).status() == 404
+    expect post_move(order, `{}`).status() == 404 and get_moves(order).status() == 404
+    expect test_db.rows("select id from order_move").is_empty()
   })
 }
 
@@ -1071,7 +1087,7 @@ test "a move is refused as a new order would be, and then changes nothing" {
     expect post_move(order, to_backup(99)).status() == 404
     expect post_move(order, `{"main_id":99}`).status() == 404
     expect post_move(order, to_backup(s), hire("pat", :planner)).status() == 403
-    expect admin().get("/orders/{order}").body == before
+    expect admin().get("/orders/{order}").body == before and move_count(order) == 0
     expect ([m, b, s] + far).map(committed) == [24, 8, 0, 0, 0]
   })
 }
@@ -1092,7 +1108,7 @@ test "a lost customer can change their calls and swap their circuits, and is sti
 
     unchanged = post_move(order, `{}`)
     expect unchanged.status() == 200 and unchanged.body == swapped.body
-    expect lost_orders() == [order]
+    expect lost_orders() == [order] and move_count(order) == 3
   })
 }
 
@@ -1127,6 +1143,69 @@ test "an order keeps its place on circuits that can take no more, and no other c
 
     other = post_order(admin(), (ids[2], ids[3]), (1, 1)).int_at("id")
     expect refusal_of(post_move(other, to_backup(ids[1]))) == "409 too_many_orders"
+  })
+}
+
+test "an order's own moves are listed oldest first, a page at a time, with when each was made" {
+  with_server(() => {
+    Site { a, b, .. } = set_up_pair()
+    orders = List.filled_by(2, _ => post_order(admin(), (a, b)).int_at("id"))
+    for n in 0..3 {
+      wait(1h)
+      began = Clock.now()
+      for order in orders {
+        expect post_move(order, "\{\"calls\":{n + 1}}").status() == 200
+      }
+
+      at = get_moves(orders[1]).text_at("items.{n}.at")
+      expect at.ends_with("Z") and time.parse(at) is some(moment) and began <= moment <= Clock.now()
+    }
+
+    url = "/orders/{orders[1]}/moves?limit=2&"
+    expect admin().get(url).int_at("items.size") == 2
+    expect read_all(url, "from.calls") == ["10", "1", "2"]
+    expect read_all(url, "to.calls") == ["1", "2", "3"]
+    expect admin().delete("/orders/{orders[0]}").status() == 204
+    expect read_all(url) == ["2", "4", "6"]
+  })
+}
+
+test "a retried move is made and recorded once, even if a reply is lost" {
+  with_server(() => {
+    LostOrder { m, b, s, order, .. } = set_up_lost_order()
+    client = admin().with_header("idempotency-key", "k")
+    _ = simulate(only: [:lost_reply], () => post_move(order, to_backup(s), client))
+    expect post_move(order, to_backup(s), client).status() == 200
+    expect [m, b, s].map(committed) == [24, 0, 8] and move_count(order) == 1
+  })
+}
+
+test "an older build's lost and worsened orders have no moves, and can be moved" {
+  sales: Sql = """
+    insert into customer (name) values ('Acme');
+    insert into address (label, label_key, twin_number) values ('1', '1', 0), ('2', '2', 0);
+    insert into circuit
+      (address_id, reference, capacity, monthly_cents, facilities, is_fully_recorded)
+    values (1, 'M', 30, 20000, array['E1', 'D1', 'X1'], true),
+      (1, 'B', 10, 9000, array['E2', 'D2', 'X2'], true), (1, 'S', 40, 12000, array['E3', 'D3', 'X3'], true),
+      (2, 'P', 9, 0, array['E1', 'D1', 'X1'], true), (2, 'Q', 9, 0, array['E2', 'D1', 'X1'], true);
+    insert into service_order
+      (customer_id, address_id, main_id, backup_id, calls, backup_calls, standing, accepted_shared,
+        is_worsened)
+    values (1, 1, 1, 2, 24, 8, 'separate', array[]::text[], false),
+      (1, 2, 4, 5, 1, 1, 'never_separate', array['X1'], true)
+    """
+  loss: Sql = """
+    with moved as (update circuit set facilities = array['E2', 'D1', 'X2'] where id = 2)
+    update service_order set standing = 'lost' where id = 1
+    """
+  before_moves = database.Migrations.steps[..24]
+  test_db.run(main, before_moves, inserts: [early_facilities, sales, loss], () => {
+    expect lost_orders() == [1] and worsened_orders() == [2]
+    expect [1, 2].map(move_count) == [0, 0]
+    expect post_move(1, to_backup(3)).text_at("standing") == "separate"
+    expect post_move(2, accepting("D1 X1")).status() == 200
+    expect lost_orders().is_empty() and worsened_orders().is_empty()
   })
 }
 
@@ -1402,6 +1481,15 @@ test "the database lets an order change its pair or forget its past only by a wh
     }
 
     expect lost_orders().is_empty() and worsened_orders().is_empty()
+  })
+}
+
+test "the database keeps a move as it was recorded, for as long as its order stands" {
+  with_server(() => {
+    LostOrder { order, .. } = set_up_lost_order()
+    expect post_move(order, `{}`).status() == 200
+    expect is_refused_by("move_is_final", "update order_move set order_after = order_before")
+    expect is_refused_by("move_goes_with_its_order", "delete from order_move")
   })
 }
 

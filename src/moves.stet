@@ -1,9 +1,11 @@
-// A salesperson changes an order's circuits, calls or accepted risks, without canceling it.
+// A salesperson changes an order's circuits, calls or accepted risks, without canceling it. Each
+// move is recorded, to show after an outage who made it and what was agreed.
 import error
 import json { Json }
-import sql
-import server/db { Tx }
-import server/http
+import sql { Row }
+import server/db { Page, Tx }
+import server/http { SignedIn }
+import server/owned
 import server/verbs { Verbs }
 import ./access { Orders, Salesperson, User }
 import ./circuits
@@ -14,6 +16,7 @@ import ./separation { Risks, Standing }
 
 pub fn add_routes(edit router: http.Router<User>) {
   router.change("POST /orders/:id/move", move_order)
+  router.query("GET /orders/:id/moves", list_moves)
 }
 
 data Changes {
@@ -55,8 +58,18 @@ fn save(seller: Salesperson, edit tx: Tx, id: Int, move: Move, is_sale: Bool) {
   tx.must_change("update {seller.orders()} set {columns} where id = {id}")
 }
 
+// The order's row is written first, so its moves take turns, and get their ids and times in order.
+// `now()` would be when the transaction began, which can be before the previous move.
+fn record(seller: Salesperson, edit tx: Tx, id: Int, from: OrderView, to: OrderView) {
+  tx.execute("""
+    insert into {seller.moves()} (order_id, account_id, moved_at, order_before, order_after)
+    values ({id}, {seller.account_id}, clock_timestamp(), {json.encode(from)}, {json.encode(to)})
+    """)
+}
+
 fn move_order(seller: Salesperson, edit tx: Tx, id: Int, changes: Changes) -> OrderView {
-  held = orders.find(edit tx, id).holding()
+  from = orders.find(edit tx, id)
+  held = from.holding()
   move = requested(edit tx, held, changes)
   if sale.move_refusal(held, move) is some(refusal) {
     // The two circuits may be at one address, so a new order's words could be untrue.
@@ -68,5 +81,31 @@ fn move_order(seller: Salesperson, edit tx: Tx, id: Int, changes: Changes) -> Or
   }
 
   save(seller, edit tx, id, move, sale.is_new_sale(held, move))
-  orders.find(edit tx, id)
+  to = orders.find(edit tx, id)
+  record(seller, edit tx, id, from, to)
+  to
+}
+
+data PastMove is Json {
+  id: Int,
+  account_id: Int,
+  at: Moment,
+  from: json.AsText<json.RawJson>,
+  to: json.AsText<json.RawJson>,
+}
+
+PastMove is Row {
+  at as "moved_at"
+  from as "order_before"
+  to as "order_after"
+}
+
+fn list_moves(
+  _: SignedIn<User>,
+  edit tx: Tx,
+  id: Int,
+  paging: owned.Wanted<100>,
+) -> Page<PastMove> {
+  _ = orders.find(edit tx, id)
+  tx.page<PastMove>(access.moves().where("order_id = {id}"), "id", paging.page())
 }
