@@ -1029,6 +1029,42 @@ fn add_separate_circuits(capacities: [Int]) -> (Int, List<Int>) {
   (address, ids)
 }
 
+// Describes each pair by its main's and its backup's reference, as in "M B".
+fn pairs_for(order: Int, query: Str = "") -> List<Text> {
+  reply = admin().get("/orders/{order}/pairs?{query}")
+  List.filled_by(reply.int_at("pairs.size"), at => {
+    "{reply.text_at("pairs.{at}.main.reference")} {reply.text_at("pairs.{at}.backup.reference")}"
+  })
+}
+
+test "an order's quote doesn't count its own calls, and says how its price would change" {
+  with_server(() => {
+    LostOrder { address, m, b, s, order } = set_up_lost_order()
+    expect get_pairs(address, 24, 8).int_at("pairs.size") == 0
+    expect hire("pat", :planner).get("/orders/{order}/pairs").body
+      == [
+        `{"pairs":[{"main":{"id":3,"reference":"S","free_calls":40,"monthly_cents":12000},`,
+        `"backup":{"id":2,"reference":"B","free_calls":10,"monthly_cents":9000},`,
+        `"monthly_cents":21000,"is_separate":true,"risks":{"shared":[],"unrecorded":[]},`,
+        `"monthly_change_cents":-8000},`,
+        `{"main":{"id":1,"reference":"M","free_calls":30,"monthly_cents":20000},`,
+        `"backup":{"id":3,"reference":"S","free_calls":40,"monthly_cents":12000},`,
+        `"monthly_cents":32000,"is_separate":true,"risks":{"shared":[],"unrecorded":[]},`,
+        `"monthly_change_cents":3000}],"shared_facilities":[]}`,
+      ].join("")
+
+    expect pairs_for(order, "calls=35") == ["S B", "S M"]
+    expect pairs_for(order, "calls=41").is_empty()
+    expect pairs_for(order, "backup_calls=11") == ["M S"]
+    expect pairs_for(order, "limit=1") == ["S B"]
+    for query in ["calls=0", "calls=", "backup_calls=1000001", "limit=0", "limit=101"] {
+      expect admin().get("/orders/{order}/pairs?{query}").status() == 400
+    }
+
+    expect [m, b, s].map(committed) == [24, 8, 0]
+  })
+}
+
 test "a lost customer is moved to a separate backup, and can lose that too" {
   with_server(() => {
     LostOrder { m, b, s, order, .. } = set_up_lost_order()
@@ -1054,6 +1090,7 @@ test "a lost customer is moved to a separate backup, and can lose that too" {
 
     expect admin().delete("/orders/{order}").status() == 204
     expect post_move(order, `{}`).status() == 404 and get_moves(order).status() == 404
+    expect admin().get("/orders/{order}/pairs").status() == 404
     expect test_db.rows("select id from order_move").is_empty()
   })
 }
@@ -1139,9 +1176,11 @@ test "an order keeps its place on circuits that can take no more, and no other c
     expect post_customer(admin(), "Acme").status() == 201
     (address, ids) = add_separate_circuits([2_000, 2_000, 2_000, 2_000])
     insert_orders(address, (ids[0], ids[1]), 1_000)
+    expect pairs_for(1).has("MILL-0 MILL-1")
     expect post_move(1, `{"calls":2}`).status() == 200
 
     other = post_order(admin(), (ids[2], ids[3]), (1, 1)).int_at("id")
+    expect pairs_for(other) == ["MILL-2 MILL-3"]
     expect refusal_of(post_move(other, to_backup(ids[1]))) == "409 too_many_orders"
   })
 }

@@ -1,4 +1,5 @@
 // Offers pairs of circuits for a customer's needs. A quote commits no calls.
+import format
 import json { Json }
 import server/db
 import server/http { SignedIn }
@@ -8,15 +9,19 @@ import ./addresses
 import ./circuits
 import ./facilities { Code, Facility }
 import ./network { Calls, Cents, Circuit }
-import ./sale { Needs }
+import ./orders
+import ./sale { Holding, Move, Needs }
 import ./search { Limit }
 import ./separation { Risks }
 
 pub fn add_routes(edit router: http.Router<User>) {
   router.read("GET /addresses/:address_id/pairs", quote)
+  router.read("GET /orders/:id/pairs", quote_move)
 }
 
-data Wanted is http.Query { calls: Calls, backup_calls: Calls, limit: Limit = 10 }
+const default_limit = 10
+
+data Wanted is http.Query { calls: Calls, backup_calls: Calls, limit: Limit = default_limit }
 
 data OfferedCircuit is Json { id: Int, reference: Text, free_calls: Int, monthly_cents: Cents }
 
@@ -77,7 +82,8 @@ fn Offer.new(main: Circuit, backup: Circuit) -> Offer {
 }
 
 // `shared_facilities` describes each code that's among the pairs' risks.
-data Quote is Json { pairs: List<Offer>, shared_facilities: List<Facility> }
+data Quote<T> { pairs: List<T>, shared_facilities: List<Facility> }
+Quote<T: Json> is Json
 
 spec fn has_room(main: Circuit, backup: Circuit, wanted: Wanted) -> Bool {
   main.id != backup.id
@@ -104,7 +110,7 @@ spec fn is_no_worse(offer: Offer, risks: Risks, monthly_cents: Int) -> Bool {
 }
 
 // These claims go from what the salesperson asks to what they read, without the search's terms.
-fn offers(available: [Circuit], wanted: Wanted) -> List<Offer> {
+fn offers(available: [Circuit], wanted: Wanted, held: Holding?) -> List<Offer> {
   claim result.size <= wanted.limit
   claim every offer in result {
     any main in available {
@@ -157,7 +163,7 @@ fn offers(available: [Circuit], wanted: Wanted) -> List<Offer> {
   }
 
   needs = Needs { calls: wanted.calls, backup_calls: wanted.backup_calls }
-  pairs = search.best_pairs(available, needs, wanted.limit)
+  pairs = search.best_pairs(available, needs, wanted.limit, held)
   offered = pairs.map(pair => Offer(available[pair.main], available[pair.backup]))
   prove every at in 0..pairs.size {
     offered[at].is_separate == (pairs[at].rank.unrecorded == 0 and pairs[at].rank.shared == 0)
@@ -166,17 +172,31 @@ fn offers(available: [Circuit], wanted: Wanted) -> List<Offer> {
   offered
 }
 
+// A facility never changes, so it's safe to describe those in a later snapshot than the search's.
+fn shared_facilities(pairs: [Offer]) -> List<Facility> {
+  var shared = Set<Code>()
+  for pair in pairs { shared.add_all(pair.risks.shared) }
+  db.snapshot(tx => facilities.find_all(edit tx, shared.keys()))
+}
+
 // The search can take a second at the largest address, so it holds no transaction and lets other
-// requests run. A facility never changes, so it's safe to describe those in a later snapshot.
-fn quote(_: SignedIn<User>, request: http.Request, address_id: Int, wanted: Wanted) -> Quote {
+// requests run.
+fn quote(
+  _: SignedIn<User>,
+  request: http.Request,
+  address_id: Int,
+  wanted: Wanted,
+) -> Quote<Offer> {
   // The reply has the offers for this request, among all that was loaded for this address.
   claim before circuits.at_address(_, searched) { searched == address_id }
-  claim before offers(given, asked) {
-    asked == wanted and any circuits.at_address(_, _) returned loaded { identical(given, loaded) }
+  claim before offers(given, asked, held) {
+    asked == wanted
+      and held is none
+      and any circuits.at_address(_, _) returned loaded { identical(given, loaded) }
   }
 
   claim if succeeds {
-    any offers(_, _) returned offered { identical(result.pairs, offered) }
+    any offers(_, _, _) returned offered { identical(result.pairs, offered) }
   }
 
   available = db.snapshot(tx => {
@@ -184,9 +204,41 @@ fn quote(_: SignedIn<User>, request: http.Request, address_id: Int, wanted: Want
     circuits.at_address(edit tx, address_id)
   })
 
-  pairs = request.compute(() => offers(available, wanted))
+  pairs = request.compute(() => offers(available, wanted, none))
+  described = shared_facilities(pairs)
+  Quote { pairs, shared_facilities: described }
+}
 
-  var shared = Set<Code>()
-  for pair in pairs { shared.add_all(pair.risks.shared) }
-  Quote { pairs, shared_facilities: db.snapshot(tx => facilities.find_all(edit tx, shared.keys())) }
+// ## A better pair for an order
+
+data WantedMove { calls: Calls? = none, backup_calls: Calls? = none, limit: Limit = default_limit }
+WantedMove is http.Query { null_is_none = false }
+
+data MoveOffer is Json { offer: format.Flat<Offer>, monthly_change_cents: Int }
+
+// `loaded` has the address's circuits as they are, with the order's own calls still committed.
+fn move_offers(loaded: [Circuit], held: Holding, wanted: Wanted) -> List<MoveOffer> {
+  cents_today = loaded.filter(circuit => held.is_on(circuit)).sum(circuit => circuit.monthly_cents)
+  offers(loaded.map(circuit => held.release(circuit)), wanted, held).map(offer => MoveOffer {
+    offer: format.Flat(offer),
+    monthly_change_cents: offer.monthly_cents - cents_today,
+  })
+}
+
+fn quote_move(
+  _: SignedIn<User>,
+  request: http.Request,
+  id: Int,
+  asked: WantedMove,
+) -> Quote<MoveOffer> {
+  (held, loaded) = db.snapshot(tx => {
+    order = orders.find(edit tx, id).holding()
+    (order, circuits.at_address(edit tx, order.address_id))
+  })
+
+  Needs { calls, backup_calls } = held.needs.changed(asked.calls, asked.backup_calls)
+  wanted = Wanted { calls, backup_calls, limit: asked.limit }
+  pairs = request.compute(() => move_offers(loaded, held, wanted))
+  described = shared_facilities(pairs.map(pair => pair.offer.value))
+  Quote { pairs, shared_facilities: described }
 }

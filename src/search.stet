@@ -1,6 +1,6 @@
 // Chooses which pairs of an address's circuits to offer.
 import ./network { Circuit }
-import ./sale { Needs, can_carry }
+import ./sale { Holding, Needs, can_carry }
 import ./separation { is_separate }
 
 // Lower is better, and the fields count in this order. A path with gaps could share any number of
@@ -73,20 +73,33 @@ spec fn is_best_first(pairs: [Pair]) -> Bool {
   }
 }
 
-// If either circuit could be the main one, that's the one with more calls free, or else the older.
-spec fn has_right_main(pair: Pair, circuits: [Circuit], needs: Needs) -> Bool {
+// Whether the order that's being moved, if any, already has one of these circuits in that role.
+fn keeps_a_role(main: Circuit, backup: Circuit, held: Holding?) -> Bool {
+  claim result
+    == (held is some(order)
+      and (main.id.value == order.main_id or backup.id.value == order.backup_id))
+
+  current = held else return false
+  main.id.value == current.main_id or backup.id.value == current.backup_id
+}
+
+// If either circuit could be the main one, one that the order is on keeps its role. Otherwise it's
+// the one with more calls free, or else the older.
+spec fn has_right_main(pair: Pair, circuits: [Circuit], needs: Needs, held: Holding?) -> Bool {
   (main, backup) = (circuits[pair.main], circuits[pair.backup])
   not can_carry(backup, main, needs)
-    or main.free_calls() > backup.free_calls()
-    or (main.free_calls() == backup.free_calls() and pair.main < pair.backup)
+    or keeps_a_role(main, backup, held)
+    or (not keeps_a_role(backup, main, held)
+      and (main.free_calls() > backup.free_calls()
+        or (main.free_calls() == backup.free_calls() and pair.main < pair.backup)))
 }
 
 // The pair carries the calls, is the right way round, and has its own circuits' rank.
-spec fn is_sound(pair: Pair, circuits: [Circuit], needs: Needs) -> Bool {
+spec fn is_sound(pair: Pair, circuits: [Circuit], needs: Needs, held: Holding?) -> Bool {
   pair.main < circuits.size
     and pair.backup < circuits.size
     and can_carry(circuits[pair.main], circuits[pair.backup], needs)
-    and has_right_main(pair, circuits, needs)
+    and has_right_main(pair, circuits, needs, held)
     and pair.rank == rank_of(circuits[pair.main], circuits[pair.backup])
 }
 
@@ -97,11 +110,11 @@ spec fn fits(circuits: [Circuit], one: Int, other: Int, needs: Needs) -> Bool {
       or can_carry(circuits[other], circuits[one], needs))
 }
 
-fn pair_up(circuits: [Circuit], first: Size, second: Size, needs: Needs) -> Pair? {
+fn pair_up(circuits: [Circuit], first: Size, second: Size, needs: Needs, held: Holding?) -> Pair? {
   require first < second < circuits.size
   claim (result is not none) == fits(circuits, first, second, needs)
   claim if result is some(pair) {
-    joins(pair, first, second) and is_sound(pair, circuits, needs)
+    joins(pair, first, second) and is_sound(pair, circuits, needs, held)
   }
 
   one = circuits[first]
@@ -112,15 +125,17 @@ fn pair_up(circuits: [Circuit], first: Size, second: Size, needs: Needs) -> Pair
 
   rank = rank_of(one, other)
   proof rank_is_symmetric(one, other)
-  if fits_in_order and (not fits_swapped or one.free_calls() >= other.free_calls()) {
+  prefers_in_order = keeps_a_role(one, other, held)
+    or (not keeps_a_role(other, one, held) and one.free_calls() >= other.free_calls())
+  if fits_in_order and (not fits_swapped or prefers_in_order) {
     Pair { main: first, backup: second, rank }
   } else {
     Pair { main: second, backup: first, rank }
   }
 }
 
-fn all_pairs(circuits: [Circuit], needs: Needs) -> List<Pair> {
-  claim every pair in result { is_sound(pair, circuits, needs) }
+fn all_pairs(circuits: [Circuit], needs: Needs, held: Holding?) -> List<Pair> {
+  claim every pair in result { is_sound(pair, circuits, needs, held) }
   claim is_oldest_first(result)
   claim every second in 0..circuits.size {
     every first in 0..second {
@@ -140,7 +155,7 @@ fn all_pairs(circuits: [Circuit], needs: Needs) -> List<Pair> {
       invariant is_oldest_first(pairs)
       invariant every pair in pairs { is_older(pair, first, second) }
 
-      if pair_up(circuits, first, second, needs) is some(pair) { pairs.push(pair) }
+      if pair_up(circuits, first, second, needs, held) is some(pair) { pairs.push(pair) }
     }
   }
 
@@ -178,9 +193,10 @@ fn keep_best(pairs: [Pair], limit: Limit) -> List<Pair> {
 }
 
 // Returns the cheapest separate pairs that can carry the calls, or the closest if none is separate.
-pub fn best_pairs(circuits: [Circuit], needs: Needs, limit: Limit) -> List<Pair> {
+// `held` is the order that they're for, if it's already placed. It only decides which is the main.
+pub fn best_pairs(circuits: [Circuit], needs: Needs, limit: Limit, held: Holding?) -> List<Pair> {
   claim result.size <= limit
-  claim every pair in result { is_sound(pair, circuits, needs) }
+  claim every pair in result { is_sound(pair, circuits, needs, held) }
   claim is_best_first(result)
 
   // Two circuits are listed once, whichever is the main one, so a repeat can't crowd out a pair.
@@ -204,7 +220,7 @@ pub fn best_pairs(circuits: [Circuit], needs: Needs, limit: Limit) -> List<Pair>
   }
 
   // all_pairs takes two circuits in one order, and that pair stands for both.
-  pairs = all_pairs(circuits, needs)
+  pairs = all_pairs(circuits, needs, held)
   prove every main in 0..circuits.size {
     every backup in 0..circuits.size {
       if can_carry(circuits[main], circuits[backup], needs) {
@@ -225,6 +241,7 @@ pub proof fn separate_pair_is_never_missed(
   circuits: [Circuit],
   needs: Needs,
   limit: Limit,
+  held: Holding?,
   main: Size,
   backup: Size,
 ) {
@@ -232,7 +249,7 @@ pub proof fn separate_pair_is_never_missed(
   require can_carry(circuits[main], circuits[backup], needs)
   require is_separate(circuits[main].path, circuits[backup].path)
 
-  spec offered = best_pairs(circuits, needs, limit)
+  spec offered = best_pairs(circuits, needs, limit, held)
   claim offered.size > 0
   claim circuits[offered[0].main].monthly_cents + circuits[offered[0].backup].monthly_cents
     <= circuits[main].monthly_cents + circuits[backup].monthly_cents

@@ -3,8 +3,13 @@ import ./samples { circuit }
 const needs = Needs { calls: 20, backup_calls: 5 }
 
 // The ids of each offered pair's main and backup.
-fn offered(circuits: [Circuit], wanted: Needs = needs, limit: Limit = 10) -> List<(Int, Int)> {
-  best_pairs(circuits, wanted, limit)
+fn offered(
+  circuits: [Circuit],
+  wanted: Needs = needs,
+  limit: Limit = 10,
+  held: Holding? = none,
+) -> List<(Int, Int)> {
+  best_pairs(circuits, wanted, limit, held)
     .map(pair => (circuits[pair.main].id.value, circuits[pair.backup].id.value))
 }
 
@@ -49,4 +54,12 @@ test "pairs that tie go by their newer circuit, and the limit keeps the oldest" 
   circuits = List.filled_by(4, at => circuit(at + 1, "E{at} D{at} X{at}"))
   expect offered(circuits) == [(1, 2), (1, 3), (2, 3), (1, 4), (2, 4), (3, 4)]
   expect offered(circuits, limit: 3) == [(1, 2), (1, 3), (2, 3)]
+}
+
+test "a circuit that the order is on keeps its role, unless it only fits in the other" {
+  circuits = List.filled_by(4, at => circuit(at + 1, "E{at} D{at} X{at}", capacity: 20 + at))
+  held = Holding { address_id: 1, main_id: 1, backup_id: 4, needs }
+  expect offered(circuits, held: held) == [(1, 2), (1, 3), (3, 2), (1, 4), (2, 4), (3, 4)]
+  expect offered(circuits, Needs { calls: 23, backup_calls: 5 }, held: held)
+    == [(4, 1), (4, 2), (4, 3)]
 }
