@@ -13,7 +13,7 @@ import server/scenarios {
   Reply, TestClient, anonymous, as_user, fill_in_path, kill, served_routes, start, wait,
 }
 import server/test_db
-import ./model { Dangers, Deal, Line, Listing, Model, Proposal }
+import ./model { Alternative, Dangers, Deal, Line, Listing, Model, Proposal, Step, Wish }
 
 with scenarios
 
@@ -1652,7 +1652,7 @@ fn Run.compare_withdrawal(edit self) {
 }
 
 // The customer accepts all of the pair's risks, all but one, or none, or names every risk there is.
-fn Run.compare_order(edit self, main_id: Int, backup_id: Int, calls: Int, backup_calls: Int) {
+fn Run.draw_accepted(edit self, main_id: Int, backup_id: Int) -> Dangers {
   var accepted = @expected.dangers(main_id, backup_id)
   match @rng.below(5) {
     0 => _ = accepted.shared.pop()
@@ -1665,6 +1665,11 @@ fn Run.compare_order(edit self, main_id: Int, backup_id: Int, calls: Int, backup
     else => {}
   }
 
+  accepted
+}
+
+fn Run.compare_order(edit self, main_id: Int, backup_id: Int, calls: Int, backup_calls: Int) {
+  accepted = @draw_accepted(main_id, backup_id)
   deal = Deal { id: 0, customer_id: @between(1, 2), main_id, backup_id, calls, backup_calls }
   risks = json.encode(accepted)
   reply = post_order(admin(), (main_id, backup_id), (calls, backup_calls), risks, deal.customer_id)
@@ -1752,20 +1757,25 @@ fn Run.step(edit self) {
   @compare_lists()
 }
 
+fn start_run(seed: Int) -> Run {
+  var run = Run { rng: random.new(seed) }
+  (large, small) = (set_up_site(), add_address("2 Mill Lane"))
+  for number in 4..=12 {
+    expect register(admin(), "D{number}", "duct").status() == 201
+  }
+
+  for name in ["Acme", "Bolt"] { expect post_customer(admin(), name).status() == 201 }
+  for n in 0..10 {
+    run.add_line(if n % 3 == 1 { small } else { large }, "C{n}")
+  }
+
+  run
+}
+
 test "quotes, orders and changes to the network agree with a plain model" {
   set_time_limit(5m)
   with_server(() => {
-    var run = Run { rng: random.new(each(1, 2, 3)) }
-    (large, small) = (set_up_site(), add_address("2 Mill Lane"))
-    for number in 4..=12 {
-      expect register(admin(), "D{number}", "duct").status() == 201
-    }
-
-    for name in ["Acme", "Bolt"] { expect post_customer(admin(), name).status() == 201 }
-    for n in 0..10 {
-      run.add_line(if n % 3 == 1 { small } else { large }, "C{n}")
-    }
-
+    var run = start_run(each(1, 2, 3))
     for _ in 0..400 { run.step() }
 
     cases = [
@@ -1791,6 +1801,148 @@ test "quotes, orders and changes to the network agree with a plain model" {
       "tie at the limit",
       "small main",
       "equal room",
+    ]
+    expect cases.filter(case => not run.reached.has(case)) == []
+  })
+}
+
+// Returns the pairs that were offered for the calls that are `wanted`.
+fn Run.compare_alternatives(edit self, was: Deal, wanted: Deal) -> List<Proposal> {
+  limit = if @rng.below(2) == 0 { 10 } else { @between(1, 3) }
+  query = [
+    ("calls", wanted.calls, was.calls),
+    ("backup_calls", wanted.backup_calls, was.backup_calls),
+    ("limit", limit, 10),
+  ]
+    .filter(((_, value, usual)) => value != usual)
+    .map(((name, value, _)) => "{name}={value}")
+  reply = admin().get("/orders/{was.id}/pairs?{query.join("&")}")
+
+  offered = decoded<List<Alternative>>(reply, "pairs")
+  expect offered
+    == @expected.alternatives(was, wanted.calls, wanted.backup_calls).first_items(limit)
+  pairs = offered.map(alternative => alternative.pair.value)
+  expect decoded<List<Described>>(reply, "shared_facilities").map(facility => facility.code)
+    == Set.of(pairs.flat_map(pair => pair.risks.shared)).keys().sorted()
+
+  if pairs.any(pair => pair.main.id == was.backup_id) { @reached.add("role changed") }
+  if pairs.any(pair => wanted.backup_calls <= pair.main.free_calls < pair.backup.free_calls) {
+    @reached.add("role kept")
+  }
+
+  pairs
+}
+
+// Half of what stays as it is, is left out.
+fn Run.move_json(edit self, was: Deal, wish: Wish) -> Text {
+  var fields = List<Text>()
+  for (name, value, current) in [
+    ("main_id", wish.deal.main_id, was.main_id),
+    ("backup_id", wish.deal.backup_id, was.backup_id),
+    ("calls", wish.deal.calls, was.calls),
+    ("backup_calls", wish.deal.backup_calls, was.backup_calls),
+  ] {
+    if value != current or @rng.below(2) == 0 { fields.push("\"{name}\":{value}") }
+  }
+
+  if wish.accepted is some(risks) { fields.push("\"accepted_risks\":{json.encode(risks)}") }
+  "\{{fields.join(",")}}"
+}
+
+// `sellers` are accounts 1 and 2. Returns whether the order was moved.
+fn Run.compare_move(edit self, at: Int, wish: Wish, sellers: [TestClient]) -> Bool {
+  (was, account_id) = (@expected.deals[at], @between(1, 2))
+  reply = post_move(was.id, @move_json(was, wish), sellers[account_id - 1])
+  if @expected.move_refusal(was, wish) is some(code) {
+    expect reply.text_at("code") == code
+    expect reply.status() == if code is "same_circuit" | "different_addresses" { 422 } else { 409 }
+    @reached.add("move: {code}")
+    return false
+  }
+
+  step = @expected.move(at, wish, account_id)
+  expect reply.status() == 200 and json.decode<Listing>(reply.body) == step.to
+  state = if step.from.is_worsened() { "worsened" } else { copy step.from.standing }
+  @reached.add(
+    if wish.is_sale(was) { "{state} sold as {step.to.standing}" } else { "{state} kept" }
+  )
+
+  // A customer only leaves a list once each of their risks has been named.
+  if step.from.is_exposed() and not step.to.is_exposed() {
+    named = wish.accepted else Dangers { shared: [], unrecorded: [] }
+    expect step.to.risks.shared.all(code => named.shared.has(code))
+    expect step.to.risks.unrecorded.all(id => named.unrecorded.has(id))
+  }
+
+  true
+}
+
+fn Run.step_of_moves(edit self, sellers: [TestClient]) {
+  if @expected.deals.is_empty() { return }
+
+  // Few orders are listed at any time, so those get more than their share of moves.
+  exposed = @expected.listings().find_where(order => order.is_exposed())
+  at = if exposed is some(first) and @rng.below(2) == 0 {
+    first
+  } else {
+    @rng.below(@expected.deals.size)
+  }
+
+  was = @expected.deals[at]
+  var wanted = copy was
+  if @rng.below(2) == 0 { wanted.calls = @between(1, 7) }
+  if @rng.below(2) == 0 { wanted.backup_calls = @between(1, 7) }
+
+  pairs = @compare_alternatives(was, wanted)
+  if @rng.below(5) == 0 and @rng.choice(pairs) is some(pair) {
+    deal = Deal { ..wanted, main_id: pair.main.id, backup_id: pair.backup.id }
+    expect @compare_move(at, Wish { deal, accepted: pair.risks }, sellers)
+  } else {
+    (main_id, backup_id) = match @rng.below(7) {
+      0 => (@any_line().id, was.backup_id)
+      1 => (was.main_id, @any_line().id)
+      2 => (@any_line().id, @any_line().id)
+      3..=4 => (was.backup_id, was.main_id)
+      else => (was.main_id, was.backup_id)
+    }
+
+    accepted: Dangers? = if @rng.below(2) == 0 { @draw_accepted(main_id, backup_id) } else { none }
+    _ = @compare_move(at, Wish { deal: Deal { ..wanted, main_id, backup_id }, accepted }, sellers)
+  }
+
+  expect decoded<List<Step>>(get_moves(was.id), "items") == (@expected.history.get(was.id) else [])
+  @compare_lists()
+}
+
+test "moves, their quotes and their records agree with the model, among all other changes" {
+  set_time_limit(5m)
+  with_server(() => {
+    var run = start_run(each(4, 5))
+    sellers = [admin(), hire("sam", :sales)]
+    for _ in 0..300 {
+      run.step()
+      run.compare_reroutes()
+      run.step_of_moves(sellers)
+    }
+
+    cases = [
+      "move: same_circuit",
+      "move: different_addresses",
+      "move: main_is_full",
+      "move: backup_is_full",
+      "move: not_separate",
+      "separate kept",
+      "never_separate kept",
+      "lost kept",
+      "worsened kept",
+      "separate sold as never_separate",
+      "lost sold as separate",
+      "lost sold as never_separate",
+      "worsened sold as separate",
+      "worsened sold as never_separate",
+      "role kept",
+      "role changed",
+      "withdrawn",
     ]
     expect cases.filter(case => not run.reached.has(case)) == []
   })

@@ -20,8 +20,9 @@ pub fn Deal.uses_line(self, id: Int) -> Bool { @main_id == id or @backup_id == i
 pub data Model {
   lines: List<Line> = [],
   deals: List<Deal> = [],
-  once_separate: Set<Int> = Set(),      // The ids of the deals that have ever been separate.
+  once_separate: Set<Int> = Set(),  // The deals that have been separate since their last sale.
   accepted: Map<Int, Dangers> = Map(),  // What each deal's customer accepts now, by its id.
+  history: Map<Int, List<Step>> = Map(),  // Each deal's moves, by its id.
 }
 
 pub fn Model.line(self, id: Int) -> Line {
@@ -162,4 +163,68 @@ pub fn Model.listings(self) -> List<Listing> {
     risks: @dangers(deal.main_id, deal.backup_id),
     unaccepted_risks: @unaccepted(deal),
   })
+}
+
+// ## Moves
+
+pub data Step is Json { account_id: Int, from: Listing, to: Listing }
+
+// What a move asks for. `accepted` is none if the request leaves that field out.
+pub data Wish { deal: Deal, accepted: Dangers? }
+
+pub data Alternative is Json { pair: format.Flat<Proposal>, monthly_change_cents: Int }
+
+fn Model.without(self, canceled: Deal) -> Model {
+  Model { ..self, deals: @deals.filter(deal => deal.id != canceled.id) }
+}
+
+// The pairs that the deal's quote would have with no limit, in order.
+pub fn Model.alternatives(self, deal: Deal, calls: Int, backup_calls: Int) -> List<Alternative> {
+  cents_today = @line(deal.main_id).cents + @line(deal.backup_id).cents
+  @without(deal).quote(@line(deal.main_id).address, calls, backup_calls).map(pair => {
+    can_turn = pair.backup.free_calls >= calls and pair.main.free_calls >= backup_calls
+    changes_a_role = pair.main.id == deal.backup_id or pair.backup.id == deal.main_id
+    turned = Proposal {
+      ..pair,
+      main: pair.backup,
+      backup: pair.main,
+      risks: @dangers(pair.backup.id, pair.main.id),
+    }
+
+    Alternative {
+      pair: format.Flat(if can_turn and changes_a_role { turned } else { pair }),
+      monthly_change_cents: pair.monthly_cents - cents_today,
+    }
+  })
+}
+
+pub fn Wish.is_sale(self, was: Deal) -> Bool {
+  @accepted is not none
+    or [@deal.main_id, @deal.backup_id].sorted() != [was.main_id, was.backup_id].sorted()
+}
+
+// Returns the code of the error that the move should get, if any.
+pub fn Model.move_refusal(self, was: Deal, wish: Wish) -> Text? {
+  code = @without(was).refusal(wish.deal, wish.accepted else Dangers { shared: [], unrecorded: [] })
+  if code == "same_circuit" { return code }
+  for id in [wish.deal.main_id, wish.deal.backup_id] {
+    if @line(id).address != @line(was.main_id).address { return "different_addresses" }
+  }
+
+  if code == "not_separate" and not wish.is_sale(was) { none } else { code }
+}
+
+// Moves the deal that's at this position, and returns the record of that.
+pub fn Model.move(edit self, at: Int, wish: Wish, account_id: Int) -> Step {
+  from = copy @listings()[at]
+  if wish.is_sale(@deals[at]) {
+    @once_separate.retain(id => id != wish.deal.id)
+    @accepted[wish.deal.id] = @dangers(wish.deal.main_id, wish.deal.backup_id)
+  }
+
+  @deals[at] = wish.deal
+  @note_separate_deals()
+  step = Step { account_id, from, to: @listings()[at] }
+  @history.get_or_insert(wish.deal.id, []).push(step)
+  step
 }
