@@ -1219,6 +1219,92 @@ test "a retried move is made and recorded once, even if a reply is lost" {
   })
 }
 
+test "of twenty backups that are moved at once, only those that fit are moved" {
+  with_server(() => {
+    expect post_customer(admin(), "Acme").status() == 201
+    (address, ids) = add_separate_circuits([30, 30, 5])
+    insert_orders(address, (ids[0], ids[1]), 20)
+    before = List.filled_by(20, at => admin().get("/orders/{at + 1}").body)
+    replies = tasks.map_index(20, at => post_move(at + 1, to_backup(ids[2])))
+
+    expect replies.count(reply => reply.status() == 200) == 5
+    for at, reply in replies {
+      now = admin().get("/orders/{at + 1}")
+      if reply.status() == 200 {
+        expect now.int_at("backup_id") == ids[2] and move_count(at + 1) == 1
+      } else {
+        expect refusal_of(reply) == "409 backup_is_full"
+        expect now.body == before[at] and move_count(at + 1) == 0
+      }
+    }
+
+    expect ids.map(committed) == [20, 15, 5]
+  })
+}
+
+test "two moves of one order at once are both made, and the second starts from the first" {
+  with_server(() => {
+    LostOrder { m, b, s, order, .. } = set_up_lost_order()
+    bodies: List<Text> = [to_backup(s), `{"calls":30}`]
+    statuses =
+      simulate(only: [], () => tasks.map_index(2, i => post_move(order, bodies[i]).status()))
+
+    expect statuses == [200, 200] and [m, b, s].map(committed) == [30, 0, 8]
+    moves = get_moves(order)
+    expect moves.int_at("items.size") == 2
+    expect moves.json_at("items.0.to") == moves.json_at("items.1.from")
+    expect moves.json_at("items.1.to") == admin().get("/orders/{order}").body
+  })
+}
+
+test "a move that races a reroute is either refused or listed" {
+  with_server(() => {
+    LostOrder { s, order, .. } = set_up_lost_order()
+    replies = simulate(only: [], () => tasks.map_index(2, i => {
+      if i == 0 { post_move(order, to_backup(s)) } else { reroute(s, "E3 D3 X1") }
+    }))
+
+    if replies[0].status() == 200 {
+      expect affected(replies[1]) == "lost_separation [{order}]" and move_count(order) == 1
+    } else {
+      expect refusal_of(replies[0]) == "409 not_separate"
+      expect affected(replies[1]) == "" and move_count(order) == 0
+    }
+
+    expect lost_orders() == [order]
+  })
+}
+
+test "a move that races its order's cancellation leaves no calls and no record" {
+  with_server(() => {
+    LostOrder { m, b, s, order, .. } = set_up_lost_order()
+    statuses = simulate(only: [], () => tasks.map_index(2, i => {
+      if i == 0 { return post_move(order, to_backup(s)).status() }
+      admin().delete("/orders/{order}").status()
+    }))
+
+    expect statuses == [200, 204] or statuses == [404, 204]
+    expect [m, b, s].map(committed) == [0, 0, 0]
+    expect test_db.rows("select id from order_move").is_empty()
+  })
+}
+
+test "when a move races a withdrawal, or an order for the same calls, only one goes through" {
+  with_server(() => {
+    LostOrder { m, b, s, order, .. } = set_up_lost_order()
+    is_withdrawal = each(true, false)
+    statuses = simulate(only: [], () => tasks.map_index(2, i => {
+      if i == 0 { return post_move(order, to_backup(s)).status() }
+      if is_withdrawal { return admin().delete("/circuits/{s}").status() }
+      post_order(admin(), (s, m), (33, 1)).status()
+    }))
+
+    if_too_late: List<Int> = if is_withdrawal { [404, 204] } else { [409, 201] }
+    expect statuses == [200, 409] or statuses == if_too_late
+    expect (committed(b), move_count(order)) == if statuses[0] == 200 { (0, 1) } else { (8, 0) }
+  })
+}
+
 test "an older build's lost and worsened orders have no moves, and can be moved" {
   sales: Sql = """
     insert into customer (name) values ('Acme');

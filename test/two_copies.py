@@ -1,6 +1,7 @@
 #!/usr/bin/env python3
-"""Two copies of the server share a database, and race to sell and reroute the same circuits."""
+"""Two copies of the server share a database, and race to sell, reroute and move orders on the same circuits."""
 from concurrent.futures import ThreadPoolExecutor
+from datetime import datetime
 
 from support.service import circuit, full_path, order, running
 
@@ -32,3 +33,33 @@ with running() as one, running(port_offset=1) as other, ThreadPoolExecutor(8) as
         assert [lost["id"] for reply in replies for lost in reply["lost_separation"]] == sold
         replies = pool.map(reroute, [0, 1], ["D1", "D2"])
         assert [gained["id"] for reply in replies for gained in reply["gained_separation"]] == sold
+
+    # Twenty backups are moved at once, to a circuit that has room for five.
+    address = one.ok("POST", "/addresses", {"label": "2 Mill Lane"})["id"]
+    ids = [
+        one.ok("POST", f"/addresses/{address}/circuits", circuit(f"M{n}", [f"E{n}", f"D{n}", f"X{n}"], room))["id"]
+        for n, room in [(1, 50), (2, 50), (3, 5)]
+    ]
+    sold = [one.ok("POST", "/orders", order(customer, ids[0], ids[1], calls=1))["id"] for _ in range(20)]
+
+    def move(n, id, changes):
+        return servers[n % 2].call("POST", f"/orders/{id}/move", changes)
+
+    with ThreadPoolExecutor(20) as crowd:
+        replies = list(crowd.map(move, range(20), sold, [{"backup_id": ids[2]}] * 20))
+        outcomes = [(status, reply.get("code")) for status, reply in replies]
+        assert sorted(outcomes) == [(200, None)] * 5 + [(409, "backup_is_full")] * 15, outcomes
+        assert [other.ok("GET", f"/circuits/{id}")["committed"] for id in ids] == [20, 15, 5]
+        counts = [len(other.ok("GET", f"/orders/{id}/moves")["items"]) for id in sold]
+        assert counts == [int(status == 200) for status, _ in replies]
+
+        # One order is moved twenty times at once, and each record starts where the last one ended.
+        id = sold[counts.index(0)]
+        replies = list(crowd.map(move, range(20), [id] * 20, [{"calls": n + 1} for n in range(20)]))
+        assert [status for status, _ in replies] == [200] * 20, replies
+
+    moves = other.ok("GET", f"/orders/{id}/moves")["items"]
+    assert sorted(each["to"]["calls"] for each in moves) == list(range(1, 21))
+    assert [each["to"] for each in moves] == [each["from"] for each in moves[1:]] + [one.ok("GET", f"/orders/{id}")]
+    times = [datetime.fromisoformat(each["at"]) for each in moves]
+    assert times == sorted(times)
