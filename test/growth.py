@@ -23,7 +23,7 @@ def set_up_requests(length):
     risky_order = {**order(customer, risky_main, risky_backup, calls=1), "accepted_risks": {"shared": north}}
     for _ in range(ORDERS):
         server.ok("POST", "/orders", order(customer, main, backup, calls=1))
-        server.ok("POST", "/orders", risky_order)
+        moved = server.ok("POST", "/orders", risky_order)["id"]
 
     path_url = f"/circuits/{backup}/path"
     risky_url = f"/circuits/{risky_backup}/path"
@@ -39,6 +39,9 @@ def set_up_requests(length):
         "a reroute that worsens": ("PUT", risky_url, {"facilities": north[::-1], "is_fully_recorded": False}),
         "a page of worsened orders": ("GET", f"/orders?worsened=true&circuit_id={risky_backup}"),
         "a reroute that leaves only accepted risks": ("PUT", risky_url, full_path(north)),
+        "an order's quote": ("GET", f"/orders/{moved}/pairs"),
+        "a move that's a new sale": ("POST", f"/orders/{moved}/move", {"accepted_risks": {"shared": north}}),
+        "a page of moves": ("GET", f"/orders/{moved}/moves?limit=1"),
     }
 
 
