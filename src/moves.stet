@@ -31,6 +31,18 @@ data Changes {
 Changes is Json { null_is_none = false }
 
 fn requested(edit tx: Tx, held: Holding, changes: Changes) -> Move {
+  claim if succeeds {
+    result.needs.calls == (changes.calls else held.needs.calls)
+      and result.needs.backup_calls == (changes.backup_calls else held.needs.backup_calls)
+      and identical(result.named, changes.accepted_risks)
+      and (any circuits.find(_, id) returned found {
+        id == (changes.main_id else held.main_id) and identical(found, result.main)
+      })
+      and (any circuits.find(_, id) returned found {
+        id == (changes.backup_id else held.backup_id) and identical(found, result.backup)
+      })
+  }
+
   Move {
     main: circuits.find(edit tx, changes.main_id else held.main_id),
     backup: circuits.find(edit tx, changes.backup_id else held.backup_id),
@@ -68,6 +80,27 @@ fn record(seller: Salesperson, edit tx: Tx, id: Int, from: OrderView, to: OrderV
 }
 
 fn move_order(seller: Salesperson, edit tx: Tx, id: Int, changes: Changes) -> OrderView {
+  // Nothing is saved until what was asked of this order has passed the check.
+  claim before orders.find(_, searched) { searched == id }
+  claim before requested(_, given, asked) {
+    identical(asked, changes) and any orders.find(_, _) returned found { given == found.holding() }
+  }
+
+  claim before save(_, _, saved_id, saved, is_sale) {
+    saved_id == id and any requested(_, given, _) returned asked {
+      identical(asked, saved)
+        and sale.move_refusal(given, saved) is none
+        and is_sale == sale.is_new_sale(given, saved)
+    }
+  }
+
+  // An order's past is only forgotten for a customer who has been told of every risk.
+  claim before save(_, _, _, saved, is_sale) {
+    if is_sale { sale.names_every_risk(saved) }
+  }
+
+  claim if succeeds { save.calls.size == 1 and record.calls.size == 1 }
+
   from = orders.find(edit tx, id)
   held = from.holding()
   move = requested(edit tx, held, changes)

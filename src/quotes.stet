@@ -216,8 +216,46 @@ WantedMove is http.Query { null_is_none = false }
 
 data MoveOffer is Json { offer: format.Flat<Offer>, monthly_change_cents: Int }
 
+// A move to the offer, with its risks accepted, passes the check that every move gets.
+spec fn can_be_moved_to(
+  offer: Offer,
+  main: Circuit,
+  backup: Circuit,
+  held: Holding,
+  wanted: Wanted,
+) -> Bool {
+  needs = Needs { calls: wanted.calls, backup_calls: wanted.backup_calls }
+  sale.move_refusal(held, Move { main, backup, needs, named: offer.risks }) is none
+}
+
 // `loaded` has the address's circuits as they are, with the order's own calls still committed.
 fn move_offers(loaded: [Circuit], held: Holding, wanted: Wanted) -> List<MoveOffer> {
+  claim every listed in result {
+    offer = listed.offer.value
+    any main in loaded {
+      any backup in loaded {
+        offer.main.id == main.id.value
+          and offer.backup.id == backup.id.value
+          and offer.main.free_calls == main.capacity - sale.others_calls(main, held)
+          and offer.backup.free_calls == backup.capacity - sale.others_calls(backup, held)
+          and if main.address_id == held.address_id and backup.address_id == held.address_id {
+            can_be_moved_to(offer, main, backup, held, wanted)
+          }
+      }
+    }
+  }
+
+  // A customer who could be moved to a separate pair is offered one, and no other kind.
+  claim every main in loaded {
+    every backup in loaded {
+      needs = Needs { calls: wanted.calls, backup_calls: wanted.backup_calls }
+      if sale.has_room_to_move(held, main, backup, needs)
+          and separation.is_separate(main.path, backup.path) {
+        result.size > 0 and every listed in result { listed.offer.value.is_separate }
+      }
+    }
+  }
+
   cents_today = loaded.filter(circuit => held.is_on(circuit)).sum(circuit => circuit.monthly_cents)
   offers(loaded.map(circuit => held.release(circuit)), wanted, held).map(offer => MoveOffer {
     offer: format.Flat(offer),
@@ -231,6 +269,18 @@ fn quote_move(
   id: Int,
   asked: WantedMove,
 ) -> Quote<MoveOffer> {
+  // The reply has the offers for this order, among all that was loaded for its address.
+  claim before move_offers(given, moving, _) {
+    (any orders.find(_, searched) returned found { searched == id and moving == found.holding() })
+      and any circuits.at_address(_, address_id) returned all {
+        address_id == moving.address_id and identical(given, all)
+      }
+  }
+
+  claim if succeeds {
+    any move_offers(_, _, _) returned offered { identical(result.pairs, offered) }
+  }
+
   (held, loaded) = db.snapshot(tx => {
     order = orders.find(edit tx, id).holding()
     (order, circuits.at_address(edit tx, order.address_id))
