@@ -26,10 +26,10 @@ import ./reroutes
 claim never uses access.Salesperson.orders except [
   orders.place_order,
   orders.cancel_order,
-  moves.save,
+  moves.move_order,
 ]
 
-claim never uses access.Salesperson.moves except [moves.record]
+claim never uses access.Salesperson.moves except [moves.move_order]
 
 claim never uses access.Planner.order_standings except [
   reroutes.save_standing,
