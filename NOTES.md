@@ -41,7 +41,7 @@
 - A move is refused as a new order would be, and in the same order. So one circuit that's named as both main and backup gets `same_circuit`, even if it's at another address.
 - A move that keeps the same two circuits, in either role, and has no `accepted_risks` sells no risk. It's never refused for one, and the standing and accepted risks stay as they are.
 - Any other move is a new sale. It has to name every risk of its pair, even one that was accepted before, and the order's past no longer counts. `never_separate` means not separate since the latest sale.
-- Only what's left out of a move, or of an order's quote, stays as it is. A null or an empty value gets 400.
+- A move, or an order's quote, takes the order's own value for what's left out. A null or an empty value isn't left out, and gets 400.
 - A move that changes nothing is recorded too. A refused move, or a retry that gets its first reply, isn't. The record doesn't stop a circuit from being withdrawn.
 - A canceled order is deleted.
 - A reroute is never refused for its effect on customers, and their calls stay committed.
