@@ -1,5 +1,8 @@
 # Notes
 
+## Open question
+What should happen when a correction would take away a fully recorded path's only duct, entrance or exchange? The ticket gives every correction 200, but that path would no longer be fully recorded, and rule 1 forbids calling its pairs separate. For now the correction is refused until a planner has rerouted the circuit. The other way is to take it and unmark those paths, which would cost customers their separation with no reroute to list them.
+
 ## Rules that must always hold
 1. A pair is called separate only if both paths are fully recorded and share no listed facility.
 2. The backup carries the customer's stated minimum number of calls by itself, and is never the main circuit.
@@ -15,6 +18,8 @@
 12. No move takes a customer off the lost or worsened list, unless their pair is then separate or the move named each of its risks.
 13. If nothing else has changed, an order can be moved to any pair in its quote, with those calls and that pair's risks accepted.
 14. Every move that succeeds is recorded once, with who made it and the order just before and just after. Nothing alters that record, and it only goes when the order is canceled.
+15. A facility keeps its code, and stays in every path that lists it.
+16. A refused correction changes nothing.
 
 ## Other rules
 - Everyone who signs in may read the whole network, and every customer and order.
@@ -22,7 +27,9 @@
 - A path is fully recorded when a planner has marked it complete and it lists at least one duct, one entrance and one exchange. An overhead or radio link has no duct, so its pole route or mast has to be registered as one.
 - No other program has written paths, so those from before the database's own check aren't read again.
 - A facility's code, and a circuit's reference, is 1 to 64 of A-Z, 0-9, - and _. Each is unique across the network.
-- Facilities, addresses and customers can't be changed or removed.
+- A facility's kind and description can be corrected, and no history of that is kept. It's then shown as corrected everywhere, and a path that's entered later goes by its new kind.
+- A correction gets 409 `would_leave_gap` if a fully recorded path has no other facility of the old kind, even on a circuit with no orders. The error counts those circuits and names the oldest. A planner first adds the missing facility to each path, or marks it as not fully recorded.
+- Facilities, addresses and customers can't be removed, and addresses and customers can't be changed.
 - When labels are compared or searched, zero-width characters (U+200B to U+200D, U+2060 and U+FEFF) are ignored, and then each run of white space counts as one space. Case, spaces at the ends and how an accent was typed are ignored too. A label is shown as it was typed.
 - Twin addresses that an earlier build recorded both stay, with their own circuits and orders. Two customers can have one name.
 - A new label, customer's name or account's name needs something besides white space and zero-width characters. Blank ones that are already stored can still be read.
