@@ -56,7 +56,7 @@ pub Migrations is db.Schema {
         """,
     ),
 
-    // A path is an array, which can't have a foreign key. So what it names has to stay as it is.
+    // A path is an array, which can't have a foreign key. So what it names has to stay registered.
     db_rules.on_delete("facility_is_kept", "facility", "false"),
     db_rules.on_update(
       "facility_keeps_its_code_and_kind",
@@ -127,7 +127,7 @@ pub Migrations is db.Schema {
         """,
     ).ignorable(),
 
-    // What a path names never changes, so it only has to be checked when the path is written.
+    // These check a path when it's written. `new_kind_leaves_no_gap` keeps it valid from then on.
     db_rules.on_insert("path_is_valid_when_added", "circuit", new_path_is_valid).ignorable(),
     db_rules.on_update("path_is_valid_when_changed", "circuit", new_path_is_valid).ignorable(),
 
@@ -279,6 +279,23 @@ pub Migrations is db.Schema {
       "order_move",
       "not exists (select 1 from service_order where id = old.order_id)",
     ).ignorable(),
+
+    // A facility's kind can be corrected, unless a fully recorded path has no other of the old one.
+    // With `= any` in place of the join, Postgres may compare every facility with every listed
+    // code. Earlier builds never change a facility, and read its kind afresh for each path.
+    db_rules.on_update("facility_keeps_its_code", "facility", "new.code = old.code").ignorable(),
+    db_rules.on_update(
+      "new_kind_leaves_no_gap",
+      "facility",
+      """
+        new.kind = old.kind or not exists (
+          select 1 from circuit
+          where is_fully_recorded and new.code = any(facilities) and not exists (
+            select 1 from unnest(circuit.facilities) listed (code)
+            join facility on facility.code = listed.code where facility.kind = old.kind))
+        """,
+    ).ignorable(),
+    db_rules.drop("facility_keeps_its_code_and_kind").ignorable(),
   ]
 }
 

@@ -1466,7 +1466,28 @@ test "the database refuses a write that breaks a rule, whoever sends it" {
       "update circuit set is_fully_recorded = false where id = {each(a, b)}",
     )
     expect is_refused_by("facility_is_kept", "delete from facility")
-    expect is_refused_by("facility_keeps_its_code", "update facility set kind = 'duct'")
+    expect is_refused_by("facility_keeps_its_code", "update facility set code = code || '-OLD'")
+    expect is_refused_by("new_kind_leaves_no_gap", "update facility set kind = 'duct'")
+  })
+}
+
+test "the database lets a facility change its kind, unless a fully recorded path needs it" {
+  with_server(() => {
+    address = set_up_site()
+    _ = add_circuit(address, "A", "E1 D1 D2 X1")
+    _ = add_circuit(address, "B", "E3 D3 X3 ?")
+    rule = "new_kind_leaves_no_gap"
+    for code in ["E1", "X1"] {
+      expect is_refused_by(rule, "update facility set kind = 'duct' where code = {code}")
+    }
+
+    expect is_refused_by(rule, "update facility set kind = 'exchange' where kind = 'duct'")
+    with db.Pool = db.new_pool(), db.Db = test_db.of_scene() {
+      _ = db.execute("update facility set description = 'Mill Lane'")
+      _ = db.execute("update facility set kind = 'exchange' where code in ('D1', 'D3', 'E2')")
+    }
+
+    expect is_refused_by(rule, "update facility set kind = 'exchange' where code = 'D2'")
   })
 }
 
