@@ -135,7 +135,7 @@ pub type Facilities {}
 
 Facilities is tables.Shared {
   name = "facility"
-  fixed = ["code", "kind"]
+  fixed = ["code"]
 }
 
 pub Facilities is row_ids.Table {

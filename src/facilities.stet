@@ -14,6 +14,7 @@ pub fn add_routes(edit router: http.Router<User>) {
   router.read("GET /facilities", list_facilities)
   router.read("GET /facilities/:code", show_facility)
   router.change("POST /facilities", add_facility)
+  router.change("PATCH /facilities/:code", correct_facility)
 }
 
 // The name of a facility or a circuit. It has no lower case, spaces or accents, so there's one way
@@ -53,4 +54,42 @@ fn add_facility(planner: Planner, edit tx: Tx, new: NewFacility) -> Created<Faci
     on conflict (code) do nothing returning *
     """)
   Created(added else fail error.conflict("that code is registered already", code: "code_taken"))
+}
+
+// The code isn't among these, since paths name a facility by it.
+data Details is Json { kind: Kind, description: Description }
+
+fn correct_facility(
+  planner: Planner,
+  edit tx: Tx,
+  code: Code,
+  patch: http.Patch<Details>,
+) -> Facility {
+  was = error.found(tx.one<Facility>("select * from {access.facilities()} where code = {code}"))
+  Details { kind, description } =
+    patch.applied_to(Details { kind: was.kind, description: was.description })
+  if kind != was.kind { require_no_gap_without(edit tx, was) }
+
+  tx.must_change("""
+    update {planner.facilities()} set kind = {kind}, description = {description} where code = {code}
+    """)
+  Facility { code: was.code, kind, description }
+}
+
+// Fails with 409 if this is the only one of its kind in a fully recorded path. That path would be
+// left with a gap, and its pairs would still be called separate.
+fn require_no_gap_without(edit tx: Tx, corrected: Facility) {
+  ids = tx.all<Int>("""
+    select id from {access.circuits()}
+    where is_fully_recorded and {corrected.code} = any(facilities) and not exists (
+      select 1 from unnest(circuit.facilities) listed (code)
+      join {access.facilities()} on facility.code = listed.code
+      where facility.kind = {corrected.kind} and facility.code <> {corrected.code})
+    order by id
+    """)
+  oldest = ids.first() else return
+  fail error.conflict(
+    "it's the only {corrected.kind} in the fully recorded path of circuit {oldest} ({ids.size} in all)",
+    code: "would_leave_gap",
+  )
 }

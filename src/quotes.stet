@@ -172,7 +172,8 @@ fn offers(available: [Circuit], wanted: Wanted, held: Holding?) -> List<Offer> {
   offered
 }
 
-// A facility never changes, so it's safe to describe those in a later snapshot than the search's.
+// A facility is never removed, and the search only uses its code. So it's safe to describe those in
+// a later snapshot than the search's.
 fn shared_facilities(pairs: [Offer]) -> List<Facility> {
   var shared = Set<Code>()
   for pair in pairs { shared.add_all(pair.risks.shared) }
