@@ -13,7 +13,7 @@ import server/scenarios {
   Reply, TestClient, anonymous, as_user, fill_in_path, kill, served_routes, start, wait,
 }
 import server/test_db
-import ./model { Alternative, Dangers, Deal, Line, Listing, Model, Proposal, Step, Wish }
+import ./model { Alternative, Dangers, Deal, Line, Listing, Model, Place, Proposal, Step, Wish }
 
 with scenarios
 
@@ -1825,10 +1825,15 @@ fn path_text(codes: [Text], is_full: Bool) -> Text {
   codes.join(" ") + if is_full { "" } else { " ?" }
 }
 
+fn Run.any_code(edit self, kind: Str) -> Text {
+  codes = @expected.places.filter(place => place.kind == kind).map(place => place.code)
+  codes[@rng.below(codes.size)]
+}
+
 // Gives the line a path of up to six facilities, in any order, and returns its text.
 fn Run.draw_path(edit self, edit line: Line) -> Text {
-  var codes: List<Text> = ["E{@between(1, 3)}", "X{@between(1, 3)}"]
-  for _ in 0..@between(1, 4) { codes.push("D{@between(1, 12)}") }
+  var codes: List<Text> = [@any_code("entrance"), @any_code("exchange")]
+  for _ in 0..@between(1, 4) { codes.push(@any_code("duct")) }
   @rng.shuffle(edit codes)
   line.is_full = @rng.below(6) > 0
   if not line.is_full { codes.truncate(@rng.below(codes.size + 1)) }
@@ -1989,7 +1994,11 @@ fn Run.compare_lists(edit self) {
     == filtered.filter(order => order.is_worsened() == is_worsened)
 }
 
-data Described is Json { code: Text }
+fn Run.compare_descriptions(edit self, quote: Reply, pairs: [Proposal]) {
+  shared = @expected.described(pairs.flat_map(pair => pair.risks.shared))
+  expect decoded<List<Place>>(quote, "shared_facilities") == shared
+  if shared.any(place => place.description != "") { @reached.add("quoted as corrected") }
+}
 
 // Returns the pairs that were offered. Half of the quotes have the default limit.
 fn Run.compare_quote(edit self, calls: Int, backup_calls: Int) -> List<Proposal> {
@@ -2001,8 +2010,7 @@ fn Run.compare_quote(edit self, calls: Int, backup_calls: Int) -> List<Proposal>
   all = @expected.quote(address, calls, backup_calls)
   pairs = decoded<List<Proposal>>(reply, "pairs")
   expect pairs == all.first_items(limit)
-  expect decoded<List<Described>>(reply, "shared_facilities").map(facility => facility.code)
-    == Set.of(pairs.flat_map(pair => pair.risks.shared)).keys().sorted()
+  @compare_descriptions(reply, pairs)
 
   if all.size > limit {
     @reached.add(if all[0].is_separate { "separate pairs cut" } else { "closest pairs cut" })
@@ -2039,6 +2047,12 @@ fn start_run(seed: Int) -> Run {
   (large, small) = (set_up_site(), add_address("2 Mill Lane"))
   for number in 4..=12 {
     expect register(admin(), "D{number}", "duct").status() == 201
+  }
+
+  for (letter, kind, count) in [("E", "entrance", 3), ("D", "duct", 12), ("X", "exchange", 3)] {
+    for number in 1..=count {
+      run.expected.places.push(Place { code: "{letter}{number}", kind, description: "" })
+    }
   }
 
   for name in ["Acme", "Bolt"] { expect post_customer(admin(), name).status() == 201 }
@@ -2099,8 +2113,7 @@ fn Run.compare_alternatives(edit self, was: Deal, wanted: Deal) -> List<Proposal
   expect offered
     == @expected.alternatives(was, wanted.calls, wanted.backup_calls).first_items(limit)
   pairs = offered.map(alternative => alternative.pair.value)
-  expect decoded<List<Described>>(reply, "shared_facilities").map(facility => facility.code)
-    == Set.of(pairs.flat_map(pair => pair.risks.shared)).keys().sorted()
+  @compare_descriptions(reply, pairs)
 
   if pairs.any(pair => pair.main.id == was.backup_id) { @reached.add("role changed") }
   if pairs.any(pair => wanted.backup_calls <= pair.main.free_calls < pair.backup.free_calls) {
@@ -2220,6 +2233,76 @@ test "moves, their quotes and their records agree with the model, among all othe
       "role kept",
       "role changed",
       "withdrawn",
+    ]
+    expect cases.filter(case => not run.reached.has(case)) == []
+  })
+}
+
+fn Run.compare_correction(edit self) {
+  at = @rng.below(@expected.places.size)
+  was = copy @expected.places[at]
+  var place = copy was, body = json.object()
+  if @rng.below(4) > 0 {
+    place.kind = ["duct", "entrance", "exchange"][@rng.below(3)]
+    body = body.put("kind", place.kind)
+  }
+
+  if @rng.below(2) == 0 {
+    place.description = "Lane ".repeat(@rng.below(3))
+    body = body.put("description", place.description)
+  }
+
+  reply = correct(place.code, body.finish())
+  @expected.places[at] = place
+  if @expected.lines_with_gaps().is_empty() {
+    expect reply.status() == 200 and json.decode<Place>(reply.body) == place
+    for line in @expected.lines.filter(
+      line => place.kind != was.kind and line.codes.has(was.code)
+    ) {
+      @reached.add(
+        if line.is_full { "new kind in a full path" } else { "new kind in a partial one" }
+      )
+    }
+  } else {
+    expect refusal_of(reply) == "409 would_leave_gap"
+    @reached.add("only {was.kind}")
+    @expected.places[at] = was
+  }
+}
+
+// No path has lost a facility, and each that's shown as fully recorded has all three kinds.
+fn Run.compare_network(self) {
+  places = decoded<List<Place>>(admin().get("/facilities"), "items")
+  expect places == @expected.places.sorted_by(place => place.code[..])
+  for line in @expected.lines {
+    expect admin().get("/circuits/{line.id}").json_at("path")
+      == path_json(path_text(line.codes, line.is_full))
+    for kind in ["duct", "entrance", "exchange"] {
+      expect not line.is_full
+        or places.any(place => place.kind == kind and line.codes.has(place.code))
+    }
+  }
+}
+
+test "corrections agree with the model, among all other changes" {
+  set_time_limit(5m)
+  with_server(() => {
+    var run = start_run(each(6, 7))
+    sellers = [admin(), hire("sam", :sales)]
+    for _ in 0..100 {
+      run.compare_correction()
+      run.compare_network()
+      run.step()
+      run.step_of_moves(sellers)
+    }
+
+    cases = [
+      "only duct",
+      "only entrance",
+      "only exchange",
+      "new kind in a full path",
+      "new kind in a partial one",
+      "quoted as corrected",
     ]
     expect cases.filter(case => not run.reached.has(case)) == []
   })

@@ -4,6 +4,8 @@ import json { Json }
 
 // ## What's recorded
 
+pub data Place is Json { code: Text, kind: Text, description: Text }
+
 pub data Line { id: Int, address: Int, codes: List<Text>, is_full: Bool, capacity: Int, cents: Int }
 
 pub data Deal is Json {
@@ -18,6 +20,7 @@ pub data Deal is Json {
 pub fn Deal.uses_line(self, id: Int) -> Bool { @main_id == id or @backup_id == id }
 
 pub data Model {
+  places: List<Place> = [],
   lines: List<Line> = [],
   deals: List<Deal> = [],
   once_separate: Set<Int> = Set(),  // The deals that have been separate since their last sale.
@@ -27,6 +30,18 @@ pub data Model {
 
 pub fn Model.line(self, id: Int) -> Line {
   @lines.first_where(line => line.id == id) else panic("the test only names its own lines")
+}
+
+// Returns the places that have these codes, in order of code.
+pub fn Model.described(self, codes: [Text]) -> List<Place> {
+  @places.filter(place => codes.has(place.code)).sorted_by(place => place.code[..])
+}
+
+// The lines that are marked as full, and yet lack one of the three kinds.
+pub fn Model.lines_with_gaps(self) -> List<Line> {
+  @lines.filter(
+    line => line.is_full and Set.of(@described(line.codes).map(place => place.kind)).size < 3
+  )
 }
 
 // ## Pairs
