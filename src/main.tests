@@ -1504,6 +1504,47 @@ test "a retried correction gets its first reply, and doesn't undo a later one" {
   })
 }
 
+test "a new kind that races a new description doesn't undo it" {
+  with_server(() => {
+    _ = set_up_hut()
+    bodies = [to_kind("exchange"), describing("Mill Road")]
+    statuses = simulate(only: [], () => tasks.map_index(2, i => correct("HUT", bodies[i]).status()))
+    expect statuses == [200, 200] and shown_hut() == hut("exchange", "Mill Road")
+  })
+}
+
+test "when both of a path's ducts are corrected at once, one stays a duct" {
+  with_server(() => {
+    _ = add_circuit(set_up_hut(), "A", "E1 D1 HUT X1")
+    codes = ["D1", "HUT"]
+    statuses = simulate(only: [], () => tasks.map_index(2, i => {
+      correct(codes[i], to_kind("exchange")).status()
+    }))
+
+    expect statuses.sorted() == [200, 409]
+    for at, code in codes {
+      expect admin().get("/facilities/{code}").text_at("kind")
+        == if statuses[at] == 200 { "exchange" } else { "duct" }
+    }
+  })
+}
+
+test "when a correction races a path that needs the old kind, only one goes through" {
+  with_server(() => {
+    address = set_up_hut()
+    a = add_circuit(address, "A", "E1 D1 HUT X1")
+    is_reroute = each(true, false)
+    statuses = simulate(only: [], () => tasks.map_index(2, i => {
+      if i == 0 { return correct("HUT", to_kind("exchange")).status() }
+      if is_reroute { return reroute(a, "E1 HUT X1").status() }
+      post_circuit(address, "B", "E2 HUT X2", 10, 100).status()
+    }))
+
+    expect statuses == [200, 422] or statuses == [409, if is_reroute { 200 } else { 201 }]
+    expect shown_hut() == hut(if statuses[0] == 200 { "exchange" } else { "duct" }, "Mill Lane")
+  })
+}
+
 // ## Limits
 
 // test/largest.py has the limits on how many there may be of something.

@@ -1,5 +1,5 @@
 #!/usr/bin/env python3
-"""Two copies of the server share a database, and race to sell, reroute and move orders on the same circuits."""
+"""Two copies of the server share a database, and race to sell, reroute, move and correct the same records."""
 from concurrent.futures import ThreadPoolExecutor
 from datetime import datetime
 
@@ -63,3 +63,19 @@ with running() as one, running(port_offset=1) as other, ThreadPoolExecutor(8) as
     assert [each["to"] for each in moves] == [each["from"] for each in moves[1:]] + [one.ok("GET", f"/orders/{id}")]
     times = [datetime.fromisoformat(each["at"]) for each in moves]
     assert times == sorted(times)
+
+    # Each of a path's eight ducts is corrected at once, and the last to be saved has to stay a duct.
+    ducts = [f"HUT{n}" for n in range(8)]
+    for code in ducts:
+        one.ok("POST", "/facilities", {"code": code, "kind": "duct"})
+    one.ok("POST", f"/addresses/{address}/circuits", circuit("HUTS", ["E1", *ducts, "X1"], 1))
+
+    def correct(n, kind):
+        return servers[n % 2].call("PATCH", f"/facilities/{ducts[n]}", {"kind": kind})[0]
+
+    for _ in range(10):
+        statuses = list(pool.map(correct, range(8), ["exchange"] * 8))
+        assert sorted(statuses) == [200] * 7 + [409], statuses
+        kinds = [other.ok("GET", f"/facilities/{code}")["kind"] for code in ducts]
+        assert kinds == ["exchange" if status == 200 else "duct" for status in statuses]
+        assert list(pool.map(correct, range(8), ["duct"] * 8)) == [200] * 8
