@@ -36,6 +36,13 @@ with running() as server:
     assert [pair["risks"]["shared"] for pair in closest["pairs"]] == [north] * 100
     assert len(closest["shared_facilities"]) == FACILITIES
 
+    # Every circuit lists this exchange.
+    exchange = north[2::3][-1]
+    correction = {"kind": "duct", "description": "𝒜" * 500}
+    assert timed("PATCH", f"/facilities/{exchange}", correction) == {"code": exchange, **correction}
+    assert {"code": exchange, **correction} in timed("GET", pairs_url)["shared_facilities"]
+    timed("PATCH", f"/facilities/{exchange}", {"kind": "exchange"})
+
     main, backup = ids[:2]
     timed("PUT", f"/circuits/{backup}/path", full_path(south))
     assert [pair["is_separate"] for pair in timed("GET", pairs_url)["pairs"]] == [True] * 100
