@@ -56,6 +56,7 @@ Every route but `GET /healthz` needs a bearer token. The roles are `sales`, `pla
 | Route | Role | What it takes or does |
 |-|-|-|
 | `POST /facilities` | planner | `code`, `kind` (`duct`, `entrance` or `exchange`), and optionally `description` |
+| `PATCH /facilities/:code` | planner | `kind`, `description` or both. Gets 409 `would_leave_gap` if the new kind would leave a fully recorded path with no duct, entrance or exchange. Reroute the circuit that the error names, and try again |
 | `POST /addresses` | planner | `label` |
 | `POST /addresses/:id/circuits` | planner | `reference`, `capacity`, `monthly_cents` and `path` |
 | `PATCH /circuits/:id` | planner | `capacity`, `monthly_cents` or both |
@@ -76,6 +77,8 @@ Every route but `GET /healthz` needs a bearer token. The roles are `sales`, `pla
 
 A pair's `risks` are the codes of its `shared` facilities, and the ids of its circuits whose paths are `unrecorded`. An order has its pair's present `risks`, and as `unaccepted_risks` those that its customer hasn't accepted. It's `never_separate` if it hasn't been separate since its latest sale, and *worsened* while it's that and has an unaccepted risk. A list has up to 100 `items`, and a `next` to pass as `after` if there are more. An error has `error`, and often a `code`. To retry a write safely, send it with an `Idempotency-Key` header. A retry gets the first reply, whatever has changed since. It gets 409 `already_done` if the first reply was over 1 MiB, or named an order that's since been canceled. After a reroute, `GET /orders?standing=lost` and `GET /orders?worsened=true` between them still have everyone whom it hurt.
 
+A change of kind reads every fully recorded path, and takes a few seconds if 10,000 of the longest list the facility. One that slow can get 503 while circuits are being added without a pause. It has then changed nothing, and can be sent again.
+
 ## What's proved, and what's tested
 **Proved,** for any circuits and orders that were loaded. The numbers are those of the rules in NOTES.md.
 - A quote calls a pair separate exactly when both paths are marked fully recorded and share no listed facility. Otherwise it names every shared facility and unrecorded path, and no other (1).
@@ -92,11 +95,12 @@ A pair's `risks` are the codes of its `shared` facilities, and the ids of its ci
 
 The proofs stop at SQL and at JSON. They don't say which rows a statement reads or writes, or how a reply is written out. Nor do they say that a request succeeds, since it could run out of time or lose the database.
 
-**Checked by the compiler:** a route can only write a table with a caller in the right role. Only placing, moving and canceling can write orders as a salesperson, and only a reroute's saving of standings and of who is worsened can as a planner. Only a move can add to the record of moves, and no route can change an order's customer or address (5, 7, 14).
+**Checked by the compiler:** a route can only write a table with a caller in the right role. Only placing, moving and canceling can write orders as a salesperson, and only a reroute's saving of standings and of who is worsened can as a planner. Only a move can add to the record of moves, and no route can change an order's customer or address, or a facility's code (5, 7, 14, 15).
 
 **Checked by the database at every commit,** whichever program writes:
 - Committed calls never exceed a circuit's capacity, and an order has two different circuits at one address (2, 3).
 - A path that's written names only registered facilities, and has a duct, an entrance and an exchange if it's marked fully recorded. Paths that were stored before this check was added aren't read again (1).
+- A facility is never removed, and keeps its code. It keeps its kind too, while it's the only one of that kind in a path that's marked fully recorded (1, 15).
 - An order stands as `separate` exactly when its paths are. Between sales, it can only become `lost` from `separate`, can only leave `lost` for `separate`, and can't become `never_separate` (1, 6).
 - An order is marked as worsened exactly when it's `never_separate` and its paths have a risk that isn't among its stored accepted ones. Those can't change between sales (9).
 - An order only changes its pair by a new sale, and a new sale of it leaves it neither lost nor worsened (5, 12).
@@ -104,6 +108,6 @@ The proofs stop at SQL and at JSON. They don't say which rows a statement reads 
 
 The database doesn't know which risks a request named, or anyone's role. It takes any write that changes an order's `sale_number` to be a new sale, and doesn't check that a move was recorded.
 
-**Only tested:** loading the right rows, adding up committed calls and orders, finding a circuit's orders, storing the risks that an order was sold with, reading an order's own circuits and calls for a move, the calls that its quote defaults to, `monthly_change_cents`, what a move stores and records, the order of lists and of risks, describing shared facilities, and what the routes save and send. Those are compared with a plain model, on a network of two addresses whose circuits are rerouted, repriced, resized and withdrawn while orders are placed, moved and canceled. They're also tried with races, lost replies and two real servers. That a move happens whole or not at all rests on its being one transaction, and is tested in those ways (11). Paging through each list, the limits, sign-in, which role each route asks for, and the refusal of a bad path have example tests. That the second check refuses a token that has ended is tested on every route that writes (8). That a building is added once and found by a search, however it's spelled, is tested on drawn spellings, including an older build's, and a unique index settles races (10). Blank names are tried with every white space and zero-width character, and the upgrade of old orders has an example test. A script checks that requests don't slow down much faster than their paths grow.
+**Only tested:** loading the right rows, adding up committed calls and orders, finding a circuit's orders, storing the risks that an order was sold with, reading an order's own circuits and calls for a move, the calls that its quote defaults to, `monthly_change_cents`, what a move stores and records, the order of lists and of risks, describing shared facilities, what a correction stores, and what the routes save and send. Those are compared with a plain model, on a network of two addresses whose circuits are rerouted, repriced, resized and withdrawn while orders are placed, moved and canceled, and facilities are corrected. They're also tried with races, lost replies and two real servers. That a move happens whole or not at all rests on its being one transaction, and is tested in those ways (11). So is that a correction alters no path, and that a refused one changes nothing (15, 16). Paging through each list, the limits, sign-in, which role each route asks for, and the refusal of a bad path have example tests. That the second check refuses a token that has ended is tested on every route that writes (8). That a building is added once and found by a search, however it's spelled, is tested on drawn spellings, including an older build's, and a unique index settles races (10). Blank names are tried with every white space and zero-width character, and the upgrade of old orders has an example test. A script checks that requests don't slow down much faster than their paths grow.
 
 Nothing can check that the records match what's in the ground, or that one duct wasn't registered under two codes.
