@@ -80,20 +80,34 @@ A pair's `risks` are the codes of its `shared` facilities, and the ids of its ci
 A change of kind reads every fully recorded path, and takes a few seconds if 10,000 of the longest list the facility. One that slow can get 503 while circuits are being added without a pause. It has then changed nothing, and can be sent again.
 
 ## What's proved, and what's tested
-**Proved,** for any circuits and orders that were loaded. The numbers are those of the rules in NOTES.md.
-- A quote calls a pair separate exactly when both paths are marked fully recorded and share no listed facility. Otherwise it names every shared facility and unrecorded path, and no other (1).
-- Each pair in a quote is two different circuits, with room for one more order, and for the calls and the backup calls that were asked for. It shows their own prices, and no committed call as free. If they're at one address, they'd pass the check on a new order with their risks accepted (2, 3).
-- If such a pair is separate, the quote has only separate ones, cheapest first. Otherwise it has the closest first. It lists two circuits once, given that their ids are unique, leaves out no better pair, and only stops short of its limit when there are no more of that sort (4).
-- The search breaks ties and picks the main circuit as NOTES.md says, if it's given the oldest circuit first. That includes keeping the role of a circuit that the order is on. That the reply keeps those two choices is only tested.
-- The check on a new order passes only two circuits at one address that have room, with every shared point and unrecorded path accepted. It always passes such circuits if they're separate, or if their risks are accepted as quoted. No new order is saved until the request's own circuits, calls and accepted risks have passed it (2, 3, 5).
-- The check on a move passes exactly when two different circuits at the order's address have room beside other orders, and the move either names every risk of the pair, or keeps the same two circuits and has no `accepted_risks`. No move is saved until the request's own circuits, calls and accepted risks have passed it, and none is saved as a new sale unless it named every risk (2, 3, 5, 12).
-- Each pair in an order's quote shows the calls that other orders leave free. If its circuits are at the order's address, it would pass the check on a move, with the quote's calls and its risks accepted (13). If a separate pair has room for the move, the quote isn't empty, and has only separate ones (4).
-- A move that succeeds calls for one save and one record (14).
-- Of the orders found on a rerouted circuit, the reply's `lost_separation` has just those that were separate and now have a risk. `still_lost` has just those that were lost and still have one, and `gained_separation` just those that weren't separate and now have none (6). `worsened` has just those that were never separate and have an unaccepted risk (9).
-- Given an order's two circuits and its stored accepted risks, its `unaccepted_risks` are exactly its risks less those, or all of its risks if its standing isn't `never_separate` (9).
-- A planner's or a salesperson's route lets in only that role and the admin's, given the role that sign-in found. It always lets those in if their token passes a second check. Neither it nor an admin's route lets anyone in without that check (7, 8).
+**Proved.** The numbers are those of the rules in NOTES.md. A circuit *has room* if it has the calls free and is under its limit of orders. For a move, the order's own calls and place count as free.
 
-The proofs stop at SQL and at JSON. They don't say which rows a statement reads or writes, or how a reply is written out. Nor do they say that a request succeeds, since it could run out of time or lose the database.
+An address's quote:
+- It calls a pair separate exactly when both paths are marked fully recorded and share no listed facility. Otherwise it names every shared facility and unrecorded path, and no other (1).
+- Each pair is two different circuits with room, shown with their own prices and free calls. An order for it, with its risks accepted, would pass the check below (2, 3).
+- If any separate pair has room, the quote has only separate pairs, cheapest first. Otherwise it has the closest first. No pair is listed twice, no better pair is left out, and the quote only stops short of its limit when there are no more of that sort (4).
+
+An order's quote:
+- Each pair shows the calls that other orders leave free. A move to it, with its risks accepted, would pass the check below (13).
+- If any separate pair has room, the quote isn't empty, and every pair in it is called separate (4).
+- It comes from the same proved search as an address's quote. **But it's only tested that the search is given the right calls and limit, and that the reply keeps its answer:** which pairs are called separate, their prices and their ranking (1, 2, 4).
+
+Orders and moves:
+- No new order is saved until its circuits, calls and accepted risks have passed a check. That needs two different circuits with room at one address, and every shared point and unrecorded path accepted. Such circuits always pass if they're separate, or if their risks are accepted as quoted (2, 3, 5).
+- No move is saved until it has passed a check too. It passes exactly when two different circuits at the order's address have room, and it either names every risk of the pair, or keeps the same two circuits and has no `accepted_risks`. Only a move that names every risk is saved as a new sale (2, 3, 5, 12).
+- A move that succeeds runs the code that saves it once, and the code that records it once (14).
+- An order's `unaccepted_risks` are all of its pair's risks, less those that were accepted if it's `never_separate` (9).
+
+A reroute's reply has exactly these of the circuit's orders (6, 9):
+- `lost_separation`: those that were separate, and now have a risk.
+- `still_lost`: those that were lost, and still have one.
+- `gained_separation`: those that weren't separate, and now have none.
+- `worsened`: those that were never separate, and have an unaccepted risk.
+
+Roles:
+- A route for planners, or for salespeople, lets in that role and admins, and nobody else. Those routes and an admin's check the caller's token a second time, and let nobody in if that fails (7, 8).
+
+**The proofs stop at SQL and at JSON.** They take it on trust that the right rows were loaded: an address's circuits (each once), an order's two circuits and accepted risks, a rerouted circuit's orders with its new path, and the caller's role. They don't say what's then stored, or how a reply is written out. Nor do they say that a request succeeds, since it could run out of time or lose the database.
 
 **Checked by the compiler:** a route can only write a table with a caller in the right role. Only placing, moving and canceling can write orders as a salesperson, and only a reroute's saving of standings and of who is worsened can as a planner. Only a move can add to the record of moves, and no route can change an order's customer or address, or a facility's code (5, 7, 14, 15).
 
@@ -108,6 +122,13 @@ The proofs stop at SQL and at JSON. They don't say which rows a statement reads 
 
 The database doesn't know which risks a request named, or anyone's role. It takes any write that changes an order's `sale_number` to be a new sale, and doesn't check that a move was recorded.
 
-**Only tested:** loading the right rows, adding up committed calls and orders, finding a circuit's orders, storing the risks that an order was sold with, reading an order's own circuits and calls for a move, the calls that its quote defaults to, `monthly_change_cents`, what a move stores and records, the order of lists and of risks, describing shared facilities, what a correction stores, and what the routes save and send. Those are compared with a plain model, on a network of two addresses whose circuits are rerouted, repriced, resized and withdrawn while orders are placed, moved and canceled, and facilities are corrected. They're also tried with races, lost replies and two real servers. That a move happens whole or not at all rests on its being one transaction, and is tested in those ways (11). So is that a correction alters no path, and that a refused one changes nothing (15, 16). Paging through each list, the limits, sign-in, which role each route asks for, and the refusal of a bad path have example tests. That the second check refuses a token that has ended is tested on every route that writes (8). That a building is added once and found by a search, however it's spelled, is tested on drawn spellings, including an older build's, and a unique index settles races (10). Blank names are tried with every white space and zero-width character, and the upgrade of old orders has an example test. A script checks that requests don't slow down much faster than their paths grow.
+**Only tested:**
+- What the routes load, save and send. That includes adding up committed calls and orders, the risks that a sale stores, what a move or a correction stores, `monthly_change_cents`, describing shared facilities, and the order of lists and of risks. These are compared with a plain model, on two addresses whose circuits, facilities and orders keep changing. They're also tried with races, lost replies and two real servers.
+- That a move happens whole or not at all, that a correction alters no path, and that a refused one changes nothing. Each is one transaction, and is tested in the same ways (11, 15, 16).
+- That a quote's reply breaks ties and picks the main circuit as NOTES.md says. The search behind it is proved to.
+- That the second check refuses a token that has ended, on every route that writes (8).
+- That a label is added once and found by a search, whatever its case, spacing or zero-width characters. This uses drawn spellings, including an older build's, and a unique index settles races (10). It fails for the Turkish İ and ı, as REVIEWS.md says.
+- That a blank name is refused, with every white space and zero-width character.
+- Paging, the limits, sign-in, which role each route asks for, the refusal of a bad path and the upgrade of old orders, all by examples. A script checks that requests don't slow down much faster than their paths grow.
 
 Nothing can check that the records match what's in the ground, or that one duct wasn't registered under two codes.
