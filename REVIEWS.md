@@ -1,5 +1,37 @@
 # Reviews
 
+## 2027-01-07, second review, at 4177a31
+No new bug. The code is as the review below found it, so its Turkish bug and its eight gaps still stand. I looked where it didn't.
+
+### For the owner to decide
+These are known or look deliberate. I tried each, and each could hurt someone. The worst is first.
+1. **One planner's reroute can silently undo another's, and the pair is called separate again.** A backup's path was E2, D2, X2. One reroute added the main's duct D1, and the order was `lost`. A second, written from the old path, added D3 and so left out D1. It got 200, the order went back to `separate`, and the reply listed it in `gained_separation`. A reroute can't say which path it started from (`If-Match` is ignored), and no earlier path is kept.
+2. **Accepting an unrecorded path also covers later ones.** A customer accepted a shared entrance and an unrecorded backup. The backup was then fully recorded through the main's duct, and they were listed as worsened. Rerouting it to an empty, unrecorded path took them off the list, with no sale, and the reply named nobody. NOTES.md says that an accepted risk that comes back is still accepted.
+3. **An order goes through at a price that the customer wasn't quoted.** A pair was quoted at 200 cents, and its backup was then raised from 100 to 90,000. The order got 201, and its reply has no price. A risk that's new since the quote would have been refused.
+4. **A Greek address can be recorded twice.** Greek drops its accents in capitals. `Οδός Αθηνάς 1` and `ΟΔΟΣ ΑΘΗΝΑΣ 1` both got 201, and a search for `ΑΘΗΝΑΣ` missed the first. I don't call it a bug, since the accents differ too, but decide it along with the Turkish one.
+5. **Nothing in an order's records says who first sold it.** A move has its `account_id` and time. The first sale has neither, though that's where a customer first accepts a risk.
+6. **A change of kind can be slower than README.md says, and on a huge network it never finishes.** I changed an exchange that every path lists to a duct, where each path has one other exchange. The last row got 503 with nothing else running, and again when it was resent. It changed nothing. During changes like the second row's, sales weren't held up, but other planners' writes waited up to 15 s.
+
+   | Facilities registered | Paths that list it | Facilities in each | Time |
+   |-|-|-|-|
+   | 1,000 | 10,000 | 500 | 4 s |
+   | 50,000 | 10,000 | 500 | 12 s |
+   | 50,000 | 100,000 | 100 | 20 s |
+   | 50,000 | 30,000 | 500 | 503 after 31 s |
+7. **`GET /healthz` gets 200 while the database is away.** It still did after 15 s, while quotes and lists got 503. So a load balancer would keep sending callers to a copy that's cut off.
+8. **An order's quote ignores a misspelled number of calls.** On circuits of 100 calls, `?backup_calls=900` had no pairs, but `?backup_call=900` offered one, for the order's own 1 call. A quote doesn't say which calls it's for. This is the earlier gap 8 in another route.
+
+### What I tried
+All of it ran against the built program on Postgres 15. The large networks were filled by SQL.
+- **A failing database:** I cut its connections at random, about 3,200 times in 90 s, while six callers placed, moved, canceled and rerouted, retrying with keys. No order or move was lost or doubled, even after "it may have been done". One cut request got 500 and not 503. The service came back by itself after an outage.
+- **Two builds at once:** the one at 36e0523 took a quarter of those calls, on the same database. Keys and a page's `next` worked across the two, and it went by a corrected kind.
+- **A backup:** after `pg_dump` and a restore, the lists and moves read the same, and the database still refused to overfill a circuit. I restored with English sorting (ICU), and paging through codes such as `A-1`, `A_1` and `A1` missed none.
+- **A large upgrade** from the build at 02937ec, with 100,000 addresses (nearly all twins) and 100,000 orders. It took under 7 s, alone or with three copies starting together.
+- **Slow calls among quick ones:** reroutes of 990 orders on the longest paths, beside sales on the same circuit and elsewhere, and beside other planners. Also 20 salespeople at once on a nearly empty database. Nothing got a 5xx, and the longest wait was under 10 s.
+- **Limits that meet:** 99,800 orders on one address's 200 longest paths, where no single request took over 1.4 s. Also an 11 MB quote that describes 3,500 shared facilities, and canceling an order with 10,000 moves.
+- **Keys and paging:** empty, long and reused keys, a key after a refusal, a cancellation or a withdrawal, and a `next` that's made up or from another list.
+- **Odd input:** nulls, repeats and wrong shapes inside `accepted_risks`, repeated query parameters, other content types, and Georgian, Korean and other labels, including ones that grow when they're normalized.
+
 ## 2027-01-07, at 7889688
 One small bug. I found no wrong answer about separation, capacity or who is listed, and no lost data.
 
