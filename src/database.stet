@@ -296,6 +296,21 @@ pub Migrations is db.Schema {
         """,
     ).ignorable(),
     db_rules.drop("facility_keeps_its_code_and_kind").ignorable(),
+
+    // One version never stands for two paths. Earlier builds reroute without raising it.
+    db.step(
+      "add_path_version",
+      "alter table circuit add column path_version bigint not null default 1",
+    ).block_rollback(),
+    db_rules.on_update(
+      "new_path_has_next_version",
+      "circuit",
+      """
+        new.path_version = old.path_version + 1
+          or (new.path_version = old.path_version and new.facilities = old.facilities
+            and new.is_fully_recorded = old.is_fully_recorded)
+        """,
+    ),
   ]
 }
 

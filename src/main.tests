@@ -238,6 +238,7 @@ test "an older build's twin addresses both stay, and can't be given a third" {
       expect admin().get("/addresses/{id}").text_at("label") == label
       pairs = decoded<List<Proposal>>(get_pairs(id, 1, 1), "pairs")
       expect pairs.map(pair => (pair.main.id, pair.backup.id)) == [(2 * id - 1, 2 * id)]
+      expect [2 * id - 1, 2 * id].map(path_version) == [1, 1]
       order = admin().get("/orders/{id}")
       expect order.int_at("address_id") == id and order.text_at("customer_name") == "\u{200b}"
     }
@@ -846,6 +847,30 @@ test "a retry whose first reply can't be sent again says so, and the list still 
     expect admin().delete("/orders/{orders[0]}").status() == 204
     expect client.put(url, path).text_at("code") == "already_done"
     expect lost_orders() == [orders[1]]
+  })
+}
+
+// ## Versions of a path
+
+fn path_version(circuit: Int) -> Int { admin().get("/circuits/{circuit}").int_at("path_version") }
+
+test "each reroute adds 1 to its circuit's path version, and nothing else changes that" {
+  with_server(() => {
+    Site { address, a, b } = set_up_pair()
+    expect post_circuit(address, "C", "?", 30, 100).int_at("path_version") == 1
+    order = post_order(admin(), (a, b)).int_at("id")
+    expect reroute(b, "E2 D1 X2").int_at("circuit.path_version") == 2
+    expect reroute(b, "E2 D1 X2").int_at("circuit.path_version") == 3
+
+    expect admin().patch("/circuits/{b}", `{"monthly_cents":7}`).int_at("path_version") == 3
+    expect admin().patch("/circuits/{b}", `{"path_version":9}`).status() == 400
+    expect correct("D1", describing("Mill Lane")).status() == 200
+    expect post_move(order, `{"calls":2}`).status() == 200
+    expect reroute(b, "E2 D9 X2").status() == 422
+
+    kill()
+    start([])
+    expect read_all("/addresses/{address}/circuits?", "path_version") == ["1", "3", "1"]
   })
 }
 
@@ -1738,6 +1763,19 @@ test "the database takes a path as fully recorded only if it lists each kind of 
       "update circuit set is_fully_recorded = true where id = {partial}",
     )
     expect is_refused_by("path_is_valid", "update circuit set facilities[4] = null where id = {a}")
+  })
+}
+
+test "the database takes another path only with the next version" {
+  with_server(() => {
+    Site { a, .. } = set_up_pair()
+    rule = "new_path_has_next_version"
+    expect reroute(a, "E1 D1 X1").status() == 200
+    expect is_refused_by(rule, "update circuit set facilities = array['E3', 'D3', 'X3']")
+    expect is_refused_by(rule, "update circuit set is_fully_recorded = false")
+    for version in [1, 4] {
+      expect is_refused_by(rule, "update circuit set path_version = {version} where id = {a}")
+    }
   })
 }
 

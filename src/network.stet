@@ -25,6 +25,7 @@ pub data Circuit is Row {
   order_count: Int = 0,       // How many of those orders there are.
   monthly_cents: Cents,
   path: Path,
+  path_version: Int = 1,  // Each reroute adds 1, even if it's to the same path.
 }
 
 pub Circuit is Json { skip order_count }

@@ -133,11 +133,13 @@ fn reroute(planner: Planner, edit tx: Tx, id: Int, new: NewPath) -> Rerouted {
     any effects_on(_) returned all { identical(result.effects.value, all) }
   }
 
-  circuit = Circuit { ..circuits.find(edit tx, id), path: circuits.checked_path(edit tx, new) }
+  was = circuits.find(edit tx, id)
+  path = circuits.checked_path(edit tx, new)
+  circuit = Circuit { ..was, path, path_version: was.path_version + 1 }
   tx.must_change("""
     update {planner.circuits()}
     set facilities = {circuit.path.facilities}::text[],
-      is_fully_recorded = {circuit.path.is_fully_recorded}
+      is_fully_recorded = {circuit.path.is_fully_recorded}, path_version = {circuit.path_version}
     where id = {id}
     """)
 
