@@ -874,6 +874,52 @@ test "each reroute adds 1 to its circuit's path version, and nothing else change
   })
 }
 
+// `version` is the JSON of the `path_version` that the new path was written from.
+fn reroute_from(version: Str, circuit: Int, path: Str, client: TestClient = admin()) -> Reply {
+  body = "{path_json(path).trim_suffix("}")},\"path_version\":{version}}"
+  client.put("/circuits/{circuit}/path", body)
+}
+
+fn shown_path(circuit: Int) -> Text { admin().get("/circuits/{circuit}").json_at("path") }
+
+test "a reroute that was written from an old path doesn't undo another planner's" {
+  with_server(() => {
+    Site { address, a, b } = set_up_pair()
+    order = post_order(admin(), (a, b)).int_at("id")
+    client = admin().with_header("idempotency-key", "k")
+    first = reroute_from("1", b, "E2 D2 D1 X2", client)
+    expect first.status() == 200 and first.int_at("circuit.path_version") == 2
+    expect affected(first) == "lost_separation [{order}]"
+
+    for version in ["1", "3"] {
+      expect refusal_of(reroute_from(version, b, "E2 D2 D3 X2")) == "409 path_changed"
+    }
+
+    expect shown_path(b) == path_json("E2 D2 D1 X2") and lost_orders() == [order]
+    expect reroute_from("1", b, "E2 D2 D1 X2", client).body == first.body and path_version(b) == 2
+    expect affected(reroute_from("2", b, "E2 D2 D1 D3 X2")) == "still_lost [{order}]"
+    expect read_all("/addresses/{address}/circuits?", "path_version") == ["1", "3"]
+  })
+}
+
+test "a version is a positive integer, and is checked before the path's facilities" {
+  with_server(() => {
+    Site { b, .. } = set_up_pair()
+    expect reroute(b, "E2 D2 X2").status() == 200
+    for (path, refusal) in [("E2 D9 X2", "422 unknown_facility"), ("E2 X2", "422 path_has_gap")] {
+      expect refusal_of(reroute_from("2", b, path)) == refusal
+      expect refusal_of(reroute_from("1", b, path)) == "409 path_changed"
+    }
+
+    for version in ["0", "-2", "null", "1.5", `"2"`, "true", "[2]", `2,"version":2`] {
+      expect reroute_from(version, b, "E2 D3 X2").status() == 400
+    }
+
+    expect reroute_from("1", 99, "?").status() == 404
+    expect shown_path(b) == path_json("E2 D2 X2") and path_version(b) == 2
+  })
+}
+
 // ## Risks that weren't accepted
 
 fn worsened_orders() -> List<Int> { order_ids(admin().get("/orders?worsened=true"), "items") }
