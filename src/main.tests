@@ -920,6 +920,46 @@ test "a version is a positive integer, and is checked before the path's faciliti
   })
 }
 
+// The first twelve of these all differ.
+fn racing_path(i: Int) -> Text { "E{i % 2 + 2} D{i / 2 % 3 + 1} X{i / 6 + 2}" }
+
+fn race_reroutes(circuit: Int, version: Int, count: Int) -> List<Reply> {
+  tasks.map_index(count, i => reroute_from("{version}", circuit, racing_path(i)))
+}
+
+fn expect_one_winner(circuit: Int, version: Int, replies: [Reply]) {
+  winner = replies.find_where(reply => reply.status() == 200) else panic("none got 200")
+  for i, reply in replies {
+    expect i == winner or refusal_of(reply) == "409 path_changed"
+  }
+
+  expect shown_path(circuit) == path_json(racing_path(winner))
+  expect path_version(circuit) == version + 1
+}
+
+test "of the reroutes that are written from one path and sent at once, only one goes through" {
+  with_server(() => {
+    Site { a, b, .. } = set_up_pair()
+    expect post_order(admin(), (a, b)).status() == 201
+    expect_one_winner(b, 1, race_reroutes(b, 1, count: 10))
+    expect_one_winner(b, 2, simulate(only: [], () => race_reroutes(b, 2, count: 2)))
+  })
+}
+
+test "a reroute that gives a version never overwrites one that races it without" {
+  with_server(() => {
+    Site { b, .. } = set_up_pair()
+    statuses = simulate(only: [], () => tasks.map_index(2, i => {
+      if i == 0 { return reroute_from("1", b, "E2 D3 X2").status() }
+      reroute(b, "E2 D1 X2").status()
+    }))
+
+    expect statuses == [200, 200] or statuses == [409, 200]
+    expect path_version(b) == 1 + statuses.count(status => status == 200)
+    expect shown_path(b) == path_json("E2 D1 X2")
+  })
+}
+
 // ## Risks that weren't accepted
 
 fn worsened_orders() -> List<Int> { order_ids(admin().get("/orders?worsened=true"), "items") }
@@ -2001,10 +2041,30 @@ fn Run.compare_reroutes(edit self) {
   }
 }
 
+// A planner may give no version, the present one, or one from before or after it.
 fn Run.compare_reroute(edit self, at: Int, line: Line, path: Str) {
   before = @expected.listings()
-  reply = reroute(line.id, path)
-  @expected.lines[at] = line
+  reroutes = @expected.lines[at].reroutes
+  version: Int? = match @rng.below(8) {
+    0 => @between(1, reroutes + 2)
+    1..=4 => reroutes + 1
+    else => none
+  }
+
+  reply = match version {
+    some(given) => reroute_from("{given}", line.id, path)
+    none => reroute(line.id, path)
+  }
+
+  if version is some(given) and given != reroutes + 1 {
+    expect reply.status() == 409 and reply.text_at("code") == "path_changed"
+    expect path_version(line.id) == reroutes + 1
+    @reached.add(if given <= reroutes { "earlier version" } else { "later version" })
+    return
+  }
+
+  expect reply.int_at("circuit.path_version") == reroutes + 2
+  @expected.lines[at] = Line { ..line, reroutes: reroutes + 1 }
   @expected.note_separate_deals()
 
   var lists = Map<Text, List<Listing>>()
@@ -2203,6 +2263,8 @@ test "quotes, orders and changes to the network agree with a plain model" {
       "eased",
       "unaccepted gap",
       "accepted risk came back",
+      "earlier version",
+      "later version",
       "below_committed",
       "circuit_in_use",
       "withdrawn",

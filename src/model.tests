@@ -6,7 +6,15 @@ import json { Json }
 
 pub data Place is Json { code: Text, kind: Text, description: Text }
 
-pub data Line { id: Int, address: Int, codes: List<Text>, is_full: Bool, capacity: Int, cents: Int }
+pub data Line {
+  id: Int,
+  address: Int,
+  codes: List<Text>,
+  is_full: Bool,
+  capacity: Int,
+  cents: Int,
+  reroutes: Int = 0,  // How many it has had.
+}
 
 pub data Deal is Json {
   id: Int,

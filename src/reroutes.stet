@@ -120,9 +120,24 @@ fn save_worsened(planner: Planner, edit tx: Tx, circuit_id: Int, views: [OrderVi
     """)
 }
 
+type PathVersion = Int where it >= 1
+
+// `path_version` is that of the path that the planner started from.
+data NewRoute { path: format.Flat<NewPath>, path_version: PathVersion? = none }
+
+// Leaving the version out skips its check, so a null mustn't pass for that.
+NewRoute is Json { null_is_none = false }
+
 data Rerouted is Json { circuit: Circuit, effects: format.Flat<Effects> }
 
-fn reroute(planner: Planner, edit tx: Tx, id: Int, new: NewPath) -> Rerouted {
+fn reroute(planner: Planner, edit tx: Tx, id: Int, new: NewRoute) -> Rerouted {
+  // A planner who says which path they started from replaces that one, and never a later one.
+  claim before access.Planner.circuits(_) {
+    any circuits.find(_, searched) returned found {
+      searched == id and if new.path_version is some(version) { version == found.path_version }
+    }
+  }
+
   // The reply has the effects on all the orders that were found on this circuit.
   claim before orders.on_circuit(_, searched) { searched == id }
   claim before effects_on(given) {
@@ -134,7 +149,7 @@ fn reroute(planner: Planner, edit tx: Tx, id: Int, new: NewPath) -> Rerouted {
   }
 
   was = circuits.find(edit tx, id)
-  path = circuits.checked_path(edit tx, new)
+  path = circuits.checked_path(edit tx, new.path.value)
   circuit = Circuit { ..was, path, path_version: was.path_version + 1 }
   tx.must_change("""
     update {planner.circuits()}

@@ -34,6 +34,21 @@ with running() as one, running(port_offset=1) as other, ThreadPoolExecutor(8) as
         replies = pool.map(reroute, [0, 1], ["D1", "D2"])
         assert [gained["id"] for reply in replies for gained in reply["gained_separation"]] == sold
 
+    # Ten planners write from one path at once, and only the first to be saved may replace it.
+    paths = [full_path([f"E{n % 2 + 2}", f"D{n // 2 % 3 + 1}", f"X{n // 6 + 2}"]) for n in range(10)]
+
+    def reroute_from(n, version):
+        return servers[n % 2].call("PUT", f"/circuits/{ids[1]}/path", {**paths[n], "path_version": version})
+
+    with ThreadPoolExecutor(10) as planners:
+        for _ in range(10):
+            version = one.ok("GET", f"/circuits/{ids[1]}")["path_version"]
+            replies = planners.map(reroute_from, range(10), [version] * 10)
+            outcomes = [(status, reply.get("code")) for status, reply in replies]
+            assert sorted(outcomes) == [(200, None)] + [(409, "path_changed")] * 9, outcomes
+            shown = other.ok("GET", f"/circuits/{ids[1]}")
+            assert (shown["path"], shown["path_version"]) == (paths[outcomes.index((200, None))], version + 1)
+
     # Twenty backups are moved at once, to a circuit that has room for five.
     address = one.ok("POST", "/addresses", {"label": "2 Mill Lane"})["id"]
     ids = [
