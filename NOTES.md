@@ -20,6 +20,7 @@ What should happen when a correction would take away a fully recorded path's onl
 14. Every move that succeeds is recorded once, with who made it and the order just before and just after. Nothing alters that record, and it only goes when the order is canceled.
 15. A facility keeps its code, and stays in every path that lists it.
 16. A refused correction changes nothing.
+17. A reroute that gives a version never overwrites a later reroute, even in a race.
 
 ## Other rules
 - Everyone who signs in may read the whole network, and every customer and order.
@@ -51,6 +52,8 @@ What should happen when a correction would take away a fully recorded path's onl
 - A move, or an order's quote, takes the order's own value for what's left out. A null or an empty value isn't left out, and gets 400.
 - A move that changes nothing is recorded too. A refused move, or a retry that gets its first reply, isn't. The record doesn't stop a circuit from being withdrawn.
 - A canceled order is deleted.
+- A circuit's `path_version` starts at 1, as does that of each circuit from before there were versions. Every reroute that succeeds adds 1, even to the same path, and nothing else changes it.
+- A reroute's `path_version` that's null, or isn't a positive integer below 2^63, gets 400. `path_changed` comes after 404, and before `unknown_facility` and `path_has_gap`.
 - A reroute is never refused for its effect on customers, and their calls stay committed.
 - A path that's no longer fully recorded loses its customers their separation, even with nothing known to be shared.
 - An order that was never separate is like any other once a reroute makes it separate.

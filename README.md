@@ -38,7 +38,8 @@ In a shell that has the same `ADMIN_TOKEN`, with an empty database:
     api /orders --json '{"customer_id": 1, "main_id": 1, "backup_id": 2, "calls": 20, "backup_calls": 8}'
 
     # The backup moves into the north duct, so the reply lists Acme Dental in lost_separation.
-    api /circuits/2/path -X PUT --json '{"facilities": ["SOUTH-DOOR", "NORTH-DUCT", "SOUTH-EXCHANGE"], "is_fully_recorded": true}'
+    api /circuits/2/path -X PUT --json '{"facilities": ["SOUTH-DOOR", "NORTH-DUCT", "SOUTH-EXCHANGE"],
+      "is_fully_recorded": true, "path_version": 1}'
     api '/orders?standing=lost'
 
     # There's no better pair here, so Acme Dental agrees to the risk, and that's recorded.
@@ -60,7 +61,7 @@ Every route but `GET /healthz` needs a bearer token. The roles are `sales`, `pla
 | `POST /addresses` | planner | `label` |
 | `POST /addresses/:id/circuits` | planner | `reference`, `capacity`, `monthly_cents` and `path` |
 | `PATCH /circuits/:id` | planner | `capacity`, `monthly_cents` or both |
-| `PUT /circuits/:id/path` | planner | `facilities` and `is_fully_recorded`. Returns the `circuit`, and its orders that have `lost_separation`, are `still_lost`, have `gained_separation` or are `worsened` (newly or still), each oldest first |
+| `PUT /circuits/:id/path` | planner | `facilities`, `is_fully_recorded`, and optionally the `path_version` that they were written from. If that isn't the circuit's present one, it gets 409 `path_changed` and changes nothing: read the circuit again, and redo the change. Returns the `circuit`, and its orders that have `lost_separation`, are `still_lost`, have `gained_separation` or are `worsened` (newly or still), each oldest first |
 | `DELETE /circuits/:id` | planner | Withdraws a circuit that has no orders |
 | `GET /addresses/:id/pairs` | any | `calls`, `backup_calls`, and optionally `limit` (10, and at most 100). Returns `pairs`, each with `is_separate` and `risks`, and describes their `shared_facilities` |
 | `POST /customers` | sales | `name` |
@@ -76,6 +77,8 @@ Every route but `GET /healthz` needs a bearer token. The roles are `sales`, `pla
 | `POST` or `DELETE /accounts/:id/token` | admin | Replaces or revokes the account's token. Account 1 gets 409, since its token is `ADMIN_TOKEN`: change that setting, and restart every copy |
 
 A pair's `risks` are the codes of its `shared` facilities, and the ids of its circuits whose paths are `unrecorded`. An order has its pair's present `risks`, and as `unaccepted_risks` those that its customer hasn't accepted. It's `never_separate` if it hasn't been separate since its latest sale, and *worsened* while it's that and has an unaccepted risk. A list has up to 100 `items`, and a `next` to pass as `after` if there are more. An error has `error`, and often a `code`. To retry a write safely, send it with an `Idempotency-Key` header. A retry gets the first reply, whatever has changed since. It gets 409 `already_done` if the first reply was over 1 MiB, or named an order that's since been canceled. After a reroute, `GET /orders?standing=lost` and `GET /orders?worsened=true` between them still have everyone whom it hurt.
+
+A circuit is shown with its `path` and its `path_version`. **Give that version in every reroute.** One without it replaces whatever path is there, so it can silently undo another planner's reroute, and a pair that one backhoe can cut may be called separate again.
 
 A change of kind reads every fully recorded path, and takes a few seconds if 10,000 of the longest list the facility. One that slow can get 503 while circuits are being added without a pause. It has then changed nothing, and can be sent again.
 
@@ -104,6 +107,8 @@ A reroute's reply has exactly these of the circuit's orders (6, 9):
 - `gained_separation`: those that weren't separate, and now have none.
 - `worsened`: those that were never separate, and have an unaccepted risk.
 
+A reroute that gives a version saves no path unless the circuit was loaded with that version (17).
+
 Roles:
 - A route for planners, or for salespeople, lets in that role and admins, and nobody else. Those routes and an admin's check the caller's token a second time, and let nobody in if that fails (7, 8).
 
@@ -114,6 +119,7 @@ Roles:
 **Checked by the database at every commit,** whichever program writes:
 - Committed calls never exceed a circuit's capacity, and an order has two different circuits at one address (2, 3).
 - A path that's written names only registered facilities, and has a duct, an entrance and an exchange if it's marked fully recorded. Paths that were stored before this check was added aren't read again (1).
+- A circuit only gets another path together with the next version. A version never falls, or skips a number (17).
 - A facility is never removed, and keeps its code. It keeps its kind too, while it's the only one of that kind in a path that's marked fully recorded (1, 15).
 - An order stands as `separate` exactly when its paths are. Between sales, it can only become `lost` from `separate`, can only leave `lost` for `separate`, and can't become `never_separate` (1, 6).
 - An order is marked as worsened exactly when it's `never_separate` and its paths have a risk that isn't among its stored accepted ones. Those can't change between sales (9).
@@ -125,6 +131,7 @@ The database doesn't know which risks a request named, or anyone's role. It take
 **Only tested:**
 - What the routes load, save and send. That includes adding up committed calls and orders, the risks that a sale stores, what a move or a correction stores, `monthly_change_cents`, describing shared facilities, and the order of lists and of risks. These are compared with a plain model, on two addresses whose circuits, facilities and orders keep changing. They're also tried with races, lost replies and two real servers.
 - That a move happens whole or not at all, that a correction alters no path, and that a refused one changes nothing. Each is one transaction, and is tested in the same ways (11, 15, 16).
+- That a reroute with the present version goes through, that one to the same path adds 1 too, and that only one of those that race with one version is saved. Each is one transaction, and is tested in the same ways (17).
 - That a quote's reply breaks ties and picks the main circuit as NOTES.md says. The search behind it is proved to.
 - That the second check refuses a token that has ended, on every route that writes (8).
 - That a label is added once and found by a search, whatever its case, spacing or zero-width characters. This uses drawn spellings, including an older build's, and a unique index settles races (10). It fails for the Turkish İ and ı, as REVIEWS.md says.

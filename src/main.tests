@@ -2538,6 +2538,7 @@ fn set_up_team(name: Str) -> Customer {
   expect post_move(risky, `{"calls":2}`, sam).status() == 200
   expect pat.patch("/circuits/{ids[2]}", `{"capacity":2}`).status() == 200
   expect pat.put("/circuits/{ids[2]}/path", path_json("{paths[0]} ?")).status() == 200
+  expect reroute_from("1", ids[3], paths[3], pat).status() == 200
 
   Customer {
     people: [pat, sam],

@@ -1,5 +1,6 @@
 // A planner records a circuit's new path, and is told which customers that affects. The cable may
 // have been moved already, so a reroute is never refused for what it does to them.
+import error
 import format
 import json { Json }
 import server/db { Tx }
@@ -149,6 +150,10 @@ fn reroute(planner: Planner, edit tx: Tx, id: Int, new: NewRoute) -> Rerouted {
   }
 
   was = circuits.find(edit tx, id)
+  if new.path_version is some(version) and version != was.path_version {
+    fail error.conflict("its path is now at version {was.path_version}", code: "path_changed")
+  }
+
   path = circuits.checked_path(edit tx, new.path.value)
   circuit = Circuit { ..was, path, path_version: was.path_version + 1 }
   tx.must_change("""
