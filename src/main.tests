@@ -973,9 +973,7 @@ fn affected(reply: Reply) -> Text {
 }
 
 // The JSON of the risks of sharing these facilities, as in "D1 X1".
-fn sharing(codes: Str) -> Text {
-  json.encode(Dangers { shared: codes.words().map(code => "{code}"), unrecorded: [] })
-}
+fn sharing(codes: Str) -> Text { with_gaps(codes, []) }
 
 // Adds customer 1, and an address with two circuits that share only the exchange X1.
 fn set_up_shared_exchange() -> Site {
@@ -1042,6 +1040,79 @@ test "naming a risk that the pair doesn't have accepts nothing" {
     moved = reroute(b, "E1 D2 X1")
     expect affected(moved) == "worsened [{order}]"
     expect moved.json_at("worsened.0.unaccepted_risks") == sharing("E1")
+  })
+}
+
+// The JSON of the risks of sharing these facilities, and of these circuits' unrecorded paths.
+fn with_gaps(codes: Str, unrecorded: List<Int>) -> Text {
+  json.encode(Dangers { shared: codes.words().map(code => "{code}"), unrecorded })
+}
+
+// Returns the JSON of the order's unaccepted risks. The reroute has to list it, and nobody else.
+fn worsened_by(reply: Reply, order: Int) -> Text {
+  expect affected(reply) == "worsened [{order}]"
+  reply.json_at("worsened.0.unaccepted_risks")
+}
+
+test "an unrecorded path is only accepted until it's fully recorded" {
+  with_server(() => {
+    Site { address, a, .. } = set_up_pair()
+    b = add_circuit(address, "GAPPY", "E1 ?")
+    order = post_order(admin(), each((a, b), (b, a)), accepted: with_gaps("E1", [b])).int_at("id")
+    expect affected(reroute(b, "E1 D2 ?")) == ""
+    expect worsened_by(reroute(b, "E1 D1 X2"), order) == sharing("D1")
+    expect worsened_by(reroute(b, "?"), order) == with_gaps("", [b])
+
+    expect worsened_orders() == [order]
+    kill()
+    start([])
+    expect worsened_orders() == [order]
+    expect post_move(order, `{"calls":2}`).status() == 200 and worsened_orders() == [order]
+    expect post_move(order, "\{\"accepted_risks\":{with_gaps("", [b])}}").status() == 200
+    expect worsened_orders().is_empty()
+  })
+}
+
+test "recording one path fully leaves the order's other risks accepted" {
+  with_server(() => {
+    Site { a, b, .. } = set_up_pair()
+    expect reroute(a, "E1 D1 X1 ?").status() == 200 and reroute(b, "E1 D2 X2 ?").status() == 200
+    order = post_order(admin(), (a, b), accepted: with_gaps("E1", [a, b])).int_at("id")
+    expect affected(reroute(b, "E1 D2 X2")) == ""
+    expect worsened_by(reroute(b, "E1 D2 X2 ?"), order) == with_gaps("", [b])
+    for path in ["E1 D2 X2", "E2 D2 X2", "E1 D2 X2"] {
+      expect affected(reroute(b, path)) == "" and worsened_orders().is_empty()
+    }
+  })
+}
+
+// Returns the migrations of the last build that had no path versions.
+fn migrations_before_versions() -> List<db.Step> { database.Migrations.steps[..37] }
+
+test "an older build's order keeps its acceptance of a path only if that's still unrecorded" {
+  sales: Sql = """
+    insert into customer (name) values ('Acme');
+    insert into address (label, label_key, twin_number) values ('1', '1', 0), ('2', '2', 0);
+    insert into circuit
+      (address_id, reference, capacity, monthly_cents, facilities, is_fully_recorded)
+    values (1, 'M', 9, 0, array['E1', 'D1', 'X1'], true), (1, 'B', 9, 0, array['E1', 'D1', 'X2'], true),
+      (2, 'P', 9, 0, array['E1', 'D1', 'X1'], true), (2, 'Q', 9, 0, array['E2'], false);
+    insert into service_order
+      (customer_id, address_id, main_id, backup_id, calls, backup_calls, standing, accepted_shared,
+        accepted_unrecorded, is_worsened)
+    values (1, 1, 1, 2, 1, 1, 'never_separate', array['E1'], array[2], true),
+      (1, 2, 3, 4, 1, 1, 'never_separate', array[]::text[], array[4], false),
+      (1, 2, 3, 4, 1, 1, 'never_separate', array[]::text[], array[3, 4], false)
+    """
+  test_db.run(main, migrations_before_versions(), inserts: [early_facilities, sales], () => {
+    expect [1, 2, 3].map(id => admin().get("/orders/{id}").json_at("unaccepted_risks"))
+      == [sharing("D1"), sharing(""), sharing("")]
+    expect worsened_orders() == [1]
+    expect worsened_by(reroute(2, "?"), 1) == with_gaps("", [2])
+
+    gap = reroute(3, "?")
+    expect affected(gap) == "worsened [2, 3]"
+    expect gap.json_at("worsened.1.unaccepted_risks") == with_gaps("", [3])
   })
 }
 
