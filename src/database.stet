@@ -311,6 +311,45 @@ pub Migrations is db.Schema {
             and new.is_fully_recorded = old.is_fully_recorded)
         """,
     ),
+
+    // An unrecorded path is only accepted until it's fully recorded. So when a path loses its
+    // record, no order has accepted that, and the rules above have each of them lost or worsened.
+    db_rules.on_update(
+      "accepted_risks_are_kept_or_recorded",
+      "service_order",
+      """
+        new.sale_number <> old.sale_number
+          or (new.accepted_shared = old.accepted_shared
+            and new.accepted_unrecorded <@ old.accepted_unrecorded
+            and not exists (
+              select 1 from circuit
+              where id = any(old.accepted_unrecorded) and id <> all(new.accepted_unrecorded)
+                and not is_fully_recorded))
+        """,
+    ).ignorable(),
+    db_rules.drop("accepted_risks_are_kept_until_sale").ignorable(),
+    db.step(
+      "end_acceptance_of_recorded_paths",
+      """
+        update service_order set accepted_unrecorded = array(
+          select id from circuit
+          where id = any(service_order.accepted_unrecorded) and not is_fully_recorded)
+        where exists (
+          select 1 from circuit
+          where id = any(service_order.accepted_unrecorded) and is_fully_recorded)
+        """,
+    ).block_rollback(),
+    db_rules.always(
+      "accepted_paths_are_unrecorded",
+      "service_order",
+      """
+        not exists (
+          select 1 from circuit main, circuit backup
+          where main.id = service_order.main_id and backup.id = service_order.backup_id
+            and ((main.is_fully_recorded and main.id = any(service_order.accepted_unrecorded))
+              or (backup.is_fully_recorded and backup.id = any(service_order.accepted_unrecorded))))
+        """,
+    ),
   ]
 }
 

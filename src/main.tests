@@ -1999,6 +1999,23 @@ test "the database marks an order as worsened exactly when it has an unaccepted 
   })
 }
 
+test "the database has a path accepted until it's fully recorded, and no longer" {
+  with_server(() => {
+    Site { a, b, .. } = set_up_shared_exchange()
+    id = each(a, b)
+    expect reroute(id, "E3 D3 X1 ?").status() == 200
+    expect post_order(admin(), (a, b), accepted: with_gaps("X1", [id])).status() == 201
+    expect is_refused_by(
+      "accepted_paths_are_unrecorded",
+      "update circuit set is_fully_recorded = true, path_version = path_version + 1 where id = {id}",
+    )
+    expect is_refused_by(
+      "accepted_risks_are_kept",
+      "update service_order set accepted_unrecorded = array[]::bigint[], is_worsened = true",
+    )
+  })
+}
+
 test "the database lets an order change its pair or forget its past only by a whole sale" {
   with_server(() => {
     Site { address, a, b } = set_up_pair()
@@ -2048,7 +2065,13 @@ test "the database keeps a move as it was recorded, for as long as its order sta
 // ## Against a model
 
 // `reached` names the cases that the run has tried, so that it can't quietly stop trying one.
-data Run { rng: random.Rng, expected: Model = Model {}, reached: Set<Text> = Set() }
+data Run {
+  rng: random.Rng,
+  expected: Model = Model {},
+  reached: Set<Text> = Set(),
+  // Each deal, with a line that was unrecorded when sold.
+  sold_unrecorded: Set<(Int, Int)> = Set(),
+}
 
 fn Run.between(edit self, low: Int, high: Int) -> Int { low + @rng.below(high - low + 1) }
 
@@ -2112,6 +2135,19 @@ fn Run.compare_reroutes(edit self) {
   }
 }
 
+// The line's path was fully recorded until this reroute. Whatever its customers once accepted, they
+// all have to be listed.
+fn Run.expect_everyone_listed(edit self, line: Int, reply: Reply) {
+  named = ["lost_separation", "still_lost", "worsened"].flat_map(list => order_ids(reply, list))
+  kept = lost_orders() + worsened_orders()
+  for deal in @expected.deals.filter(deal => deal.uses_line(line)) {
+    expect named.has(deal.id) and kept.has(deal.id)
+    if @sold_unrecorded.has((deal.id, line)) and order_ids(reply, "worsened").has(deal.id) {
+      @reached.add("accepted gap came back")
+    }
+  }
+}
+
 // A planner may give no version, the present one, or one from before or after it.
 fn Run.compare_reroute(edit self, at: Int, line: Line, path: Str) {
   before = @expected.listings()
@@ -2135,8 +2171,8 @@ fn Run.compare_reroute(edit self, at: Int, line: Line, path: Str) {
   }
 
   expect reply.int_at("circuit.path_version") == reroutes + 2
-  @expected.lines[at] = Line { ..line, reroutes: reroutes + 1 }
-  @expected.note_separate_deals()
+  if @expected.lines[at].is_full and not line.is_full { @expect_everyone_listed(line.id, reply) }
+  @expected.reroute(at, line)
 
   var lists = Map<Text, List<Listing>>()
   for index, now in @expected.listings() {
@@ -2218,6 +2254,9 @@ fn Run.compare_order(edit self, main_id: Int, backup_id: Int, calls: Int, backup
   } else {
     @expected.sell(Deal { ..deal, id: reply.int_at("id") })
     expect json.decode<Listing>(reply.body) == @expected.listings().last()
+    for line in @expected.dangers(main_id, backup_id).unrecorded {
+      @sold_unrecorded.add((reply.int_at("id"), line))
+    }
   }
 }
 
@@ -2334,6 +2373,7 @@ test "quotes, orders and changes to the network agree with a plain model" {
       "eased",
       "unaccepted gap",
       "accepted risk came back",
+      "accepted gap came back",
       "earlier version",
       "later version",
       "below_committed",

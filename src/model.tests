@@ -143,8 +143,20 @@ pub fn Model.sell(edit self, deal: Deal) {
   @note_separate_deals()
 }
 
-// Call this after each reroute.
-pub fn Model.note_separate_deals(edit self) {
+pub fn Model.reroute(edit self, at: Int, line: Line) {
+  @lines[at] = Line { ..line, reroutes: @lines[at].reroutes + 1 }
+  @note_separate_deals()
+
+  // An unrecorded path is only accepted until that line is fully recorded.
+  if line.is_full {
+    for deal in @deals {
+      edit accepted = @accepted.get(deal.id) else panic("each deal was sold")
+      accepted.unrecorded.retain(id => id != line.id)
+    }
+  }
+}
+
+fn Model.note_separate_deals(edit self) {
   for deal in @deals.filter(deal => @is_separate(deal.main_id, deal.backup_id)) {
     @once_separate.add(deal.id)
     @accepted[deal.id] = Dangers { shared: [], unrecorded: [] }
