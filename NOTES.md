@@ -21,6 +21,7 @@ What should happen when a correction would take away a fully recorded path's onl
 15. A facility keeps its code, and stays in every path that lists it.
 16. A refused correction changes nothing.
 17. A reroute that gives a version never overwrites a later reroute, even in a race.
+18. When a fully recorded path becomes unrecorded, every order on that circuit is then listed as lost or worsened.
 
 ## Other rules
 - Everyone who signs in may read the whole network, and every customer and order.
@@ -42,7 +43,9 @@ What should happen when a correction would take away a fully recorded path's onl
 - A quote holds no calls and no price, and is empty if no two circuits have room. A circuit that's at its limit of orders has no room, whatever calls it has free. An order doesn't record a price.
 - `backup_calls` is at least 1, and may be more than `calls`. They're committed in full, even while the backup is idle.
 - A pair that isn't separate may be sold, if the order names each of its risks. It's never called separate.
-- An order accepts the risks that its pair really has when it's sold, and naming others accepts nothing. An accepted risk that goes and comes back is still accepted. Once the order has been separate since its latest sale, none is.
+- An order accepts the risks that its pair really has when it's sold, and naming others accepts nothing. An accepted shared facility that goes and comes back is still accepted. Once the order has been separate since its latest sale, no risk is.
+- An unrecorded path is only accepted until that circuit is fully recorded. If it becomes unrecorded again, that risk is unaccepted until a new sale names it. The order's other accepted risks stay.
+- An earlier build's order keeps its acceptance of a path only if that path is unrecorded at the upgrade.
 - An order is worsened while it's `never_separate` and has an unaccepted risk. Its standing doesn't change.
 - Customers share a circuit up to its capacity, which can't be cut below its committed calls.
 - A move changes an order's circuits, calls or accepted risks, and never its id, customer or address. Its room, and the limit on a circuit's orders, are judged as if the order were canceled.

@@ -76,7 +76,7 @@ Every route but `GET /healthz` needs a bearer token. The roles are `sales`, `pla
 | `GET /accounts`, `POST /accounts` | admin | A new one has `name` and `role` |
 | `POST` or `DELETE /accounts/:id/token` | admin | Replaces or revokes the account's token. Account 1 gets 409, since its token is `ADMIN_TOKEN`: change that setting, and restart every copy |
 
-A pair's `risks` are the codes of its `shared` facilities, and the ids of its circuits whose paths are `unrecorded`. An order has its pair's present `risks`, and as `unaccepted_risks` those that its customer hasn't accepted. It's `never_separate` if it hasn't been separate since its latest sale, and *worsened* while it's that and has an unaccepted risk. A list has up to 100 `items`, and a `next` to pass as `after` if there are more. An error has `error`, and often a `code`. To retry a write safely, send it with an `Idempotency-Key` header. A retry gets the first reply, whatever has changed since. It gets 409 `already_done` if the first reply was over 1 MiB, or named an order that's since been canceled. After a reroute, `GET /orders?standing=lost` and `GET /orders?worsened=true` between them still have everyone whom it hurt.
+A pair's `risks` are the codes of its `shared` facilities, and the ids of its circuits whose paths are `unrecorded`. An order has its pair's present `risks`, and as `unaccepted_risks` those that its customer hasn't accepted. An unrecorded path is only accepted until it's fully recorded. An order is `never_separate` if it hasn't been separate since its latest sale, and *worsened* while it's that and has an unaccepted risk. A list has up to 100 `items`, and a `next` to pass as `after` if there are more. An error has `error`, and often a `code`. To retry a write safely, send it with an `Idempotency-Key` header. A retry gets the first reply, whatever has changed since. It gets 409 `already_done` if the first reply was over 1 MiB, or named an order that's since been canceled. After a reroute, `GET /orders?standing=lost` and `GET /orders?worsened=true` between them still have everyone whom it hurt.
 
 A circuit is shown with its `path` and its `path_version`. **Give that version in every reroute.** One without it replaces whatever path is there, so it can silently undo another planner's reroute, and a pair that one backhoe can cut may be called separate again.
 
@@ -114,7 +114,7 @@ Roles:
 
 **The proofs stop at SQL and at JSON.** They take it on trust that the right rows were loaded: an address's circuits (each once), an order's two circuits and accepted risks, a rerouted circuit's orders with its new path, and the caller's role. They don't say what's then stored, or how a reply is written out. Nor do they say that a request succeeds, since it could run out of time or lose the database.
 
-**Checked by the compiler:** a route can only write a table with a caller in the right role. Only placing, moving and canceling can write orders as a salesperson, and only a reroute's saving of standings and of who is worsened can as a planner. Only a move can add to the record of moves, and no route can change an order's customer or address, or a facility's code (5, 7, 14, 15).
+**Checked by the compiler:** a route can only write a table with a caller in the right role. Only placing, moving and canceling can write orders as a salesperson, and a planner can only by a reroute, which saves standings and who is worsened, and ends the acceptance of a path that's now fully recorded. Only a move can add to the record of moves, and no route can change an order's customer or address, or a facility's code (5, 7, 14, 15).
 
 **Checked by the database at every commit,** whichever program writes:
 - Committed calls never exceed a circuit's capacity, and an order has two different circuits at one address (2, 3).
@@ -122,7 +122,8 @@ Roles:
 - A circuit only gets another path together with the next version. A version never falls, or skips a number (17).
 - A facility is never removed, and keeps its code. It keeps its kind too, while it's the only one of that kind in a path that's marked fully recorded (1, 15).
 - An order stands as `separate` exactly when its paths are. Between sales, it can only become `lost` from `separate`, can only leave `lost` for `separate`, and can't become `never_separate` (1, 6).
-- An order is marked as worsened exactly when it's `never_separate` and its paths have a risk that isn't among its stored accepted ones. Those can't change between sales (9).
+- An order is marked as worsened exactly when it's `never_separate` and its paths have a risk that isn't among its stored accepted ones. Between sales, those only change by losing a path that's fully recorded (9).
+- No order has a fully recorded path among its accepted risks. So when a path becomes unrecorded, each of its circuit's orders is lost or worsened, unless that same commit sells it (18).
 - An order only changes its pair by a new sale, and a new sale of it leaves it neither lost nor worsened (5, 12).
 - A recorded move can't be changed, and is deleted exactly when its order is (14).
 

@@ -205,7 +205,8 @@ pub Orders is row_ids.Table {
 pub fn orders() -> sql.Rows<Orders> { Orders.rows().read_only() }
 pub fn Salesperson.orders(self) -> sql.Writable<Orders, sql.Everyone> { Orders.rows() }
 
-// A reroute updates `standing` and `is_worsened`. A claim in main.stet keeps other code from this.
+// A reroute updates `standing`, `is_worsened` and `accepted_unrecorded`. A claim in main.stet keeps
+// other code from this.
 pub fn Planner.order_standings(self) -> sql.Writable<Orders, sql.Everyone> { Orders.rows() }
 
 pub type Moves {}

@@ -34,6 +34,7 @@ claim never uses access.Salesperson.moves except [moves.move_order]
 claim never uses access.Planner.order_standings except [
   reroutes.save_standing,
   reroutes.save_worsened,
+  reroutes.end_acceptance,
 ]
 
 fn add_routes(edit router: http.Router<User>) {

@@ -810,6 +810,20 @@ test "an order that races a reroute has accepted only the risks that it was sold
   })
 }
 
+test "an order that races the recording of its path doesn't go on accepting it as unrecorded" {
+  with_server(() => {
+    Site { a, b, .. } = set_up_shared_exchange()
+    expect reroute(b, "X1 ?").status() == 200
+    replies = simulate(only: [], () => tasks.map_index(2, i => {
+      if i == 1 { return reroute(b, "E2 D2 X1") }
+      post_order(admin(), (a, b), accepted: with_gaps("X1", [b]))
+    }))
+
+    expect affected(replies[1]) == ""
+    expect worsened_by(reroute(b, "X1 ?"), replies[0].int_at("id")) == with_gaps("", [b])
+  })
+}
+
 test "a repair that races a new fault leaves the customer listed" {
   with_server(() => {
     Site { a, b, .. } = set_up_pair()
@@ -2067,6 +2081,7 @@ test "the database keeps a move as it was recorded, for as long as its order sta
 // `reached` names the cases that the run has tried, so that it can't quietly stop trying one.
 data Run {
   rng: random.Rng,
+  version_rng: random.Rng,  // It's apart, so the versions that are sent don't steer the run.
   expected: Model = Model {},
   reached: Set<Text> = Set(),
   // Each deal, with a line that was unrecorded when sold.
@@ -2148,30 +2163,26 @@ fn Run.expect_everyone_listed(edit self, line: Int, reply: Reply) {
   }
 }
 
-// A planner may give no version, the present one, or one from before or after it.
+// A planner may give no version, the present one, or another, which is refused and then put right.
+fn Run.send_reroute(edit self, was: Line, path: Str) -> Reply {
+  present = was.reroutes + 1
+  if @version_rng.below(2) == 0 { return reroute(was.id, path) }
+
+  given = 1 + @version_rng.below(present + 1)
+  if given != present {
+    expect refusal_of(reroute_from("{given}", was.id, path)) == "409 path_changed"
+    expect shown_path(was.id) == path_json(path_text(was.codes, was.is_full))
+    @reached.add(if given < present { "earlier version" } else { "later version" })
+  }
+
+  reroute_from("{present}", was.id, path)
+}
+
 fn Run.compare_reroute(edit self, at: Int, line: Line, path: Str) {
-  before = @expected.listings()
-  reroutes = @expected.lines[at].reroutes
-  version: Int? = match @rng.below(8) {
-    0 => @between(1, reroutes + 2)
-    1..=4 => reroutes + 1
-    else => none
-  }
-
-  reply = match version {
-    some(given) => reroute_from("{given}", line.id, path)
-    none => reroute(line.id, path)
-  }
-
-  if version is some(given) and given != reroutes + 1 {
-    expect reply.status() == 409 and reply.text_at("code") == "path_changed"
-    expect path_version(line.id) == reroutes + 1
-    @reached.add(if given <= reroutes { "earlier version" } else { "later version" })
-    return
-  }
-
-  expect reply.int_at("circuit.path_version") == reroutes + 2
-  if @expected.lines[at].is_full and not line.is_full { @expect_everyone_listed(line.id, reply) }
+  (before, was) = (@expected.listings(), @expected.lines[at])
+  reply = @send_reroute(was, path)
+  expect reply.int_at("circuit.path_version") == was.reroutes + 2
+  if was.is_full and not line.is_full { @expect_everyone_listed(line.id, reply) }
   @expected.reroute(at, line)
 
   var lists = Map<Text, List<Listing>>()
@@ -2338,7 +2349,7 @@ fn Run.step(edit self) {
 }
 
 fn start_run(seed: Int) -> Run {
-  var run = Run { rng: random.new(seed) }
+  var run = Run { rng: random.new(seed), version_rng: random.new(seed) }
   (large, small) = (set_up_site(), add_address("2 Mill Lane"))
   for number in 4..=12 {
     expect register(admin(), "D{number}", "duct").status() == 201

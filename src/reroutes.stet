@@ -121,6 +121,16 @@ fn save_worsened(planner: Planner, edit tx: Tx, circuit_id: Int, views: [OrderVi
     """)
 }
 
+// The circuit is fully recorded, so its customers' acceptance of its unrecorded path is over.
+fn end_acceptance(planner: Planner, edit tx: Tx, circuit_id: Int) {
+  tx.execute("""
+    update {planner.order_standings()}
+    set accepted_unrecorded = array_remove(accepted_unrecorded, {circuit_id})
+    where (main_id = {circuit_id} or backup_id = {circuit_id})
+      and {circuit_id} = any(accepted_unrecorded)
+    """)
+}
+
 type PathVersion = Int where it >= 1
 
 // `path_version` is that of the path that the planner started from.
@@ -162,6 +172,7 @@ fn reroute(planner: Planner, edit tx: Tx, id: Int, new: NewRoute) -> Rerouted {
       is_fully_recorded = {circuit.path.is_fully_recorded}, path_version = {circuit.path_version}
     where id = {id}
     """)
+  if path.is_fully_recorded { end_acceptance(planner, edit tx, id) }
 
   effects = effects_on(orders.on_circuit(edit tx, id))
   save_standing(planner, edit tx, effects.lost_separation, :lost)

@@ -24,7 +24,7 @@ pub data Risks is Json {
   unrecorded: Set<Int> = Set(),  // The ids of the circuits whose paths aren't fully recorded.
 }
 
-// An order stores the risks that it was sold with.
+// An order stores the risks that it was sold with, less any path that's since been fully recorded.
 pub Risks is Row {
   shared as "accepted_shared"
   unrecorded as "accepted_unrecorded"
