@@ -215,6 +215,87 @@ test "a label that differs only in spacing or zero-width characters is the same 
   })
 }
 
+fn expect_taken(twins: [Str]) {
+  for twin in twins {
+    refused = post_address(twin)
+    expect refused.status() == 409 and refused.text_at("code") == "address_taken"
+  }
+}
+
+test "a Turkish or Greek address is the same one in capitals, and other accents still count" {
+  with_server(() => {
+    labels = ["Işık Sokak 9", "İstiklal Caddesi 5", "Οδός Αθηνάς 1", "Μάιος 2", "Rue Émile 1"]
+    ids = labels.map(label => add_address(label))
+    expect_taken([
+      "IŞIK SOKAK 9",
+      "İSTİKLAL CADDESİ 5",
+      "Istiklal Caddesi 5",
+      "i\u{307}stiklal caddesi 5",
+      "ΟΔΟΣ ΑΘΗΝΑΣ 1",
+      "ΜΑΪΟΣ 2",
+    ])
+
+    for (part, at) in [("istiklal", 1), ("ΑΘΗΝΑΣ", 2)] {
+      expect search(part) == [ids[at]]
+      expect read_all("/addresses?search={part.percent_encode()}&", "label") == [labels[at]]
+    }
+
+    for other in ["Isik Sokak 9", "Rue Emile 1"] { expect post_address(other).status() == 201 }
+  })
+}
+
+test "a label is the same when it's pasted with a curly apostrophe, a dash or unseen marks" {
+  with_server(() => {
+    id = add_address("1-3 O'Neil St")
+    expect_taken([
+      "1-3 O\u{2019}Neil St",
+      "1\u{2013}3 O'Neil St",
+      "1-3 O'Ne\u{ad}il St",
+      "\u{202a}1-3 \u{200e} O'Neil St\u{202c}",
+    ])
+
+    expect search("o\u{2019}neil") == [id]
+    for other in ["13 O'Neil St", "1-3 ONeil St"] { expect post_address(other).status() == 201 }
+  })
+}
+
+test "an older build's Turkish twins and blank names stay, and are compared in the new way" {
+  sales: Sql = """
+    insert into customer (name) values (U&'\\200E');
+    insert into account (name, role) values (U&'\\200E', 'sales');
+    insert into address (label, label_key, twin_number)
+    values ('Işık Sokak 9', 'işık sokak 9', 0), ('IŞIK SOKAK 9', 'işik sokak 9', 0),
+      (U&'\\200E', U&'\\200E', 0);
+    insert into circuit
+      (address_id, reference, capacity, monthly_cents, facilities, is_fully_recorded)
+    select id, 'C' || id || side, 9, 0, array['E' || side, 'D' || side, 'X' || side], true
+    from address, generate_series(1, 2) side order by id, side;
+    insert into service_order
+      (customer_id, address_id, main_id, backup_id, calls, backup_calls, standing)
+    select 1, id, 2 * id - 1, 2 * id, 1, 1, 'separate' from address order by id
+    """
+  test_db.run(main, migrations_before_versions(), inserts: [early_facilities, sales], () => {
+    expect search("ışık") == [1, 2]
+    expect_taken(["Işik Sokak 9", "İŞİK SOKAK 9"])
+    expect admin().get("/accounts").text_at("items.1.name") == "\u{200e}"
+    expect_sales_to_stay("\u{200e}", ["Işık Sokak 9", "IŞIK SOKAK 9", "\u{200e}"])
+  })
+}
+
+// An older build has these addresses, each with two circuits and an order of customer 1's.
+fn expect_sales_to_stay(customer: Str, labels: [Str]) {
+  expect admin().get("/customers/1").text_at("name") == customer
+  for at, label in labels {
+    id = at + 1
+    expect admin().get("/addresses/{id}").text_at("label") == label
+    pairs = decoded<List<Proposal>>(get_pairs(id, 1, 1), "pairs")
+    expect pairs.map(pair => (pair.main.id, pair.backup.id)) == [(2 * id - 1, 2 * id)]
+    expect [2 * id - 1, 2 * id].map(path_version) == [1, 1]
+    order = admin().get("/orders/{id}")
+    expect order.int_at("address_id") == id and order.text_at("customer_name") == customer
+  }
+}
+
 test "an older build's twin addresses both stay, and can't be given a third" {
   sales: Sql = """
     insert into customer (name) values (U&'\\200B');
@@ -232,16 +313,7 @@ test "an older build's twin addresses both stay, and can't be given a third" {
   test_db.run(main, early_migrations(), inserts: [early_facilities, sales], () => {
     expect search("9 mill") == [1, 2]
     expect post_address("9 Mill Lane").text_at("code") == "address_taken"
-    expect admin().get("/customers/1").text_at("name") == "\u{200b}"
-    for at, label in ["9  Mill Lane", "9\u{a0}Mill Lane", "\u{200b}"] {
-      id = at + 1
-      expect admin().get("/addresses/{id}").text_at("label") == label
-      pairs = decoded<List<Proposal>>(get_pairs(id, 1, 1), "pairs")
-      expect pairs.map(pair => (pair.main.id, pair.backup.id)) == [(2 * id - 1, 2 * id)]
-      expect [2 * id - 1, 2 * id].map(path_version) == [1, 1]
-      order = admin().get("/orders/{id}")
-      expect order.int_at("address_id") == id and order.text_at("customer_name") == "\u{200b}"
-    }
+    expect_sales_to_stay("\u{200b}", ["9  Mill Lane", "9\u{a0}Mill Lane", "\u{200b}"])
   })
 }
 
@@ -446,6 +518,12 @@ fn statuses_for_name(name: Str) -> List<Int> {
 test "a label or a name can't be just spaces and zero-width spaces" {
   with_server(() => {
     expect statuses_for_name(each(" \u{200b} ", "  ")) == [400, 400, 400]
+  })
+}
+
+test "a label or a name can't be just direction marks and soft hyphens" {
+  with_server(() => {
+    expect statuses_for_name(each("\u{200e} \u{ad}", "\u{200e}")) == [400, 400, 400]
   })
 }
 
