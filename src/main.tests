@@ -348,7 +348,12 @@ test "every one of an older build's addresses gets its new key, even if the star
   })
 }
 
-const zero_widths: Str = "\u{200b}\u{200c}\u{200d}\u{2060}\u{feff}"
+const zero_widths: Text = [
+  "\u{200b}\u{200c}\u{200d}\u{2060}\u{feff}\u{ad}\u{61c}\u{200e}\u{200f}",
+  "\u{202a}\u{202b}\u{202c}\u{202d}\u{202e}\u{2066}\u{2067}\u{2068}\u{2069}",
+].join("")
+
+const greek_accents: Str = "\u{300}\u{301}\u{308}\u{313}\u{314}\u{342}"
 
 // All of Unicode's white space.
 const spaces: Text = [
@@ -372,11 +377,16 @@ fn respell(edit rng: random.Rng, plain: Str) -> Text {
   for letter in letters.chars {
     typed.add(match letter {
       ' ' => draw_chars(edit rng, spaces, 1, 0) + draw_blank(edit rng)
+      '\'' => draw_chars(edit rng, "'\u{2018}\u{2019}", 1, 0)
+      '-' => draw_chars(edit rng, "-\u{2010}\u{2011}\u{2012}\u{2013}\u{2014}", 1, 0)
+      'i' => draw_chars(edit rng, "Iiİı", 1, 0)
       _ if rng.below(2) == 0 => unicode.upper("{letter}")
       else => "{letter}"
     })
 
     typed.add(draw_chars(edit rng, zero_widths, 0, 1))
+    if letter == 'i' { typed.add(draw_chars(edit rng, "\u{307}", 0, 1)) }
+    if unicode.script(letter) == :greek { typed.add(draw_chars(edit rng, greek_accents, 0, 2)) }
   }
 
   typed + draw_blank(edit rng)
@@ -386,10 +396,12 @@ test "however a building is spelled, it's added once and found, even if an older
   buildings: List<Text> = [
     "7 mill lane", "7 milllane", "7 mil llane", "7 mill lane 2", "7 mill-lane",
     "1 école road", "1 ecole road", "2 weiße gasse", "3 οδός ερμού", "4 한강로",
+    "5 işik sokak", "5 isik sokak", "6 o'neil st", "6 oneil st", "8 żabia", "8 zabia", "9 île",
+    "9 ile",
   ]
   var rng = random.new(each(1, 2, 3))
   var recorded = Map<Int, Text>(), rows = List<Sql>()
-  for id in 1..=8 {
+  for id in 1..=12 {
     building = buildings[rng.below(buildings.size)]
     label = respell(edit rng, building)
     rows.push("insert into address (label, label_key) values ({label}, {unicode.name_key(label)})")
