@@ -13,7 +13,7 @@ What should happen when a correction would take away a fully recorded path's onl
 7. Only planners change the network's records, and only salespeople change customers and orders. An admin may do both.
 8. A token that's been revoked or replaced can't start a change, even by a request that was already on its way.
 9. A customer whose pair has a risk that they didn't accept is always listed, as lost or as worsened and never both, until that risk goes, the order is canceled, or a move sells it anew. Nobody else is listed.
-10. No address is added whose label differs from a recorded one only in case, spacing or zero-width characters.
+10. No address is added whose label differs from a recorded one only in the ways that comparing ignores.
 11. A move happens whole or not at all, even in a race. The customer's calls are always committed exactly once on a main and once on a backup.
 12. No move takes a customer off the lost or worsened list, unless their pair is then separate or the move named each of its risks.
 13. If nothing else has changed, an order can be moved to any pair in its quote, with those calls and that pair's risks accepted.
@@ -32,7 +32,9 @@ What should happen when a correction would take away a fully recorded path's onl
 - A facility's kind and description can be corrected, and no history of that is kept. It's then shown as corrected everywhere, and a path that's entered later goes by its new kind.
 - A correction gets 409 `would_leave_gap` if a fully recorded path has no other facility of the old kind, even on a circuit with no orders. The error counts those circuits and names the oldest. A planner first adds the missing facility to each path, or marks it as not fully recorded.
 - Facilities, addresses and customers can't be removed, and addresses and customers can't be changed.
-- When labels are compared or searched, zero-width characters (U+200B to U+200D, U+2060 and U+FEFF) are ignored, and then each run of white space counts as one space. Case, spaces at the ends and how an accent was typed are ignored too. A label is shown as it was typed.
+- When labels are compared or searched, zero-width characters (U+00AD, U+061C, U+200B to U+200F, U+202A to U+202E, U+2060, U+2066 to U+2069 and U+FEFF) are ignored, and then each run of white space counts as one space. Case, spaces at the ends and how an accent was typed are ignored too. A label is shown as it was typed.
+- In comparing and searching, I, i, İ and ı are one letter, however the dot was typed. U+2018 and U+2019 count as a straight apostrophe, and U+2010 to U+2014 as a hyphen.
+- Accents on Greek letters are ignored too, including the diaeresis and breathings. An iota subscript counts as the letter iota, which it becomes in capitals. Accents on other letters count.
 - Twin addresses that an earlier build recorded both stay, with their own circuits and orders. Two customers can have one name.
 - A new label, customer's name or account's name needs something besides white space and zero-width characters. Blank ones that are already stored can still be read.
 - Circuits are only paired at one address.

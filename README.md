@@ -10,10 +10,12 @@ It needs Postgres 14 or later to be installed. This serves it at http://127.0.0.
 
 `stet release` builds it into out/. That program takes `DATABASE_URL` and `ADMIN_TOKEN`, and optionally `HOST`, `PORT` and `HOSTS` (the names that it answers to). It creates its own tables, and several copies can share them.
 
-### Upgrading from a build without `unaccepted_risks`
+### Upgrading from a build without `path_version`
 Stop every older copy first. Such a build can't keep the new rules, and won't start again once the database is upgraded.
 
-Those builds didn't record what a customer accepted. So an order that's `never_separate` at the upgrade is taken to have accepted the risks that it has then. **A customer whom an earlier reroute moved into a new risk isn't listed as worsened for it.** `GET /orders?standing=never_separate` has the orders to check by hand.
+Recorded addresses are then compared in the new way, and any twins among them stay. An order keeps its acceptance of a path only if that's unrecorded at the upgrade. Paths have no history, so **a customer whose accepted path was recorded and then unrecorded again before the upgrade isn't listed for it.**
+
+Builds without `unaccepted_risks` didn't record what a customer accepted. So an order that's `never_separate` at the upgrade is taken to have accepted the risks that it has then. **A customer whom an earlier reroute moved into a new risk isn't listed as worsened for it.** `GET /orders?standing=never_separate` has the orders to check by hand.
 
 ## An example
 In a shell that has the same `ADMIN_TOKEN`, with an empty database:
@@ -78,6 +80,8 @@ Every route but `GET /healthz` needs a bearer token. The roles are `sales`, `pla
 
 A pair's `risks` are the codes of its `shared` facilities, and the ids of its circuits whose paths are `unrecorded`. An order has its pair's present `risks`, and as `unaccepted_risks` those that its customer hasn't accepted. An unrecorded path is only accepted until it's fully recorded. An order is `never_separate` if it hasn't been separate since its latest sale, and *worsened* while it's that and has an unaccepted risk. A list has up to 100 `items`, and a `next` to pass as `after` if there are more. An error has `error`, and often a `code`. To retry a write safely, send it with an `Idempotency-Key` header. A retry gets the first reply, whatever has changed since. It gets 409 `already_done` if the first reply was over 1 MiB, or named an order that's since been canceled. After a reroute, `GET /orders?standing=lost` and `GET /orders?worsened=true` between them still have everyone whom it hurt.
 
+Labels are compared and searched without regard to case, spacing, zero-width characters, the dot of an i, Greek accents, or the curly apostrophes and dashes that NOTES.md lists. **Other look-alikes still make different labels,** such as a Latin A and a Greek or Cyrillic one, or a hyphen and a minus sign. Circuits under two such addresses are never paired, so search before you add one.
+
 A circuit is shown with its `path` and its `path_version`. **Give that version in every reroute.** One without it replaces whatever path is there, so it can silently undo another planner's reroute, and a pair that one backhoe can cut may be called separate again.
 
 A change of kind reads every fully recorded path, and takes a few seconds if 10,000 of the longest list the facility. One that slow can get 503 while circuits are being added without a pause. It has then changed nothing, and can be sent again.
@@ -135,7 +139,7 @@ The database doesn't know which risks a request named, or anyone's role. It take
 - That a reroute with the present version goes through, that one to the same path adds 1 too, and that only one of those that race with one version is saved. Each is one transaction, and is tested in the same ways (17).
 - That a quote's reply breaks ties and picks the main circuit as NOTES.md says. The search behind it is proved to.
 - That the second check refuses a token that has ended, on every route that writes (8).
-- That a label is added once and found by a search, whatever its case, spacing or zero-width characters. This uses drawn spellings, including an older build's, and a unique index settles races (10). It fails for the Turkish İ and ı, as REVIEWS.md says.
+- That a label is added once and found by a search, in each spelling that comparing ignores. This tries every character below U+30000, and drawn spellings, including an older build's. A unique index settles races (10).
 - That a blank name is refused, with every white space and zero-width character.
 - Paging, the limits, sign-in, which role each route asks for, the refusal of a bad path and the upgrade of old orders, all by examples. A script checks that requests don't slow down much faster than their paths grow.
 

@@ -350,6 +350,10 @@ pub Migrations is db.Schema {
               or (backup.is_fully_recorded and backup.id = any(service_order.accepted_unrecorded))))
         """,
     ),
+
+    // Keys now ignore the dot of an i, Greek accents and some look-alikes, so this has
+    // `addresses.renew_keys` make them again. Earlier builds would store and look for the old ones.
+    db.step("renew_keys_for_look_alikes", "update address set twin_number = null").block_rollback(),
   ]
 }
 
