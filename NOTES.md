@@ -1,8 +1,5 @@
 # Notes
 
-## Open question
-What should happen when a correction would take away a fully recorded path's only duct, entrance or exchange? The ticket gives every correction 200, but that path would no longer be fully recorded, and rule 1 forbids calling its pairs separate. For now the correction is refused until a planner has rerouted the circuit. The other way is to take it and unmark those paths, which would cost customers their separation with no reroute to list them.
-
 ## Rules that must always hold
 1. A pair is called separate only if both paths are fully recorded and share no listed facility.
 2. The backup carries the customer's stated minimum number of calls by itself, and is never the main circuit.
@@ -30,7 +27,7 @@ What should happen when a correction would take away a fully recorded path's onl
 - No other program has written paths, so those from before the database's own check aren't read again.
 - A facility's code, and a circuit's reference, is 1 to 64 of A-Z, 0-9, - and _. Each is unique across the network.
 - A facility's kind and description can be corrected, and no history of that is kept. It's then shown as corrected everywhere, and a path that's entered later goes by its new kind.
-- A correction gets 409 `would_leave_gap` if a fully recorded path has no other facility of the old kind, even on a circuit with no orders. The error counts those circuits and names the oldest. A planner first adds the missing facility to each path, or marks it as not fully recorded.
+- A correction gets 409 `would_leave_gap` if a fully recorded path has no other facility of the old kind, even on a circuit with no orders. The error counts those circuits and names the oldest. A correction never unmarks a path, so a planner first adds the missing facility to each path, or marks it as not fully recorded.
 - Facilities, addresses and customers can't be removed, and addresses and customers can't be changed.
 - When labels are compared or searched, zero-width characters (U+00AD, U+061C, U+200B to U+200F, U+202A to U+202E, U+2060, U+2066 to U+2069 and U+FEFF) are ignored, and then each run of white space counts as one space. Case, spaces at the ends and how an accent was typed are ignored too. A label is shown as it was typed.
 - In comparing and searching, I, i, İ and ı are one letter, however the dot was typed. U+2018 and U+2019 count as a straight apostrophe, and U+2010 to U+2014 as a hyphen.
