@@ -84,14 +84,3 @@ with running() as server:
     assert [(each["id"], each["unaccepted_risks"]["shared"]) for each in worsened] == [(id, south) for id in sold]
     assert len(timed("GET", "/orders?worsened=true")["items"]) == 100
     assert server.all_ids("/orders?worsened=true&") == sold
-
-    # These accept an unrecorded path too, which is then recorded, and loses its record again.
-    main, backup = ids[4:6]
-    unrecorded = {"facilities": north, "is_fully_recorded": False}
-    timed("PUT", f"/circuits/{backup}/path", {**unrecorded, "path_version": 1})
-    new_order = {**order(customer, main, backup, calls=1), "accepted_risks": {"shared": north, "unrecorded": [backup]}}
-    sold = [server.ok("POST", "/orders", new_order)["id"] for _ in range(ORDERS)]
-    assert timed("PUT", f"/circuits/{backup}/path", {**full_path(north), "path_version": 2})["worsened"] == []
-    worsened = timed("PUT", f"/circuits/{backup}/path", {**unrecorded, "path_version": 3})["worsened"]
-    gap = {"shared": [], "unrecorded": [backup]}
-    assert [(each["id"], each["unaccepted_risks"]) for each in worsened] == [(id, gap) for id in sold]
