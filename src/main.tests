@@ -1,6 +1,6 @@
-// These tests run the real server beside an empty database, on a simulated network and clock.
-import json { Json }
-import keys { FakeKeys }
+// A scene runs the real server beside a real database, on a simulated network and clock. scenes/
+// has a file of them for each subject, and scenes/helpers.tests has what they share.
+import json
 import random
 import sql
 import tasks
@@ -10,34 +10,29 @@ import server/access_test { Customer }
 import server/db { Schema }
 import server/request_search
 import server/scenarios {
-  Reply, TestClient, anonymous, as_user, fill_in_path, kill, served_routes, start, wait,
+  Reply, TestClient, anonymous, fill_in_path, kill, served_routes, start, wait,
 }
 import server/test_db
 import ./model { Alternative, Dangers, Deal, Line, Listing, Model, Place, Proposal, Step, Wish }
+import ./scenes/helpers {
+  LostOrder, Site, add_address, add_circuit, admin, affected, circuit_json, committed, correct,
+  decoded, describing, early_facilities, early_migrations, get_moves, get_pairs, hire,
+  insert_orders, is_refused_by, lost_orders, migrations_before_versions, move_count, order_ids,
+  pairs_for, path_json, path_version, post_account, post_address, post_circuit, post_customer,
+  post_move, post_order, read_all, refusal_of, register, reroute, reroute_from, send_across,
+  set_up_lost_order, set_up_pair, set_up_shared_exchange, set_up_site, sharing, shown_path, to_kind,
+  with_gaps, with_server, with_token, with_upgrade, worsened_orders,
+}
 
-with scenarios
+with main
 
-const admin_token: Str = "the admin's token for tests"
-
-// The test database accepts any client, so its password is empty.
-with Keys, KeyChecks =
-  FakeKeys.with_keys([("DATABASE_URL", "".bytes), ("ADMIN_TOKEN", admin_token.bytes)])
-
-fn with_server(scene: fn()) { test_db.run(main, database.Migrations.steps, scene) }
+// Runs the server beside a database that has run `steps` and then `inserts`. This is here because
+// no other file can name `main`.
+pub fn serve(steps: [db.Step], inserts: [Sql], scene: fn()) {
+  test_db.run(main, steps, inserts: inserts, scene)
+}
 
 // ## Accounts
-
-fn with_token(name: Str, token: Str) -> TestClient {
-  as_user(name).with_header("authorization", "Bearer {token}")
-}
-
-fn admin() -> TestClient { with_token("admin", admin_token) }
-
-fn hire(name: Str, role: Role) -> TestClient {
-  body = json.object().put("name", name).put("role", role.name).finish()
-  id = admin().post("/accounts", body).int_at("id")
-  with_token(name, admin().post("/accounts/{id}/token", "").text_at("token"))
-}
 
 test "only an admin hands out tokens, and a new token ends the last one" {
   with_server(() => {
@@ -82,28 +77,13 @@ test "an account's token stops working exactly when the admin is told that it ha
 test "a token that an older build gave the first admin still works, and can be revoked" {
   up_to_accounts = database.Migrations.steps[..3]
   issued: Sql = "update account set token_hash = sha256('an issued token')"
-  test_db.run(main, up_to_accounts, inserts: [issued], () => {
+  with_upgrade(up_to_accounts, [issued], () => {
     holder = with_token("holder", "an issued token")
     expect holder.get("/accounts").text_at("items.1.name") == "admin (issued token)"
     expect admin().delete("/accounts/2/token").status() == 204
     expect holder.get("/accounts").status() == 401
     expect is_refused_by("token_is_a_setting", "update account set token_hash = 'x' where id = 1")
   })
-}
-
-// The client takes a second to send its request, and `interruption` comes halfway through that.
-fn send_across(client: TestClient, method: Str, path: Str, interruption: fn() -> Reply) -> Reply {
-  replies = tasks.map_index(2, i => {
-    if i == 0 {
-      return client.with_slow_body(1s).call(method, path, `{        }`)
-    }
-
-    wait(500ms)
-    interruption()
-  })
-
-  expect replies[1].status() is 201 | 204
-  replies[0]
 }
 
 test "an admin whose token is revoked can't get a new one by a request that's on its way" {
@@ -131,10 +111,6 @@ test "an admin who races their own revocation for a new token is left with none"
 }
 
 // ## Facilities
-
-fn register(client: TestClient, code: Str, kind: Str) -> Reply {
-  client.post("/facilities", json.object().put("code", code).put("kind", kind).finish())
-}
 
 test "only a planner or an admin registers a facility" {
   with_server(() => {
@@ -167,12 +143,6 @@ test "a salesperson looks a facility up" {
 }
 
 // ## Addresses
-
-fn post_address(label: Str) -> Reply {
-  admin().post("/addresses", json.object().put("label", label).finish())
-}
-
-fn add_address(label: Str) -> Int { post_address(label).int_at("id") }
 
 test "an address is recorded once, and found by part of its label" {
   with_server(() => {
@@ -274,7 +244,7 @@ test "an older build's Turkish twins and blank names stay, and are compared in t
       (customer_id, address_id, main_id, backup_id, calls, backup_calls, standing)
     select 1, id, 2 * id - 1, 2 * id, 1, 1, 'separate' from address order by id
     """
-  test_db.run(main, migrations_before_versions(), inserts: [early_facilities, sales], () => {
+  with_upgrade(migrations_before_versions(), [early_facilities, sales], () => {
     expect search("ışık") == [1, 2]
     expect_taken(["Işik Sokak 9", "İŞİK SOKAK 9"])
     expect admin().get("/accounts").text_at("items.1.name") == "\u{200e}"
@@ -310,7 +280,7 @@ test "an older build's twin addresses both stay, and can't be given a third" {
       (customer_id, address_id, main_id, backup_id, calls, backup_calls, standing)
     select 1, id, 2 * id - 1, 2 * id, 1, 1, 'separate' from address order by id
     """
-  test_db.run(main, early_migrations(), inserts: [early_facilities, sales], () => {
+  with_upgrade(early_migrations(), [early_facilities, sales], () => {
     expect search("9 mill") == [1, 2]
     expect post_address("9 Mill Lane").text_at("code") == "address_taken"
     expect_sales_to_stay("\u{200b}", ["9  Mill Lane", "9\u{a0}Mill Lane", "\u{200b}"])
@@ -331,7 +301,7 @@ test "every one of an older build's addresses gets its new key, even if the star
     select n % 700 || repeat(' ', 2 + n / 700) || 'Lane', n % 700 || repeat(' ', 2 + n / 700) || 'lane'
     from generate_series(1, 1100) n
     """
-  test_db.run(main, early_migrations(), inserts: [streets], () => {
+  with_upgrade(early_migrations(), [streets], () => {
     expect search("399 lane") == [399, 1099]
 
     // This is what a crash between two batches would have left.
@@ -408,7 +378,7 @@ test "however a building is spelled, it's added once and found, even if an older
     recorded[id] = building
   }
 
-  test_db.run(main, early_migrations(), inserts: rows, () => {
+  with_upgrade(early_migrations(), rows, () => {
     for building in buildings + buildings + buildings {
       label = respell(edit rng, building)
       reply = post_address(label)
@@ -428,44 +398,6 @@ test "however a building is spelled, it's added once and found, even if an older
 }
 
 // ## Circuits
-
-// Registers entrances E1 to E3, ducts D1 to D3 and exchanges X1 to X3, and returns a new address.
-fn set_up_site() -> Int {
-  for (letter, kind) in [("E", "entrance"), ("D", "duct"), ("X", "exchange")] {
-    for number in 1..=3 {
-      expect register(admin(), "{letter}{number}", kind).status() == 201
-    }
-  }
-
-  add_address("1 High Street")
-}
-
-// `path` is a list of codes, such as "E1 D1 X1". A "?" among them means that it has gaps.
-fn path_json(path: Str) -> Text {
-  codes: List<Text> = path.words().filter(word => word != "?").map(word => "{word}")
-  json.object().put("facilities", codes).put("is_fully_recorded", not path.contains("?")).finish()
-}
-
-fn circuit_json(reference: Str, path: Str, capacity: Int, cents: Int) -> Text {
-  """
-    \{"reference":"{reference}","capacity":{capacity},"monthly_cents":{cents},
-    "path":{path_json(path)}}
-    """
-}
-
-fn post_circuit(address: Int, reference: Str, path: Str, capacity: Int, cents: Int) -> Reply {
-  admin().post("/addresses/{address}/circuits", circuit_json(reference, path, capacity, cents))
-}
-
-fn add_circuit(
-  address: Int,
-  reference: Str,
-  path: Str,
-  capacity: Int = 30,
-  cents: Int = 100,
-) -> Int {
-  post_circuit(address, reference, path, capacity, cents).int_at("id")
-}
 
 test "a circuit is listed at its own address, with its path in order" {
   with_server(() => {
@@ -501,10 +433,6 @@ test "a path names only registered facilities, and a full one has each kind" {
 
 // ## Customers
 
-fn post_customer(client: TestClient, name: Str) -> Reply {
-  client.post("/customers", json.object().put("name", name).finish())
-}
-
 test "a salesperson adds a customer, and a planner can only look" {
   with_server(() => {
     (sam, pat) = (hire("sam", :sales), hire("pat", :planner))
@@ -517,10 +445,6 @@ test "a salesperson adds a customer, and a planner can only look" {
 }
 
 // ## Blank names
-
-fn post_account(name: Str) -> Reply {
-  admin().post("/accounts", json.object().put("name", name).put("role", "sales").finish())
-}
 
 // Sends `name` as an address's label, a customer's name and an account's name.
 fn statuses_for_name(name: Str) -> List<Int> {
@@ -555,44 +479,12 @@ test "a new label or name is taken exactly when it has something to read" {
 
 test "an older build's account with a blank name is still listed" {
   blank: Sql = "insert into account (name, role) values ('  ', 'sales')"
-  test_db.run(main, early_migrations(), inserts: [blank], () => {
+  with_upgrade(early_migrations(), [blank], () => {
     expect admin().get("/accounts").text_at("items.1.name") == "  "
   })
 }
 
 // ## Orders
-
-// `accepted` is the JSON of the risks that the customer accepts.
-fn post_order(
-  client: TestClient,
-  circuits: (Int, Int),
-  calls: (Int, Int) = (10, 5),
-  accepted: Str = `{}`,
-  customer: Int = 1,
-) -> Reply {
-  client.post(
-    "/orders",
-    """
-      \{"customer_id":{customer},"main_id":{circuits.0},"backup_id":{circuits.1},
-      "calls":{calls.0},"backup_calls":{calls.1},"accepted_risks":{accepted}}
-      """,
-  )
-}
-
-data Site { address: Int, a: Int, b: Int }
-
-// Adds customer 1, and an address with two separate circuits.
-fn set_up_pair(capacity: Int = 30) -> Site {
-  address = set_up_site()
-  expect post_customer(admin(), "Acme").int_at("id") == 1
-  Site {
-    address,
-    a: add_circuit(address, "A", "E1 D1 X1", capacity),
-    b: add_circuit(address, "B", "E2 D2 X2", capacity),
-  }
-}
-
-fn committed(circuit: Int) -> Int { admin().get("/circuits/{circuit}").int_at("committed") }
 
 test "an order commits calls on both circuits until it's canceled" {
   with_server(() => {
@@ -652,10 +544,6 @@ test "a retried order commits its calls once, even if a reply is lost" {
 
 // ## Quotes
 
-fn get_pairs(address: Int, calls: Int, backup_calls: Int) -> Reply {
-  admin().get("/addresses/{address}/pairs?calls={calls}&backup_calls={backup_calls}")
-}
-
 test "a quote has the separate pair until that's full, and then the closest" {
   with_server(() => {
     Site { address, a, b } = set_up_pair()
@@ -682,18 +570,6 @@ test "a quote has the separate pair until that's full, and then the closest" {
 
     expect get_pairs(address, 20, 11).int_at("pairs.size") == 0
   })
-}
-
-// Gives customer 1 this many one-call orders on a separate pair, without a request for each.
-fn insert_orders(address: Int, circuits: (Int, Int), count: Int) {
-  with db.Pool = db.new_pool(), db.Db = test_db.of_scene() {
-    _ = db.execute("""
-      insert into service_order
-        (customer_id, address_id, main_id, backup_id, calls, backup_calls, standing)
-      select 1, {address}, {circuits.0}, {circuits.1}, 1, 1, 'separate'
-      from generate_series(1, {count}::int)
-      """)
-  }
 }
 
 test "a quote passes over a circuit that can take no more orders" {
@@ -781,16 +657,6 @@ test "a new price that races a cut in capacity doesn't undo it" {
 }
 
 // ## Reroutes
-
-fn reroute(circuit: Int, path: Str) -> Reply {
-  admin().put("/circuits/{circuit}/path", path_json(path))
-}
-
-fn order_ids(reply: Reply, list: Str) -> List<Int> {
-  List.filled_by(reply.int_at("{list}.size"), at => reply.int_at("{list}.{at}.id"))
-}
-
-fn lost_orders() -> List<Int> { order_ids(admin().get("/orders?standing=lost"), "items") }
 
 test "a reroute lists who lost their separation, whether it moves their main or their backup" {
   with_server(() => {
@@ -956,8 +822,6 @@ test "a retry whose first reply can't be sent again says so, and the list still 
 
 // ## Versions of a path
 
-fn path_version(circuit: Int) -> Int { admin().get("/circuits/{circuit}").int_at("path_version") }
-
 test "each reroute adds 1 to its circuit's path version, and nothing else changes that" {
   with_server(() => {
     Site { address, a, b } = set_up_pair()
@@ -977,14 +841,6 @@ test "each reroute adds 1 to its circuit's path version, and nothing else change
     expect read_all("/addresses/{address}/circuits?", "path_version") == ["1", "3", "1"]
   })
 }
-
-// `version` is the JSON of the `path_version` that the new path was written from.
-fn reroute_from(version: Str, circuit: Int, path: Str, client: TestClient = admin()) -> Reply {
-  body = "{path_json(path).trim_suffix("}")},\"path_version\":{version}}"
-  client.put("/circuits/{circuit}/path", body)
-}
-
-fn shown_path(circuit: Int) -> Text { admin().get("/circuits/{circuit}").json_at("path") }
 
 test "a reroute that was written from an old path doesn't undo another planner's" {
   with_server(() => {
@@ -1066,26 +922,6 @@ test "a reroute that gives a version never overwrites one that races it without"
 
 // ## Risks that weren't accepted
 
-fn worsened_orders() -> List<Int> { order_ids(admin().get("/orders?worsened=true"), "items") }
-
-// Describes each of a reroute's lists that isn't empty, as in "worsened [1, 2]".
-fn affected(reply: Reply) -> Text {
-  ["lost_separation", "still_lost", "gained_separation", "worsened"]
-    .filter(list => not order_ids(reply, list).is_empty())
-    .map(list => "{list} {order_ids(reply, list)}")
-    .join(", ")
-}
-
-// The JSON of the risks of sharing these facilities, as in "D1 X1".
-fn sharing(codes: Str) -> Text { with_gaps(codes, []) }
-
-// Adds customer 1, and an address with two circuits that share only the exchange X1.
-fn set_up_shared_exchange() -> Site {
-  site = set_up_pair()
-  expect reroute(site.b, "E2 D2 X1").status() == 200
-  site
-}
-
 test "a customer is listed for as long as their pair has a risk that they didn't accept" {
   with_server(() => {
     Site { a: main, b: backup, .. } = set_up_shared_exchange()
@@ -1147,11 +983,6 @@ test "naming a risk that the pair doesn't have accepts nothing" {
   })
 }
 
-// The JSON of the risks of sharing these facilities, and of these circuits' unrecorded paths.
-fn with_gaps(codes: Str, unrecorded: List<Int>) -> Text {
-  json.encode(Dangers { shared: codes.words().map(code => "{code}"), unrecorded })
-}
-
 // Returns the JSON of the order's unaccepted risks. The reroute has to list it, and nobody else.
 fn worsened_by(reply: Reply, order: Int) -> Text {
   expect affected(reply) == "worsened [{order}]"
@@ -1190,9 +1021,6 @@ test "recording one path fully leaves the order's other risks accepted" {
   })
 }
 
-// Returns the migrations of the last build that had no path versions.
-fn migrations_before_versions() -> List<db.Step> { database.Migrations.steps[..37] }
-
 test "an older build's order keeps its acceptance of a path only if that's still unrecorded" {
   sales: Sql = """
     insert into customer (name) values ('Acme');
@@ -1208,7 +1036,7 @@ test "an older build's order keeps its acceptance of a path only if that's still
       (1, 2, 3, 4, 1, 1, 'never_separate', array[]::text[], array[4], false),
       (1, 2, 3, 4, 1, 1, 'never_separate', array[]::text[], array[3, 4], false)
     """
-  test_db.run(main, migrations_before_versions(), inserts: [early_facilities, sales], () => {
+  with_upgrade(migrations_before_versions(), [early_facilities, sales], () => {
     expect [1, 2, 3].map(id => admin().get("/orders/{id}").json_at("unaccepted_risks"))
       == [sharing("D1"), sharing(""), sharing("")]
     expect worsened_orders() == [1]
@@ -1230,17 +1058,6 @@ test "the filter on worsened orders is true or false" {
   })
 }
 
-// Returns the migrations of the last build that kept no accepted risks, and compared labels with
-// their spacing.
-fn early_migrations() -> List<db.Step> { database.Migrations.steps[..20] }
-
-const early_facilities: Sql = """
-  insert into facility (code, kind, description)
-  select letter || number, kind, ''
-  from (values ('E', 'entrance'), ('D', 'duct'), ('X', 'exchange')) kinds (letter, kind),
-    generate_series(1, 3) number
-  """
-
 test "an older build's order that was never separate has accepted the risks that it has" {
   sales: Sql = """
     insert into customer (name) values ('Acme');
@@ -1259,7 +1076,7 @@ test "an older build's order that was never separate has accepted the risks that
     with moved as (update circuit set facilities = array['E2', 'D1', 'X2'] where id = 4)
     update service_order set standing = 'lost' where id = 2
     """
-  test_db.run(main, early_migrations(), inserts: [early_facilities, sales, loss], () => {
+  with_upgrade(early_migrations(), [early_facilities, sales, loss], () => {
     expect [1, 2, 3, 4].map(id => admin().get("/orders/{id}").json_at("unaccepted_risks"))
       == [sharing(""), sharing("D1"), sharing(""), sharing("")]
     expect lost_orders() == [2] and worsened_orders().is_empty()
@@ -1276,29 +1093,9 @@ test "an older build's order that was never separate has accepted the risks that
 
 // ## Moving an order
 
-fn post_move(order: Int, body: Str, client: TestClient = admin()) -> Reply {
-  client.post("/orders/{order}/move", body)
-}
-
-fn get_moves(order: Int) -> Reply { admin().get("/orders/{order}/moves") }
-fn move_count(order: Int) -> Int { get_moves(order).int_at("items.size") }
 fn to_backup(circuit: Int) -> Text { json.object().put("backup_id", circuit).finish() }
+
 fn accepting(codes: Str) -> Text { "\{\"accepted_risks\":{sharing(codes)}}" }
-fn refusal_of(reply: Reply) -> Text { "{reply.status()} {reply.text_at("code")}" }
-
-data LostOrder { address: Int, m: Int, b: Int, s: Int, order: Int }
-
-// The order has 24 calls on M and 8 on B, which has since been moved into M's duct. S is spare.
-fn set_up_lost_order() -> LostOrder {
-  address = set_up_site()
-  expect post_customer(admin(), "Acme").int_at("id") == 1
-  m = add_circuit(address, "M", "E1 D1 X1", capacity: 30, cents: 20_000)
-  b = add_circuit(address, "B", "E2 D2 X2", capacity: 10, cents: 9_000)
-  s = add_circuit(address, "S", "E3 D3 X3", capacity: 40, cents: 12_000)
-  order = post_order(admin(), (m, b), (24, 8)).int_at("id")
-  expect affected(reroute(b, "E2 D1 X2")) == "lost_separation [{order}]"
-  LostOrder { address, m, b, s, order }
-}
 
 // Adds another address, with a circuit of each capacity. No two have a facility in common.
 fn add_separate_circuits(capacities: [Int]) -> (Int, List<Int>) {
@@ -1313,14 +1110,6 @@ fn add_separate_circuits(capacities: [Int]) -> (Int, List<Int>) {
   }
 
   (address, ids)
-}
-
-// Describes each pair by its main's and its backup's reference, as in "M B".
-fn pairs_for(order: Int, query: Str = "") -> List<Text> {
-  reply = admin().get("/orders/{order}/pairs?{query}")
-  List.filled_by(reply.int_at("pairs.size"), at => {
-    "{reply.text_at("pairs.{at}.main.reference")} {reply.text_at("pairs.{at}.backup.reference")}"
-  })
 }
 
 test "an order's quote doesn't count its own calls, and says how its price would change" {
@@ -1611,7 +1400,7 @@ test "an older build's lost and worsened orders have no moves, and can be moved"
     update service_order set standing = 'lost' where id = 1
     """
   before_moves = database.Migrations.steps[..24]
-  test_db.run(main, before_moves, inserts: [early_facilities, sales, loss], () => {
+  with_upgrade(before_moves, [early_facilities, sales, loss], () => {
     expect lost_orders() == [1] and worsened_orders() == [2]
     expect [1, 2].map(move_count) == [0, 0]
     expect post_move(1, to_backup(3)).text_at("standing") == "separate"
@@ -1622,12 +1411,6 @@ test "an older build's lost and worsened orders have no moves, and can be moved"
 
 // ## Correcting a facility
 
-fn correct(code: Str, body: Str, client: TestClient = admin()) -> Reply {
-  client.patch("/facilities/{code}", body)
-}
-
-fn to_kind(kind: Str) -> Text { json.object().put("kind", kind).finish() }
-fn describing(text: Str) -> Text { json.object().put("description", text).finish() }
 fn shown_hut() -> Text { admin().get("/facilities/HUT").body }
 
 fn hut(kind: Str, description: Str) -> Text {
@@ -1715,7 +1498,7 @@ test "an older build's facility can be corrected" {
     values (1, 1, 1, 2, 1, 1, 'never_separate', array['HUT'])
     """
   before_corrections = database.Migrations.steps[..34]
-  test_db.run(main, before_corrections, inserts: [early_facilities, sales], () => {
+  with_upgrade(before_corrections, [early_facilities, sales], () => {
     expect_only_quotes_to_change()
   })
 }
@@ -1862,17 +1645,6 @@ test "each value is taken at its limit, and refused just past it" {
 
 // ## Long lists
 
-// Follows `next` to the end of a list, and returns one field of each item. `url` ends in ? or &.
-fn read_all(url: Str, field: Str = "id") -> List<Text> {
-  var values = List<Text>(), page = admin().get(url)
-  loop {
-    for at in 0..page.int_at("items.size") { values.push(page.text_at("items.{at}.{field}")) }
-    if not page.contains(`"next":"`) { return values }
-    expect values.size < 1_000  // A list that starts over would never end.
-    page = admin().get("{url}after={page.text_at("next")}")
-  }
-}
-
 fn as_texts(ids: [Int]) -> List<Text> { ids.map(id => "{id}") }
 
 test "customers who lost their separation are all listed, beyond the first hundred" {
@@ -1937,13 +1709,6 @@ test "every other list goes on to its next page" {
 }
 
 // ## The database's own rules
-
-fn is_refused_by(rule: Str, statement: sql.Statement) -> Bool {
-  with db.Pool = db.new_pool(), db.Db = test_db.of_scene() {
-    _ = db.execute(statement) catch e { return "{e.detail()}".contains(rule) }
-    false
-  }
-}
 
 test "the database refuses a write that breaks a rule, whoever sends it" {
   with_server(() => {
@@ -2181,8 +1946,6 @@ data Run {
 fn Run.between(edit self, low: Int, high: Int) -> Int { low + @rng.below(high - low + 1) }
 
 fn Run.any_line(edit self) -> Line { @expected.lines[@rng.below(@expected.lines.size)] }
-
-fn decoded<T: Json + Owned>(reply: Reply, field: Str) -> T { json.decode<T>(reply.json_at(field)) }
 
 // Returns a path as `path_json` takes it.
 fn path_text(codes: [Text], is_full: Bool) -> Text {
