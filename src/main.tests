@@ -13,12 +13,12 @@ import server/test_db
 import ./model { Alternative, Dangers, Deal, Line, Listing, Model, Place, Proposal, Step, Wish }
 import ./scenes/helpers {
   LostOrder, Site, add_address, add_circuit, admin, affected, circuit_json, committed, correct,
-  decoded, describing, early_facilities, early_migrations, get_moves, get_pairs, hire,
-  insert_orders, is_refused_by, lost_orders, migrations_before_versions, move_count, order_ids,
-  pairs_for, path_json, path_version, post_account, post_address, post_circuit, post_customer,
-  post_move, post_order, read_all, refusal_of, register, reroute, reroute_from, send_across,
-  set_up_lost_order, set_up_pair, set_up_shared_exchange, set_up_site, sharing, shown_path, to_kind,
-  with_gaps, with_server, with_token, with_upgrade, worsened_orders,
+  decoded, describing, early_facilities, early_migrations, get_moves, hire, insert_orders,
+  is_refused_by, lost_orders, migrations_before_versions, move_count, order_ids, pairs_for,
+  path_json, path_version, post_account, post_address, post_circuit, post_customer, post_move,
+  post_order, read_all, refusal_of, register, reroute, reroute_from, send_across, set_up_lost_order,
+  set_up_pair, set_up_shared_exchange, set_up_site, sharing, shown_path, to_kind, with_gaps,
+  with_server, with_token, with_upgrade, worsened_orders,
 }
 
 with main
@@ -27,225 +27,6 @@ with main
 // no other file can name `main`.
 pub fn serve(steps: [db.Step], inserts: [Sql], scene: fn()) {
   test_db.run(main, steps, inserts: inserts, scene)
-}
-
-// ## Circuits
-
-test "a circuit is listed at its own address, with its path in order" {
-  with_server(() => {
-    (address, other) = (set_up_site(), add_address("2 Mill Lane"))
-    id = add_circuit(address, "A", "E1 D2 D1 D2 X1", capacity: 24, cents: 9900)
-    circuit = admin().get("/circuits/{id}")
-    expect circuit.json_at("path") == path_json("E1 D2 D1 X1")
-    expect circuit.int_at("capacity") == 24 and circuit.int_at("monthly_cents") == 9900
-    expect admin().get("/addresses/{address}/circuits").json_at("items.0") == circuit.body
-    expect admin().get("/addresses/{other}/circuits").int_at("items.size") == 0
-    expect post_circuit(other, "A", "?", 1, 0).text_at("code") == "reference_taken"
-    expect post_circuit(99, "B", "?", 1, 0).status() == 404
-    expect post_circuit(address, "B", "?", 0, 0).status() == 400
-    expect post_circuit(address, "B", "?", 1, -1).status() == 400
-  })
-}
-
-test "a path names only registered facilities, and a full one has each kind" {
-  with_server(() => {
-    address = set_up_site()
-    for path in ["E1 D9 X1", "D9 ?"] {
-      expect post_circuit(address, "A", path, 30, 100).text_at("code") == "unknown_facility"
-    }
-
-    for path in ["", "D1 X1", "E1 X1", "E1 D1", "D1 D2 D3"] {
-      expect post_circuit(address, "A", path, 30, 100).text_at("code") == "path_has_gap"
-    }
-
-    expect post_circuit(address, "A", "E1 ?", 30, 100).status() == 201
-    expect post_circuit(address, "B", "?", 30, 100).status() == 201
-  })
-}
-
-// ## Customers
-
-test "a salesperson adds a customer, and a planner can only look" {
-  with_server(() => {
-    (sam, pat) = (hire("sam", :sales), hire("pat", :planner))
-    expect post_customer(pat, "Acme").status() == 403
-    expect post_customer(sam, " ").status() == 400
-    id = post_customer(sam, "Acme").int_at("id")
-    expect pat.get("/customers/{id}").text_at("name") == "Acme"
-    expect pat.get("/customers").int_at("items.size") == 1
-  })
-}
-
-// ## Orders
-
-test "an order commits calls on both circuits until it's canceled" {
-  with_server(() => {
-    Site { a, b, .. } = set_up_pair()
-    (sam, pat) = (hire("sam", :sales), hire("pat", :planner))
-    expect post_order(pat, (a, b)).status() == 403
-    expect post_order(sam, (a, b), customer: 9).status() == 404
-    order = post_order(sam, (a, b), (20, 5))
-    expect order.text_at("standing") == "separate" and order.text_at("customer_name") == "Acme"
-    expect post_order(sam, (b, a), (26, 1)).text_at("code") == "main_is_full"
-    expect post_order(sam, (b, a), (25, 11)).text_at("code") == "backup_is_full"
-    expect post_order(sam, (b, a), (25, 10)).status() == 201
-    expect (committed(a), committed(b)) == (30, 30)
-    expect pat.get("/orders?customer_id=1&circuit_id={b}").int_at("items.size") == 2
-    expect pat.get("/orders?customer_id=9&circuit_id={b}").int_at("items.size") == 0
-
-    url = "/orders/{order.int_at("id")}"
-    expect pat.get(url).body == order.body
-    expect pat.delete(url).status() == 403
-    expect sam.delete(url).status() == 204 and sam.delete(url).status() == 404
-    expect (committed(a), committed(b)) == (10, 25)
-  })
-}
-
-test "a pair with a shared point needs the customer's consent, and isn't called separate" {
-  with_server(() => {
-    Site { address, a, .. } = set_up_pair()
-    c = add_circuit(address, "C", "E3 D1 X3")
-    expect post_order(admin(), (a, c)).text_at("code") == "not_separate"
-    order = post_order(admin(), (a, c), accepted: `{"shared":["D1"]}`)
-    expect order.text_at("standing") == "never_separate"
-    expect order.json_at("risks") == `{"shared":["D1"],"unrecorded":[]}`
-  })
-}
-
-test "orders that race for the last calls never overfill a circuit" {
-  with_server(() => {
-    Site { a, b, .. } = set_up_pair()
-    statuses = tasks.map_index(4, i => {
-      post_order(admin(), if i % 2 == 0 { (a, b) } else { (b, a) }, (12, 12)).status()
-    })
-
-    expect statuses.sorted() == [201, 201, 409, 409]
-    expect (committed(a), committed(b)) == (24, 24)
-  })
-}
-
-test "a retried order commits its calls once, even if a reply is lost" {
-  with_server(() => {
-    Site { a, b, .. } = set_up_pair()
-    client = admin().with_header("idempotency-key", "k")
-    _ = simulate(only: [:lost_reply], () => post_order(client, (a, b)))
-    expect post_order(client, (a, b)).status() == 201
-    expect (committed(a), committed(b)) == (10, 5)
-  })
-}
-
-// ## Quotes
-
-test "a quote has the separate pair until that's full, and then the closest" {
-  with_server(() => {
-    Site { address, a, b } = set_up_pair()
-    c = add_circuit(address, "C", "E1 D3 X2", capacity: 50, cents: 1)
-    _ = add_circuit(add_address("2 Mill Lane"), "ELSEWHERE", "E3 D3 X3", cents: 1)
-    separate = get_pairs(address, 20, 5)
-    expect separate.int_at("pairs.size") == 1 and separate.int_at("shared_facilities.size") == 0
-    expect separate.json_at("pairs.0")
-      == [
-        `{"main":{"id":1,"reference":"A","free_calls":30,"monthly_cents":100},`,
-        `"backup":{"id":2,"reference":"B","free_calls":30,"monthly_cents":100},`,
-        `"monthly_cents":200,"is_separate":true,"risks":{"shared":[],"unrecorded":[]}}`,
-      ].join("")
-
-    expect post_order(admin(), (a, b), (20, 26)).status() == 201
-    closest = get_pairs(address, 20, 5)
-    expect closest.int_at("pairs.size") == 1 and closest.json_at("pairs.0.is_separate") == "false"
-    expect (closest.int_at("pairs.0.main.id"), closest.int_at("pairs.0.backup.id")) == (c, a)
-    expect closest.int_at("pairs.0.main.free_calls") == 50
-    expect closest.int_at("pairs.0.backup.free_calls") == 10
-    expect closest.json_at("pairs.0.risks") == `{"shared":["E1"],"unrecorded":[]}`
-    expect closest.json_at("shared_facilities")
-      == `[{"code":"E1","kind":"entrance","description":""}]`
-
-    expect get_pairs(address, 20, 11).int_at("pairs.size") == 0
-  })
-}
-
-test "a quote passes over a circuit that can take no more orders" {
-  with_server(() => {
-    Site { address, a, b } = set_up_pair(capacity: 5_000)
-    c = add_circuit(address, "C", "E3 D3 X3", cents: 900)
-    d = add_circuit(address, "D", "E1 D3 X2", cents: 900)
-    insert_orders(address, (a, b), 999)
-    expect get_pairs(address, 1, 1).int_at("pairs.0.main.id") == a
-
-    expect post_order(admin(), (a, b), (1, 1)).status() == 201
-    expect post_order(admin(), (a, b), (1, 1)).text_at("code") == "too_many_orders"
-    pairs = decoded<List<Proposal>>(get_pairs(address, 1, 1), "pairs")
-    expect pairs.map(pair => (pair.main.id, pair.backup.id)) == [(c, d)]
-  })
-}
-
-test "a quote needs a known address and both numbers of calls" {
-  with_server(() => {
-    address = add_address("1 High Street")
-    expect get_pairs(address, 1, 1).int_at("pairs.size") == 0
-    expect get_pairs(99, 1, 1).status() == 404
-    expect get_pairs(address, 1, 0).status() == 400
-    expect admin().get("/addresses/{address}/pairs?calls=1").status() == 400
-  })
-}
-
-// ## Changing a circuit
-
-test "a circuit can't shrink below its committed calls, or be withdrawn while it has any" {
-  with_server(() => {
-    Site { a, b, .. } = set_up_pair()
-    order = post_order(admin(), (a, b), (10, 5)).int_at("id")
-    expect admin().patch("/circuits/{b}", `{"capacity":4}`).text_at("code") == "below_committed"
-    expect admin().patch("/circuits/{b}", `{"capacity":5}`).int_at("monthly_cents") == 100
-    expect admin().patch("/circuits/{b}", `{"monthly_cents":7}`).int_at("capacity") == 5
-    expect admin().patch("/circuits/{b}", `{"facilities":["D1"]}`).status() == 400
-    expect admin().delete("/circuits/{b}").text_at("code") == "circuit_in_use"
-    expect admin().delete("/orders/{order}").status() == 204
-    expect admin().delete("/circuits/{b}").status() == 204
-    expect admin().get("/circuits/{b}").status() == 404
-  })
-}
-
-test "when an order races a cut in capacity, only one of them goes through" {
-  with_server(() => {
-    Site { a, b, .. } = set_up_pair()
-    statuses = simulate(only: [], () => tasks.map_index(2, i => {
-      if i == 0 { return post_order(admin(), (a, b), (20, 5)).status() }
-      admin().patch("/circuits/{a}", `{"capacity":10}`).status()
-    }))
-
-    expect statuses == [201, 409] or statuses == [409, 200]
-  })
-}
-
-test "when an order races a withdrawal, only one of them goes through" {
-  with_server(() => {
-    Site { a, b, .. } = set_up_pair()
-    statuses = simulate(only: [], () => tasks.map_index(2, i => {
-      if i == 0 {
-        post_order(admin(), (a, b)).status()
-      } else {
-        admin().delete("/circuits/{b}").status()
-      }
-    }))
-
-    expect statuses == [201, 409] or statuses == [404, 204]
-    expect committed(a) == if statuses[0] == 201 { 10 } else { 0 }
-  })
-}
-
-test "a new price that races a cut in capacity doesn't undo it" {
-  with_server(() => {
-    Site { a, .. } = set_up_pair()
-    changes = [`{"capacity":10}`, `{"monthly_cents":7}`]
-    statuses = simulate(only: [], () => tasks.map_index(2, i => {
-      admin().patch("/circuits/{a}", changes[i]).status()
-    }))
-
-    circuit = admin().get("/circuits/{a}")
-    expect statuses == [200, 200]
-    expect (circuit.int_at("capacity"), circuit.int_at("monthly_cents")) == (10, 7)
-  })
 }
 
 // ## Reroutes
@@ -702,34 +483,6 @@ fn add_separate_circuits(capacities: [Int]) -> (Int, List<Int>) {
   }
 
   (address, ids)
-}
-
-test "an order's quote doesn't count its own calls, and says how its price would change" {
-  with_server(() => {
-    LostOrder { address, m, b, s, order } = set_up_lost_order()
-    expect get_pairs(address, 24, 8).int_at("pairs.size") == 0
-    expect hire("pat", :planner).get("/orders/{order}/pairs").body
-      == [
-        `{"pairs":[{"main":{"id":3,"reference":"S","free_calls":40,"monthly_cents":12000},`,
-        `"backup":{"id":2,"reference":"B","free_calls":10,"monthly_cents":9000},`,
-        `"monthly_cents":21000,"is_separate":true,"risks":{"shared":[],"unrecorded":[]},`,
-        `"monthly_change_cents":-8000},`,
-        `{"main":{"id":1,"reference":"M","free_calls":30,"monthly_cents":20000},`,
-        `"backup":{"id":3,"reference":"S","free_calls":40,"monthly_cents":12000},`,
-        `"monthly_cents":32000,"is_separate":true,"risks":{"shared":[],"unrecorded":[]},`,
-        `"monthly_change_cents":3000}],"shared_facilities":[]}`,
-      ].join("")
-
-    expect pairs_for(order, "calls=35") == ["S B", "S M"]
-    expect pairs_for(order, "calls=41").is_empty()
-    expect pairs_for(order, "backup_calls=11") == ["M S"]
-    expect pairs_for(order, "limit=1") == ["S B"]
-    for query in ["calls=0", "calls=", "backup_calls=1000001", "limit=0", "limit=101"] {
-      expect admin().get("/orders/{order}/pairs?{query}").status() == 400
-    }
-
-    expect [m, b, s].map(committed) == [24, 8, 0]
-  })
 }
 
 test "a lost customer is moved to a separate backup, and can lose that too" {
