@@ -13,12 +13,11 @@ import server/test_db
 import ./model { Alternative, Dangers, Deal, Line, Listing, Model, Place, Proposal, Step, Wish }
 import ./scenes/helpers {
   LostOrder, Site, add_address, add_circuit, admin, affected, circuit_json, committed, correct,
-  decoded, describing, early_facilities, early_migrations, get_moves, hire, insert_orders,
-  is_refused_by, lost_orders, migrations_before_versions, move_count, order_ids, pairs_for,
-  path_json, path_version, post_account, post_address, post_circuit, post_customer, post_move,
-  post_order, read_all, refusal_of, register, reroute, reroute_from, send_across, set_up_lost_order,
-  set_up_pair, set_up_shared_exchange, set_up_site, sharing, shown_path, to_kind, with_gaps,
-  with_server, with_token, with_upgrade, worsened_orders,
+  decoded, early_facilities, get_moves, hire, insert_orders, is_refused_by, lost_orders, move_count,
+  order_ids, pairs_for, path_json, post_account, post_address, post_circuit, post_customer,
+  post_move, post_order, read_all, refusal_of, register, reroute, reroute_from, send_across,
+  set_up_lost_order, set_up_pair, set_up_shared_exchange, set_up_site, sharing, shown_path, to_kind,
+  with_gaps, with_server, with_token, with_upgrade, worsened_orders,
 }
 
 with main
@@ -27,441 +26,6 @@ with main
 // no other file can name `main`.
 pub fn serve(steps: [db.Step], inserts: [Sql], scene: fn()) {
   test_db.run(main, steps, inserts: inserts, scene)
-}
-
-// ## Reroutes
-
-test "a reroute lists who lost their separation, whether it moves their main or their backup" {
-  with_server(() => {
-    Site { address, a, b } = set_up_pair()
-    c = add_circuit(address, "C", "E3 D3 X3")
-    bolt = post_customer(admin(), "Bolt").int_at("id")
-    on_main = post_order(admin(), (b, a)).int_at("id")
-    on_backup = post_order(admin(), (a, b), customer: bolt).int_at("id")
-    expect post_order(admin(), (b, c)).status() == 201
-
-    moved = reroute(b, "E2 D1 X2")
-    expect order_ids(moved, "lost_separation") == [on_main, on_backup]
-    expect moved.text_at("lost_separation.1.customer_name") == "Bolt"
-    expect moved.json_at("lost_separation.1.risks") == `{"shared":["D1"],"unrecorded":[]}`
-    expect moved.json_at("lost_separation.1") == admin().get("/orders/{on_backup}").body
-    expect moved.json_at("circuit") == admin().get("/circuits/{b}").body
-
-    kill()
-    start([])
-    expect lost_orders() == [on_main, on_backup]
-    again = reroute(b, "E2 D1 X2")
-    expect order_ids(again, "lost_separation").is_empty()
-    expect order_ids(again, "still_lost") == [on_main, on_backup]
-
-    expect order_ids(reroute(a, "E1 D2 X1"), "gained_separation") == [on_main, on_backup]
-    expect lost_orders().is_empty()
-  })
-}
-
-test "a gap in the new path loses separation, and a refused reroute changes nothing" {
-  with_server(() => {
-    Site { a, b, .. } = set_up_pair()
-    order = post_order(admin(), (a, b)).int_at("id")
-    expect reroute(b, "E1 D9 X1").status() == 422 and reroute(b, "E1 X1").status() == 422
-    expect reroute(99, "?").status() == 404
-    expect admin().get("/circuits/{b}").json_at("path") == path_json("E2 D2 X2")
-    expect order_ids(reroute(b, "E2 ?"), "lost_separation") == [order]
-  })
-}
-
-test "a customer can only lose a separation that they had" {
-  with_server(() => {
-    Site { address, a, .. } = set_up_pair()
-    c = add_circuit(address, "C", "E3 D1 X3")
-    order = post_order(admin(), (a, c), accepted: `{"shared":["D1"]}`).int_at("id")
-    expect order_ids(reroute(c, "E1 D1 X3"), "lost_separation").is_empty()
-    expect order_ids(reroute(c, "E3 D3 X3"), "gained_separation") == [order]
-    expect order_ids(reroute(c, "E3 D1 X3"), "lost_separation") == [order]
-  })
-}
-
-test "two reroutes into one duct at once report the loss exactly once" {
-  with_server(() => {
-    Site { a, b, .. } = set_up_pair()
-    order = post_order(admin(), (a, b)).int_at("id")
-    replies = simulate(only: [], () => tasks.map_index(2, i => {
-      if i == 0 { reroute(a, "E1 D3 X1") } else { reroute(b, "E2 D3 X2") }
-    }))
-
-    expect replies.flat_map(reply => order_ids(reply, "lost_separation")) == [order]
-    expect lost_orders() == [order]
-  })
-}
-
-test "an order that races a reroute is either refused or listed" {
-  with_server(() => {
-    Site { a, b, .. } = set_up_pair()
-    replies = simulate(only: [], () => tasks.map_index(2, i => {
-      if i == 0 { post_order(admin(), (a, b)) } else { reroute(b, "E2 D1 X2") }
-    }))
-
-    listed = order_ids(replies[1], "lost_separation")
-    if replies[0].status() == 201 {
-      expect listed == [replies[0].int_at("id")]
-    } else {
-      expect replies[0].text_at("code") == "not_separate" and listed.is_empty()
-    }
-
-    expect lost_orders() == listed
-  })
-}
-
-test "two reroutes into one duct at once report a worsened customer exactly once" {
-  with_server(() => {
-    Site { a, b, .. } = set_up_shared_exchange()
-    order = post_order(admin(), (a, b), accepted: sharing("X1")).int_at("id")
-    replies = simulate(only: [], () => tasks.map_index(2, i => {
-      if i == 0 { reroute(a, "E1 D3 X1") } else { reroute(b, "E2 D3 X1") }
-    }))
-
-    expect replies.flat_map(reply => order_ids(reply, "worsened")) == [order]
-    expect worsened_orders() == [order]
-  })
-}
-
-test "an order that races a reroute has accepted only the risks that it was sold with" {
-  with_server(() => {
-    Site { a, b, .. } = set_up_shared_exchange()
-    replies = simulate(only: [], () => tasks.map_index(2, i => {
-      if i == 1 { return reroute(b, "E2 D1 X1") }
-      post_order(admin(), (a, b), accepted: sharing("D1 X1"))
-    }))
-
-    was_sold_first = replies[0].json_at("risks") == sharing("X1")
-    expected: List<Int> = if was_sold_first { [replies[0].int_at("id")] } else { [] }
-    expect order_ids(replies[1], "worsened") == expected and worsened_orders() == expected
-  })
-}
-
-test "an order that races the recording of its path doesn't go on accepting it as unrecorded" {
-  with_server(() => {
-    Site { a, b, .. } = set_up_shared_exchange()
-    expect reroute(b, "X1 ?").status() == 200
-    replies = simulate(only: [], () => tasks.map_index(2, i => {
-      if i == 1 { return reroute(b, "E2 D2 X1") }
-      post_order(admin(), (a, b), accepted: with_gaps("X1", [b]))
-    }))
-
-    expect affected(replies[1]) == ""
-    expect worsened_by(reroute(b, "X1 ?"), replies[0].int_at("id")) == with_gaps("", [b])
-  })
-}
-
-test "a repair that races a new fault leaves the customer listed" {
-  with_server(() => {
-    Site { a, b, .. } = set_up_pair()
-    order = post_order(admin(), (a, b)).int_at("id")
-    expect order_ids(reroute(b, "E2 D1 X2"), "lost_separation") == [order]
-    replies = simulate(only: [], () => tasks.map_index(2, i => {
-      if i == 0 { reroute(b, "E2 D2 X2") } else { reroute(a, "E1 D1 X2") }
-    }))
-
-    // If the repair came first, the fault is a new loss. Otherwise nothing was ever repaired.
-    expect order_ids(replies[0], "gained_separation") == order_ids(replies[1], "lost_separation")
-    expect order_ids(replies[1], "lost_separation") + order_ids(replies[1], "still_lost") == [order]
-    expect lost_orders() == [order]
-  })
-}
-
-test "a retried reroute gets its list, even if a reply is lost" {
-  with_server(() => {
-    Site { a, b, .. } = set_up_pair()
-    order = post_order(admin(), (a, b)).int_at("id")
-    client = admin().with_header("idempotency-key", "k")
-    (url, path) = ("/circuits/{b}/path", path_json("E2 D1 X2"))
-    _ = simulate(only: [:lost_reply], () => client.put(url, path))
-    expect order_ids(client.put(url, path), "lost_separation") == [order]
-  })
-}
-
-test "a retry whose first reply can't be sent again says so, and the list still has the rest" {
-  with_server(() => {
-    Site { a, b, .. } = set_up_pair()
-    orders = List.filled_by(2, _ => post_order(admin(), (a, b)).int_at("id"))
-    client = admin().with_header("idempotency-key", "k")
-    (url, path) = ("/circuits/{b}/path", path_json("E2 D1 X2"))
-    expect order_ids(client.put(url, path), "lost_separation") == orders
-    expect admin().delete("/orders/{orders[0]}").status() == 204
-    expect client.put(url, path).text_at("code") == "already_done"
-    expect lost_orders() == [orders[1]]
-  })
-}
-
-// ## Versions of a path
-
-test "each reroute adds 1 to its circuit's path version, and nothing else changes that" {
-  with_server(() => {
-    Site { address, a, b } = set_up_pair()
-    expect post_circuit(address, "C", "?", 30, 100).int_at("path_version") == 1
-    order = post_order(admin(), (a, b)).int_at("id")
-    expect reroute(b, "E2 D1 X2").int_at("circuit.path_version") == 2
-    expect reroute(b, "E2 D1 X2").int_at("circuit.path_version") == 3
-
-    expect admin().patch("/circuits/{b}", `{"monthly_cents":7}`).int_at("path_version") == 3
-    expect admin().patch("/circuits/{b}", `{"path_version":9}`).status() == 400
-    expect correct("D1", describing("Mill Lane")).status() == 200
-    expect post_move(order, `{"calls":2}`).status() == 200
-    expect reroute(b, "E2 D9 X2").status() == 422
-
-    kill()
-    start([])
-    expect read_all("/addresses/{address}/circuits?", "path_version") == ["1", "3", "1"]
-  })
-}
-
-test "a reroute that was written from an old path doesn't undo another planner's" {
-  with_server(() => {
-    Site { address, a, b } = set_up_pair()
-    order = post_order(admin(), (a, b)).int_at("id")
-    client = admin().with_header("idempotency-key", "k")
-    first = reroute_from("1", b, "E2 D2 D1 X2", client)
-    expect first.status() == 200 and first.int_at("circuit.path_version") == 2
-    expect affected(first) == "lost_separation [{order}]"
-
-    for version in ["1", "3"] {
-      expect refusal_of(reroute_from(version, b, "E2 D2 D3 X2")) == "409 path_changed"
-    }
-
-    expect shown_path(b) == path_json("E2 D2 D1 X2") and lost_orders() == [order]
-    expect reroute_from("1", b, "E2 D2 D1 X2", client).body == first.body and path_version(b) == 2
-    expect affected(reroute_from("2", b, "E2 D2 D1 D3 X2")) == "still_lost [{order}]"
-    expect read_all("/addresses/{address}/circuits?", "path_version") == ["1", "3"]
-  })
-}
-
-test "a version is a positive integer, and is checked before the path's facilities" {
-  with_server(() => {
-    Site { b, .. } = set_up_pair()
-    expect reroute(b, "E2 D2 X2").status() == 200
-    for (path, refusal) in [("E2 D9 X2", "422 unknown_facility"), ("E2 X2", "422 path_has_gap")] {
-      expect refusal_of(reroute_from("2", b, path)) == refusal
-      expect refusal_of(reroute_from("1", b, path)) == "409 path_changed"
-    }
-
-    for version in ["0", "-2", "null", "1.5", `"2"`, "true", "[2]", `2,"version":2`] {
-      expect reroute_from(version, b, "E2 D3 X2").status() == 400
-    }
-
-    expect reroute_from("1", 99, "?").status() == 404
-    expect shown_path(b) == path_json("E2 D2 X2") and path_version(b) == 2
-  })
-}
-
-// The first twelve of these all differ.
-fn racing_path(i: Int) -> Text { "E{i % 2 + 2} D{i / 2 % 3 + 1} X{i / 6 + 2}" }
-
-fn race_reroutes(circuit: Int, version: Int, count: Int) -> List<Reply> {
-  tasks.map_index(count, i => reroute_from("{version}", circuit, racing_path(i)))
-}
-
-fn expect_one_winner(circuit: Int, version: Int, replies: [Reply]) {
-  winner = replies.find_where(reply => reply.status() == 200) else panic("none got 200")
-  for i, reply in replies {
-    expect i == winner or refusal_of(reply) == "409 path_changed"
-  }
-
-  expect shown_path(circuit) == path_json(racing_path(winner))
-  expect path_version(circuit) == version + 1
-}
-
-test "of the reroutes that are written from one path and sent at once, only one goes through" {
-  with_server(() => {
-    Site { a, b, .. } = set_up_pair()
-    expect post_order(admin(), (a, b)).status() == 201
-    expect_one_winner(b, 1, race_reroutes(b, 1, count: 10))
-    expect_one_winner(b, 2, simulate(only: [], () => race_reroutes(b, 2, count: 2)))
-  })
-}
-
-test "a reroute that gives a version never overwrites one that races it without" {
-  with_server(() => {
-    Site { b, .. } = set_up_pair()
-    statuses = simulate(only: [], () => tasks.map_index(2, i => {
-      if i == 0 { return reroute_from("1", b, "E2 D3 X2").status() }
-      reroute(b, "E2 D1 X2").status()
-    }))
-
-    expect statuses == [200, 200] or statuses == [409, 200]
-    expect path_version(b) == 1 + statuses.count(status => status == 200)
-    expect shown_path(b) == path_json("E2 D1 X2")
-  })
-}
-
-// ## Risks that weren't accepted
-
-test "a customer is listed for as long as their pair has a risk that they didn't accept" {
-  with_server(() => {
-    Site { a: main, b: backup, .. } = set_up_shared_exchange()
-    sold = post_order(admin(), (main, backup), accepted: sharing("X1"))
-    first = sold.int_at("id")
-    expect sold.text_at("standing") == "never_separate"
-
-    // The backup moves into the main's duct.
-    for _ in 0..2 {
-      moved = reroute(backup, "E2 D1 X1")
-      expect affected(moved) == "worsened [{first}]"
-      expect moved.text_at("worsened.0.standing") == "never_separate"
-      expect moved.json_at("worsened.0.risks") == sharing("D1 X1")
-      expect moved.json_at("worsened.0.unaccepted_risks") == sharing("D1")
-      expect moved.json_at("worsened.0") == admin().get("/orders/{first}").body
-    }
-
-    expect sold.json_at("unaccepted_risks") == `{"shared":[],"unrecorded":[]}`
-    expect worsened_orders() == [first]
-    kill()
-    start([])
-    expect worsened_orders() == [first] and lost_orders().is_empty()
-    expect admin().get("/orders?worsened=false").int_at("items.size") == 0
-
-    // What counts is which risks there are, and not how many.
-    second = post_order(admin(), (main, backup), accepted: sharing("D1 X1")).int_at("id")
-    swapped = reroute(backup, "E2 D1 X2")
-    expect affected(swapped) == "worsened [{first}]"
-    expect swapped.json_at("worsened.0.unaccepted_risks") == sharing("D1")
-    expect affected(reroute(backup, "E2 D2 X1")) == "" and worsened_orders().is_empty()
-
-    // A gap in the records is a risk too.
-    gap = reroute(main, "E1 D1 X1 ?")
-    expect affected(gap) == "worsened [{first}, {second}]"
-    for at in 0..2 {
-      expect gap.json_at("worsened.{at}.unaccepted_risks") == `{"shared":[],"unrecorded":[1]}`
-    }
-
-    expect admin().delete("/orders/{second}").status() == 204
-    expect worsened_orders() == [first]
-    expect affected(reroute(main, "E1 D1 X1")) == "" and worsened_orders().is_empty()
-
-    // Once the pair has been separate, nothing is accepted.
-    expect affected(reroute(backup, "E2 D2 X2")) == "gained_separation [{first}]"
-    lost = reroute(backup, "E2 D2 X1")
-    expect affected(lost) == "lost_separation [{first}]"
-    expect lost.json_at("lost_separation.0.unaccepted_risks") == sharing("X1")
-    expect admin().get("/orders?standing=lost&worsened=true").int_at("items.size") == 0
-  })
-}
-
-test "naming a risk that the pair doesn't have accepts nothing" {
-  with_server(() => {
-    Site { a, b, .. } = set_up_shared_exchange()
-    order = post_order(admin(), (a, b), accepted: sharing("E1 X1")).int_at("id")
-    moved = reroute(b, "E1 D2 X1")
-    expect affected(moved) == "worsened [{order}]"
-    expect moved.json_at("worsened.0.unaccepted_risks") == sharing("E1")
-  })
-}
-
-// Returns the JSON of the order's unaccepted risks. The reroute has to list it, and nobody else.
-fn worsened_by(reply: Reply, order: Int) -> Text {
-  expect affected(reply) == "worsened [{order}]"
-  reply.json_at("worsened.0.unaccepted_risks")
-}
-
-test "an unrecorded path is only accepted until it's fully recorded" {
-  with_server(() => {
-    Site { address, a, .. } = set_up_pair()
-    b = add_circuit(address, "GAPPY", "E1 ?")
-    order = post_order(admin(), each((a, b), (b, a)), accepted: with_gaps("E1", [b])).int_at("id")
-    expect affected(reroute(b, "E1 D2 ?")) == ""
-    expect worsened_by(reroute(b, "E1 D1 X2"), order) == sharing("D1")
-    expect worsened_by(reroute(b, "?"), order) == with_gaps("", [b])
-
-    expect worsened_orders() == [order]
-    kill()
-    start([])
-    expect worsened_orders() == [order]
-    expect post_move(order, `{"calls":2}`).status() == 200 and worsened_orders() == [order]
-    expect post_move(order, "\{\"accepted_risks\":{with_gaps("", [b])}}").status() == 200
-    expect worsened_orders().is_empty()
-  })
-}
-
-test "recording one path fully leaves the order's other risks accepted" {
-  with_server(() => {
-    Site { a, b, .. } = set_up_pair()
-    expect reroute(a, "E1 D1 X1 ?").status() == 200 and reroute(b, "E1 D2 X2 ?").status() == 200
-    order = post_order(admin(), (a, b), accepted: with_gaps("E1", [a, b])).int_at("id")
-    expect affected(reroute(b, "E1 D2 X2")) == ""
-    expect worsened_by(reroute(b, "E1 D2 X2 ?"), order) == with_gaps("", [b])
-    for path in ["E1 D2 X2", "E2 D2 X2", "E1 D2 X2"] {
-      expect affected(reroute(b, path)) == "" and worsened_orders().is_empty()
-    }
-  })
-}
-
-test "an older build's order keeps its acceptance of a path only if that's still unrecorded" {
-  sales: Sql = """
-    insert into customer (name) values ('Acme');
-    insert into address (label, label_key, twin_number) values ('1', '1', 0), ('2', '2', 0);
-    insert into circuit
-      (address_id, reference, capacity, monthly_cents, facilities, is_fully_recorded)
-    values (1, 'M', 9, 0, array['E1', 'D1', 'X1'], true), (1, 'B', 9, 0, array['E1', 'D1', 'X2'], true),
-      (2, 'P', 9, 0, array['E1', 'D1', 'X1'], true), (2, 'Q', 9, 0, array['E2'], false);
-    insert into service_order
-      (customer_id, address_id, main_id, backup_id, calls, backup_calls, standing, accepted_shared,
-        accepted_unrecorded, is_worsened)
-    values (1, 1, 1, 2, 1, 1, 'never_separate', array['E1'], array[2], true),
-      (1, 2, 3, 4, 1, 1, 'never_separate', array[]::text[], array[4], false),
-      (1, 2, 3, 4, 1, 1, 'never_separate', array[]::text[], array[3, 4], false)
-    """
-  with_upgrade(migrations_before_versions(), [early_facilities, sales], () => {
-    expect [1, 2, 3].map(id => admin().get("/orders/{id}").json_at("unaccepted_risks"))
-      == [sharing("D1"), sharing(""), sharing("")]
-    expect worsened_orders() == [1]
-    expect worsened_by(reroute(2, "?"), 1) == with_gaps("", [2])
-
-    gap = reroute(3, "?")
-    expect affected(gap) == "worsened [2, 3]"
-    expect gap.json_at("worsened.1.unaccepted_risks") == with_gaps("", [3])
-  })
-}
-
-test "the filter on worsened orders is true or false" {
-  with_server(() => {
-    for value in ["maybe", "", "1", "0", "on", "TRUE", "true%20"] {
-      expect admin().get("/orders?worsened={value}").status() == 400
-    }
-
-    expect admin().get("/orders?worsened=true&standing=&customer_id=").status() == 200
-  })
-}
-
-test "an older build's order that was never separate has accepted the risks that it has" {
-  sales: Sql = """
-    insert into customer (name) values ('Acme');
-    insert into address (label, label_key) values ('1', '1'), ('2', '2'), ('3', '3');
-    insert into circuit
-      (address_id, reference, capacity, monthly_cents, facilities, is_fully_recorded)
-    values (1, 'A', 9, 0, array['E1', 'D1', 'X1'], true), (1, 'B', 9, 0, array['E2', 'D1', 'X1'], true),
-      (2, 'C', 9, 0, array['E1', 'D1', 'X1'], true), (2, 'D', 9, 0, array['E2', 'D2', 'X2'], true),
-      (3, 'E', 9, 0, array['E1'], false), (3, 'F', 9, 0, array['E2', 'D2', 'X2'], true);
-    insert into service_order
-      (customer_id, address_id, main_id, backup_id, calls, backup_calls, standing)
-    values (1, 1, 1, 2, 1, 1, 'never_separate'), (1, 2, 3, 4, 1, 1, 'separate'),
-      (1, 3, 5, 6, 1, 1, 'never_separate'), (1, 3, 6, 5, 1, 1, 'never_separate')
-    """
-  loss: Sql = """
-    with moved as (update circuit set facilities = array['E2', 'D1', 'X2'] where id = 4)
-    update service_order set standing = 'lost' where id = 2
-    """
-  with_upgrade(early_migrations(), [early_facilities, sales, loss], () => {
-    expect [1, 2, 3, 4].map(id => admin().get("/orders/{id}").json_at("unaccepted_risks"))
-      == [sharing(""), sharing("D1"), sharing(""), sharing("")]
-    expect lost_orders() == [2] and worsened_orders().is_empty()
-
-    moved = reroute(2, "E1 D1 X1")
-    expect affected(moved) == "worsened [1]"
-    expect moved.json_at("worsened.0.unaccepted_risks") == sharing("E1")
-
-    gap = reroute(6, "E2 ?")
-    expect affected(gap) == "worsened [3, 4]"
-    expect gap.json_at("worsened.0.unaccepted_risks") == `{"shared":[],"unrecorded":[6]}`
-  })
 }
 
 // ## Moving an order

@@ -1,0 +1,226 @@
+// Which risks a customer has accepted, and when their order is worsened.
+import sql
+import tasks
+import server/scenarios { Reply, kill, start }
+import ../main
+import ./helpers {
+  Site, add_circuit, admin, affected, early_facilities, early_migrations, lost_orders,
+  migrations_before_versions, order_ids, post_move, post_order, reroute, set_up_pair,
+  set_up_shared_exchange, sharing, with_gaps, with_server, with_upgrade, worsened_orders,
+}
+
+with main
+
+test "a customer is listed for as long as their pair has a risk that they didn't accept" {
+  with_server(() => {
+    Site { a: main, b: backup, .. } = set_up_shared_exchange()
+    sold = post_order(admin(), (main, backup), accepted: sharing("X1"))
+    first = sold.int_at("id")
+    expect sold.text_at("standing") == "never_separate"
+
+    // The backup moves into the main's duct.
+    for _ in 0..2 {
+      moved = reroute(backup, "E2 D1 X1")
+      expect affected(moved) == "worsened [{first}]"
+      expect moved.text_at("worsened.0.standing") == "never_separate"
+      expect moved.json_at("worsened.0.risks") == sharing("D1 X1")
+      expect moved.json_at("worsened.0.unaccepted_risks") == sharing("D1")
+      expect moved.json_at("worsened.0") == admin().get("/orders/{first}").body
+    }
+
+    expect sold.json_at("unaccepted_risks") == `{"shared":[],"unrecorded":[]}`
+    expect worsened_orders() == [first]
+    kill()
+    start([])
+    expect worsened_orders() == [first] and lost_orders().is_empty()
+    expect admin().get("/orders?worsened=false").int_at("items.size") == 0
+
+    // What counts is which risks there are, and not how many.
+    second = post_order(admin(), (main, backup), accepted: sharing("D1 X1")).int_at("id")
+    swapped = reroute(backup, "E2 D1 X2")
+    expect affected(swapped) == "worsened [{first}]"
+    expect swapped.json_at("worsened.0.unaccepted_risks") == sharing("D1")
+    expect affected(reroute(backup, "E2 D2 X1")) == "" and worsened_orders().is_empty()
+
+    // A gap in the records is a risk too.
+    gap = reroute(main, "E1 D1 X1 ?")
+    expect affected(gap) == "worsened [{first}, {second}]"
+    for at in 0..2 {
+      expect gap.json_at("worsened.{at}.unaccepted_risks") == `{"shared":[],"unrecorded":[1]}`
+    }
+
+    expect admin().delete("/orders/{second}").status() == 204
+    expect worsened_orders() == [first]
+    expect affected(reroute(main, "E1 D1 X1")) == "" and worsened_orders().is_empty()
+
+    // Once the pair has been separate, nothing is accepted.
+    expect affected(reroute(backup, "E2 D2 X2")) == "gained_separation [{first}]"
+    lost = reroute(backup, "E2 D2 X1")
+    expect affected(lost) == "lost_separation [{first}]"
+    expect lost.json_at("lost_separation.0.unaccepted_risks") == sharing("X1")
+    expect admin().get("/orders?standing=lost&worsened=true").int_at("items.size") == 0
+  })
+}
+
+test "naming a risk that the pair doesn't have accepts nothing" {
+  with_server(() => {
+    Site { a, b, .. } = set_up_shared_exchange()
+    order = post_order(admin(), (a, b), accepted: sharing("E1 X1")).int_at("id")
+    moved = reroute(b, "E1 D2 X1")
+    expect affected(moved) == "worsened [{order}]"
+    expect moved.json_at("worsened.0.unaccepted_risks") == sharing("E1")
+  })
+}
+
+// Returns the JSON of the order's unaccepted risks. The reroute has to list it, and nobody else.
+fn worsened_by(reply: Reply, order: Int) -> Text {
+  expect affected(reply) == "worsened [{order}]"
+  reply.json_at("worsened.0.unaccepted_risks")
+}
+
+test "an unrecorded path is only accepted until it's fully recorded" {
+  with_server(() => {
+    Site { address, a, .. } = set_up_pair()
+    b = add_circuit(address, "GAPPY", "E1 ?")
+    order = post_order(admin(), each((a, b), (b, a)), accepted: with_gaps("E1", [b])).int_at("id")
+    expect affected(reroute(b, "E1 D2 ?")) == ""
+    expect worsened_by(reroute(b, "E1 D1 X2"), order) == sharing("D1")
+    expect worsened_by(reroute(b, "?"), order) == with_gaps("", [b])
+
+    expect worsened_orders() == [order]
+    kill()
+    start([])
+    expect worsened_orders() == [order]
+    expect post_move(order, `{"calls":2}`).status() == 200 and worsened_orders() == [order]
+    expect post_move(order, "\{\"accepted_risks\":{with_gaps("", [b])}}").status() == 200
+    expect worsened_orders().is_empty()
+  })
+}
+
+test "recording one path fully leaves the order's other risks accepted" {
+  with_server(() => {
+    Site { a, b, .. } = set_up_pair()
+    expect reroute(a, "E1 D1 X1 ?").status() == 200 and reroute(b, "E1 D2 X2 ?").status() == 200
+    order = post_order(admin(), (a, b), accepted: with_gaps("E1", [a, b])).int_at("id")
+    expect affected(reroute(b, "E1 D2 X2")) == ""
+    expect worsened_by(reroute(b, "E1 D2 X2 ?"), order) == with_gaps("", [b])
+    for path in ["E1 D2 X2", "E2 D2 X2", "E1 D2 X2"] {
+      expect affected(reroute(b, path)) == "" and worsened_orders().is_empty()
+    }
+  })
+}
+
+test "the filter on worsened orders is true or false" {
+  with_server(() => {
+    for value in ["maybe", "", "1", "0", "on", "TRUE", "true%20"] {
+      expect admin().get("/orders?worsened={value}").status() == 400
+    }
+
+    expect admin().get("/orders?worsened=true&standing=&customer_id=").status() == 200
+  })
+}
+
+// ## Races
+
+test "two reroutes into one duct at once report a worsened customer exactly once" {
+  with_server(() => {
+    Site { a, b, .. } = set_up_shared_exchange()
+    order = post_order(admin(), (a, b), accepted: sharing("X1")).int_at("id")
+    replies = simulate(only: [], () => tasks.map_index(2, i => {
+      if i == 0 { reroute(a, "E1 D3 X1") } else { reroute(b, "E2 D3 X1") }
+    }))
+
+    expect replies.flat_map(reply => order_ids(reply, "worsened")) == [order]
+    expect worsened_orders() == [order]
+  })
+}
+
+test "an order that races a reroute has accepted only the risks that it was sold with" {
+  with_server(() => {
+    Site { a, b, .. } = set_up_shared_exchange()
+    replies = simulate(only: [], () => tasks.map_index(2, i => {
+      if i == 1 { return reroute(b, "E2 D1 X1") }
+      post_order(admin(), (a, b), accepted: sharing("D1 X1"))
+    }))
+
+    was_sold_first = replies[0].json_at("risks") == sharing("X1")
+    expected: List<Int> = if was_sold_first { [replies[0].int_at("id")] } else { [] }
+    expect order_ids(replies[1], "worsened") == expected and worsened_orders() == expected
+  })
+}
+
+test "an order that races the recording of its path doesn't go on accepting it as unrecorded" {
+  with_server(() => {
+    Site { a, b, .. } = set_up_shared_exchange()
+    expect reroute(b, "X1 ?").status() == 200
+    replies = simulate(only: [], () => tasks.map_index(2, i => {
+      if i == 1 { return reroute(b, "E2 D2 X1") }
+      post_order(admin(), (a, b), accepted: with_gaps("X1", [b]))
+    }))
+
+    expect affected(replies[1]) == ""
+    expect worsened_by(reroute(b, "X1 ?"), replies[0].int_at("id")) == with_gaps("", [b])
+  })
+}
+
+// ## Upgrades
+
+test "an older build's order keeps its acceptance of a path only if that's still unrecorded" {
+  sales: Sql = """
+    insert into customer (name) values ('Acme');
+    insert into address (label, label_key, twin_number) values ('1', '1', 0), ('2', '2', 0);
+    insert into circuit
+      (address_id, reference, capacity, monthly_cents, facilities, is_fully_recorded)
+    values (1, 'M', 9, 0, array['E1', 'D1', 'X1'], true), (1, 'B', 9, 0, array['E1', 'D1', 'X2'], true),
+      (2, 'P', 9, 0, array['E1', 'D1', 'X1'], true), (2, 'Q', 9, 0, array['E2'], false);
+    insert into service_order
+      (customer_id, address_id, main_id, backup_id, calls, backup_calls, standing, accepted_shared,
+        accepted_unrecorded, is_worsened)
+    values (1, 1, 1, 2, 1, 1, 'never_separate', array['E1'], array[2], true),
+      (1, 2, 3, 4, 1, 1, 'never_separate', array[]::text[], array[4], false),
+      (1, 2, 3, 4, 1, 1, 'never_separate', array[]::text[], array[3, 4], false)
+    """
+  with_upgrade(migrations_before_versions(), [early_facilities, sales], () => {
+    expect [1, 2, 3].map(id => admin().get("/orders/{id}").json_at("unaccepted_risks"))
+      == [sharing("D1"), sharing(""), sharing("")]
+    expect worsened_orders() == [1]
+    expect worsened_by(reroute(2, "?"), 1) == with_gaps("", [2])
+
+    gap = reroute(3, "?")
+    expect affected(gap) == "worsened [2, 3]"
+    expect gap.json_at("worsened.1.unaccepted_risks") == with_gaps("", [3])
+  })
+}
+
+test "an older build's order that was never separate has accepted the risks that it has" {
+  sales: Sql = """
+    insert into customer (name) values ('Acme');
+    insert into address (label, label_key) values ('1', '1'), ('2', '2'), ('3', '3');
+    insert into circuit
+      (address_id, reference, capacity, monthly_cents, facilities, is_fully_recorded)
+    values (1, 'A', 9, 0, array['E1', 'D1', 'X1'], true), (1, 'B', 9, 0, array['E2', 'D1', 'X1'], true),
+      (2, 'C', 9, 0, array['E1', 'D1', 'X1'], true), (2, 'D', 9, 0, array['E2', 'D2', 'X2'], true),
+      (3, 'E', 9, 0, array['E1'], false), (3, 'F', 9, 0, array['E2', 'D2', 'X2'], true);
+    insert into service_order
+      (customer_id, address_id, main_id, backup_id, calls, backup_calls, standing)
+    values (1, 1, 1, 2, 1, 1, 'never_separate'), (1, 2, 3, 4, 1, 1, 'separate'),
+      (1, 3, 5, 6, 1, 1, 'never_separate'), (1, 3, 6, 5, 1, 1, 'never_separate')
+    """
+  loss: Sql = """
+    with moved as (update circuit set facilities = array['E2', 'D1', 'X2'] where id = 4)
+    update service_order set standing = 'lost' where id = 2
+    """
+  with_upgrade(early_migrations(), [early_facilities, sales, loss], () => {
+    expect [1, 2, 3, 4].map(id => admin().get("/orders/{id}").json_at("unaccepted_risks"))
+      == [sharing(""), sharing("D1"), sharing(""), sharing("")]
+    expect lost_orders() == [2] and worsened_orders().is_empty()
+
+    moved = reroute(2, "E1 D1 X1")
+    expect affected(moved) == "worsened [1]"
+    expect moved.json_at("worsened.0.unaccepted_risks") == sharing("E1")
+
+    gap = reroute(6, "E2 ?")
+    expect affected(gap) == "worsened [3, 4]"
+    expect gap.json_at("worsened.0.unaccepted_risks") == `{"shared":[],"unrecorded":[6]}`
+  })
+}
