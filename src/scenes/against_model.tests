@@ -5,12 +5,14 @@ import server/scenarios { Reply, TestClient }
 import ../main
 import ../model { Alternative, Dangers, Deal, Line, Listing, Model, Place, Proposal, Step, Wish }
 import ./helpers {
-  add_address, add_circuit, admin, correct, decoded, get_moves, hire, lost_orders, order_ids,
+  add_address, add_circuit, admin, correct, decoded, get_moves, hire, ids_in, lost_orders,
   path_json, post_customer, post_move, post_order, refusal_of, register, reroute, reroute_from,
   set_up_site, shown_path, with_server, worsened_orders,
 }
 
 with main
+
+// ## A run, and the network that it draws
 
 // `reached` names the cases that the run has tried, so that it can't quietly stop trying one.
 data Run {
@@ -55,6 +57,29 @@ fn Run.add_line(edit self, address: Int, reference: Str) {
   @expected.lines.push(line)
 }
 
+fn start_run(seed: Int) -> Run {
+  var run = Run { rng: random.new(seed), version_rng: random.new(seed) }
+  (large, small) = (set_up_site(), add_address("2 Mill Lane"))
+  for number in 4..=12 {
+    expect register(admin(), "D{number}", "duct").status() == 201
+  }
+
+  for (letter, kind, count) in [("E", "entrance", 3), ("D", "duct", 12), ("X", "exchange", 3)] {
+    for number in 1..=count {
+      run.expected.places.push(Place { code: "{letter}{number}", kind, description: "" })
+    }
+  }
+
+  for name in ["Acme", "Bolt"] { expect post_customer(admin(), name).status() == 201 }
+  for n in 0..10 {
+    run.add_line(if n % 3 == 1 { small } else { large }, "C{n}")
+  }
+
+  run
+}
+
+// ## Reroutes
+
 fn Run.note_history(edit self, was: Listing, now: Listing) {
   if now.standing != "never_separate" or was == now { return }
   if was.is_worsened() {
@@ -85,11 +110,11 @@ fn Run.compare_reroutes(edit self) {
 // The line's path was fully recorded until this reroute. Whatever its customers once accepted, they
 // all have to be listed.
 fn Run.expect_everyone_listed(edit self, line: Int, reply: Reply) {
-  named = ["lost_separation", "still_lost", "worsened"].flat_map(list => order_ids(reply, list))
+  named = ["lost_separation", "still_lost", "worsened"].flat_map(list => ids_in(reply, list))
   kept = lost_orders() + worsened_orders()
   for deal in @expected.deals.filter(deal => deal.uses_line(line)) {
     expect named.has(deal.id) and kept.has(deal.id)
-    if @sold_unrecorded.has((deal.id, line)) and order_ids(reply, "worsened").has(deal.id) {
+    if @sold_unrecorded.has((deal.id, line)) and ids_in(reply, "worsened").has(deal.id) {
       @reached.add("accepted gap came back")
     }
   }
@@ -136,6 +161,8 @@ fn Run.compare_reroute(edit self, at: Int, line: Line, path: Str) {
     expect decoded<List<Listing>>(reply, list) == (lists.get(list) else [])
   }
 }
+
+// ## Circuits, orders and quotes
 
 fn Run.compare_terms(edit self) {
   at = @rng.below(@expected.lines.size)
@@ -280,27 +307,6 @@ fn Run.step(edit self) {
   @compare_lists()
 }
 
-fn start_run(seed: Int) -> Run {
-  var run = Run { rng: random.new(seed), version_rng: random.new(seed) }
-  (large, small) = (set_up_site(), add_address("2 Mill Lane"))
-  for number in 4..=12 {
-    expect register(admin(), "D{number}", "duct").status() == 201
-  }
-
-  for (letter, kind, count) in [("E", "entrance", 3), ("D", "duct", 12), ("X", "exchange", 3)] {
-    for number in 1..=count {
-      run.expected.places.push(Place { code: "{letter}{number}", kind, description: "" })
-    }
-  }
-
-  for name in ["Acme", "Bolt"] { expect post_customer(admin(), name).status() == 201 }
-  for n in 0..10 {
-    run.add_line(if n % 3 == 1 { small } else { large }, "C{n}")
-  }
-
-  run
-}
-
 test "quotes, orders and changes to the network agree with a plain model" {
   set_time_limit(5m)
   with_server(() => {
@@ -337,6 +343,8 @@ test "quotes, orders and changes to the network agree with a plain model" {
     expect cases.filter(case => not run.reached.has(case)) == []
   })
 }
+
+// ## Moves
 
 // Returns the pairs that were offered for the calls that are `wanted`.
 fn Run.compare_alternatives(edit self, was: Deal, wanted: Deal) -> List<Proposal> {
@@ -478,6 +486,8 @@ test "moves, their quotes and their records agree with the model, among all othe
     expect cases.filter(case => not run.reached.has(case)) == []
   })
 }
+
+// ## Corrections
 
 fn Run.compare_correction(edit self) {
   at = @rng.below(@expected.places.size)

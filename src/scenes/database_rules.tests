@@ -4,7 +4,7 @@ import server/scenarios
 import server/test_db
 import ../main
 import ./helpers {
-  LostOrder, Site, add_circuit, admin, affected, is_refused_by, lost_orders, order_ids, post_move,
+  LostOrder, Site, add_circuit, admin, affected, ids_in, is_refused_by, lost_orders, post_move,
   post_order, reroute, set_up_lost_order, set_up_pair, set_up_shared_exchange, set_up_site, sharing,
   with_gaps, with_server, worsened_orders,
 }
@@ -122,7 +122,7 @@ test "the database keeps a lost order listed, and lists none that had nothing to
         """,
     )
 
-    expect order_ids(reroute(b, "E2 D1 X2"), "lost_separation") == [order]
+    expect ids_in(reroute(b, "E2 D1 X2"), "lost_separation") == [order]
     for (id, standing, is_worsened) in [(order, "never_separate", true), (risky, "lost", false)] {
       expect is_refused_by(
         "standing_follows_history",

@@ -63,7 +63,8 @@ pub fn decoded<T: Json + Owned>(reply: Reply, field: Str) -> T {
   json.decode<T>(reply.json_at(field))
 }
 
-pub fn order_ids(reply: Reply, list: Str) -> List<Int> {
+// Returns the id of each item in one of the reply's lists.
+pub fn ids_in(reply: Reply, list: Str) -> List<Int> {
   List.filled_by(reply.int_at("{list}.size"), at => reply.int_at("{list}.{at}.id"))
 }
 
@@ -180,9 +181,9 @@ pub fn post_order(
   )
 }
 
-pub fn lost_orders() -> List<Int> { order_ids(admin().get("/orders?standing=lost"), "items") }
+pub fn lost_orders() -> List<Int> { ids_in(admin().get("/orders?standing=lost"), "items") }
 
-pub fn worsened_orders() -> List<Int> { order_ids(admin().get("/orders?worsened=true"), "items") }
+pub fn worsened_orders() -> List<Int> { ids_in(admin().get("/orders?worsened=true"), "items") }
 
 pub fn post_move(order: Int, body: Str, client: TestClient = admin()) -> Reply {
   client.post("/orders/{order}/move", body)
@@ -207,8 +208,8 @@ pub fn reroute_from(version: Str, circuit: Int, path: Str, client: TestClient = 
 // Describes each of a reroute's lists that isn't empty, as in "worsened [1, 2]".
 pub fn affected(reply: Reply) -> Text {
   ["lost_separation", "still_lost", "gained_separation", "worsened"]
-    .filter(list => not order_ids(reply, list).is_empty())
-    .map(list => "{list} {order_ids(reply, list)}")
+    .filter(list => not ids_in(reply, list).is_empty())
+    .map(list => "{list} {ids_in(reply, list)}")
     .join(", ")
 }
 

@@ -9,9 +9,9 @@ import server/test_db
 import ../main
 import ../model { Proposal }
 import ./helpers {
-  add_address, admin, decoded, early_facilities, early_migrations, get_pairs,
-  migrations_before_versions, order_ids, path_version, post_account, post_address, post_customer,
-  read_all, with_server, with_upgrade,
+  add_address, admin, decoded, early_facilities, early_migrations, get_pairs, ids_in,
+  migrations_before_versions, path_version, post_account, post_address, post_customer, read_all,
+  with_server, with_upgrade,
 }
 
 with main
@@ -34,7 +34,7 @@ test "an address is recorded once, and found by part of its label" {
 }
 
 fn search(part: Str) -> List<Int> {
-  order_ids(admin().get("/addresses?search={part.percent_encode()}"), "items")
+  ids_in(admin().get("/addresses?search={part.percent_encode()}"), "items")
 }
 
 test "a label that differs only in spacing or zero-width characters is the same address" {

@@ -3,7 +3,7 @@ import json
 import server/scenarios
 import ../main
 import ./helpers {
-  Site, add_address, add_circuit, admin, affected, hire, order_ids, post_account, post_address,
+  Site, add_address, add_circuit, admin, affected, hire, ids_in, post_account, post_address,
   post_circuit, post_customer, post_order, read_all, register, reroute, set_up_pair,
   set_up_shared_exchange, set_up_site, sharing, with_server,
 }
@@ -56,7 +56,7 @@ test "customers who lost their separation are all listed, beyond the first hundr
       if n % 10 != 0 { hurt.push(id) }
     }
 
-    expect order_ids(reroute(b, "E2 D1 X2"), "lost_separation") == hurt
+    expect ids_in(reroute(b, "E2 D1 X2"), "lost_separation") == hurt
     expect read_all("/orders?standing=lost&") == as_texts(hurt)
     expect read_all("/orders?circuit_id={b}&limit=50&") == as_texts(hurt)
     expect read_all("/orders?").size == 120
@@ -64,7 +64,7 @@ test "customers who lost their separation are all listed, beyond the first hundr
     // Canceling an order that's been read doesn't make the next page skip one.
     next = admin().get("/orders?standing=lost").text_at("next")
     expect admin().delete("/orders/{hurt[0]}").status() == 204
-    expect order_ids(admin().get("/orders?standing=lost&after={next}"), "items") == hurt[100..]
+    expect ids_in(admin().get("/orders?standing=lost&after={next}"), "items") == hurt[100..]
   })
 }
 

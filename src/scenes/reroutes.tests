@@ -3,7 +3,7 @@ import tasks
 import server/scenarios { Reply, kill, start }
 import ../main
 import ./helpers {
-  Site, add_circuit, admin, affected, correct, describing, lost_orders, order_ids, path_json,
+  Site, add_circuit, admin, affected, correct, describing, ids_in, lost_orders, path_json,
   path_version, post_circuit, post_customer, post_move, post_order, read_all, refusal_of, reroute,
   reroute_from, set_up_pair, shown_path, with_server,
 }
@@ -22,7 +22,7 @@ test "a reroute lists who lost their separation, whether it moves their main or 
     expect post_order(admin(), (b, c)).status() == 201
 
     moved = reroute(b, "E2 D1 X2")
-    expect order_ids(moved, "lost_separation") == [on_main, on_backup]
+    expect ids_in(moved, "lost_separation") == [on_main, on_backup]
     expect moved.text_at("lost_separation.1.customer_name") == "Bolt"
     expect moved.json_at("lost_separation.1.risks") == `{"shared":["D1"],"unrecorded":[]}`
     expect moved.json_at("lost_separation.1") == admin().get("/orders/{on_backup}").body
@@ -32,10 +32,10 @@ test "a reroute lists who lost their separation, whether it moves their main or 
     start([])
     expect lost_orders() == [on_main, on_backup]
     again = reroute(b, "E2 D1 X2")
-    expect order_ids(again, "lost_separation").is_empty()
-    expect order_ids(again, "still_lost") == [on_main, on_backup]
+    expect ids_in(again, "lost_separation").is_empty()
+    expect ids_in(again, "still_lost") == [on_main, on_backup]
 
-    expect order_ids(reroute(a, "E1 D2 X1"), "gained_separation") == [on_main, on_backup]
+    expect ids_in(reroute(a, "E1 D2 X1"), "gained_separation") == [on_main, on_backup]
     expect lost_orders().is_empty()
   })
 }
@@ -47,7 +47,7 @@ test "a gap in the new path loses separation, and a refused reroute changes noth
     expect reroute(b, "E1 D9 X1").status() == 422 and reroute(b, "E1 X1").status() == 422
     expect reroute(99, "?").status() == 404
     expect admin().get("/circuits/{b}").json_at("path") == path_json("E2 D2 X2")
-    expect order_ids(reroute(b, "E2 ?"), "lost_separation") == [order]
+    expect ids_in(reroute(b, "E2 ?"), "lost_separation") == [order]
   })
 }
 
@@ -56,9 +56,9 @@ test "a customer can only lose a separation that they had" {
     Site { address, a, .. } = set_up_pair()
     c = add_circuit(address, "C", "E3 D1 X3")
     order = post_order(admin(), (a, c), accepted: `{"shared":["D1"]}`).int_at("id")
-    expect order_ids(reroute(c, "E1 D1 X3"), "lost_separation").is_empty()
-    expect order_ids(reroute(c, "E3 D3 X3"), "gained_separation") == [order]
-    expect order_ids(reroute(c, "E3 D1 X3"), "lost_separation") == [order]
+    expect ids_in(reroute(c, "E1 D1 X3"), "lost_separation").is_empty()
+    expect ids_in(reroute(c, "E3 D3 X3"), "gained_separation") == [order]
+    expect ids_in(reroute(c, "E3 D1 X3"), "lost_separation") == [order]
   })
 }
 
@@ -70,7 +70,7 @@ test "two reroutes into one duct at once report the loss exactly once" {
       if i == 0 { reroute(a, "E1 D3 X1") } else { reroute(b, "E2 D3 X2") }
     }))
 
-    expect replies.flat_map(reply => order_ids(reply, "lost_separation")) == [order]
+    expect replies.flat_map(reply => ids_in(reply, "lost_separation")) == [order]
     expect lost_orders() == [order]
   })
 }
@@ -82,7 +82,7 @@ test "an order that races a reroute is either refused or listed" {
       if i == 0 { post_order(admin(), (a, b)) } else { reroute(b, "E2 D1 X2") }
     }))
 
-    listed = order_ids(replies[1], "lost_separation")
+    listed = ids_in(replies[1], "lost_separation")
     if replies[0].status() == 201 {
       expect listed == [replies[0].int_at("id")]
     } else {
@@ -97,14 +97,14 @@ test "a repair that races a new fault leaves the customer listed" {
   with_server(() => {
     Site { a, b, .. } = set_up_pair()
     order = post_order(admin(), (a, b)).int_at("id")
-    expect order_ids(reroute(b, "E2 D1 X2"), "lost_separation") == [order]
+    expect ids_in(reroute(b, "E2 D1 X2"), "lost_separation") == [order]
     replies = simulate(only: [], () => tasks.map_index(2, i => {
       if i == 0 { reroute(b, "E2 D2 X2") } else { reroute(a, "E1 D1 X2") }
     }))
 
     // If the repair came first, the fault is a new loss. Otherwise nothing was ever repaired.
-    expect order_ids(replies[0], "gained_separation") == order_ids(replies[1], "lost_separation")
-    expect order_ids(replies[1], "lost_separation") + order_ids(replies[1], "still_lost") == [order]
+    expect ids_in(replies[0], "gained_separation") == ids_in(replies[1], "lost_separation")
+    expect ids_in(replies[1], "lost_separation") + ids_in(replies[1], "still_lost") == [order]
     expect lost_orders() == [order]
   })
 }
@@ -116,7 +116,7 @@ test "a retried reroute gets its list, even if a reply is lost" {
     client = admin().with_header("idempotency-key", "k")
     (url, path) = ("/circuits/{b}/path", path_json("E2 D1 X2"))
     _ = simulate(only: [:lost_reply], () => client.put(url, path))
-    expect order_ids(client.put(url, path), "lost_separation") == [order]
+    expect ids_in(client.put(url, path), "lost_separation") == [order]
   })
 }
 
@@ -126,7 +126,7 @@ test "a retry whose first reply can't be sent again says so, and the list still 
     orders = List.filled_by(2, _ => post_order(admin(), (a, b)).int_at("id"))
     client = admin().with_header("idempotency-key", "k")
     (url, path) = ("/circuits/{b}/path", path_json("E2 D1 X2"))
-    expect order_ids(client.put(url, path), "lost_separation") == orders
+    expect ids_in(client.put(url, path), "lost_separation") == orders
     expect admin().delete("/orders/{orders[0]}").status() == 204
     expect client.put(url, path).text_at("code") == "already_done"
     expect lost_orders() == [orders[1]]

@@ -4,9 +4,9 @@ import tasks
 import server/scenarios { Reply, kill, start }
 import ../main
 import ./helpers {
-  Site, add_circuit, admin, affected, early_facilities, early_migrations, lost_orders,
-  migrations_before_versions, order_ids, post_move, post_order, reroute, set_up_pair,
-  set_up_shared_exchange, sharing, with_gaps, with_server, with_upgrade, worsened_orders,
+  Site, add_circuit, admin, affected, early_facilities, early_migrations, ids_in, lost_orders,
+  migrations_before_versions, post_move, post_order, reroute, set_up_pair, set_up_shared_exchange,
+  sharing, with_gaps, with_server, with_upgrade, worsened_orders,
 }
 
 with main
@@ -130,7 +130,7 @@ test "two reroutes into one duct at once report a worsened customer exactly once
       if i == 0 { reroute(a, "E1 D3 X1") } else { reroute(b, "E2 D3 X1") }
     }))
 
-    expect replies.flat_map(reply => order_ids(reply, "worsened")) == [order]
+    expect replies.flat_map(reply => ids_in(reply, "worsened")) == [order]
     expect worsened_orders() == [order]
   })
 }
@@ -145,7 +145,7 @@ test "an order that races a reroute has accepted only the risks that it was sold
 
     was_sold_first = replies[0].json_at("risks") == sharing("X1")
     expected: List<Int> = if was_sold_first { [replies[0].int_at("id")] } else { [] }
-    expect order_ids(replies[1], "worsened") == expected and worsened_orders() == expected
+    expect ids_in(replies[1], "worsened") == expected and worsened_orders() == expected
   })
 }
 
