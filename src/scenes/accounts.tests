@@ -1,6 +1,5 @@
 // Accounts, and when their tokens work.
 import sql
-import tasks
 import server/db { Schema }
 import server/scenarios
 import server/test_db
@@ -8,7 +7,8 @@ import ../access { Role }
 import ../database
 import ../main
 import ./helpers {
-  admin, hire, is_refused_by, register, send_across, with_server, with_token, with_upgrade,
+  admin, hire, is_refused_by, race_for_statuses, register, send_across, with_server, with_token,
+  with_upgrade,
 }
 
 with main
@@ -79,10 +79,10 @@ test "an admin whose token is revoked can't get a new one by a request that's on
 test "an admin who races their own revocation for a new token is left with none" {
   with_server(() => {
     eve = hire("eve", :admin)
-    statuses = simulate(only: [], () => tasks.map_index(2, i => {
-      if i == 0 { return eve.post("/accounts/2/token", "").status() }
-      admin().delete("/accounts/2/token").status()
-    }))
+    statuses = race_for_statuses(
+      () => eve.post("/accounts/2/token", ""),
+      () => admin().delete("/accounts/2/token"),
+    )
 
     expect statuses == [201, 204] or statuses == [401, 204]
     expect test_db.rows("select id from account where token_hash is not null").is_empty()

@@ -1,10 +1,9 @@
 // Adding circuits, changing their terms, and withdrawing them.
-import tasks
 import server/scenarios
 import ../main
 import ./helpers {
   Site, add_address, add_circuit, admin, committed, path_json, post_circuit, post_order,
-  set_up_pair, set_up_site, with_server,
+  race_for_statuses, set_up_pair, set_up_site, with_server,
 }
 
 with main
@@ -63,10 +62,10 @@ test "a circuit can't shrink below its committed calls, or be withdrawn while it
 test "when an order races a cut in capacity, only one of them goes through" {
   with_server(() => {
     Site { a, b, .. } = set_up_pair()
-    statuses = simulate(only: [], () => tasks.map_index(2, i => {
-      if i == 0 { return post_order(admin(), (a, b), (20, 5)).status() }
-      admin().patch("/circuits/{a}", `{"capacity":10}`).status()
-    }))
+    statuses = race_for_statuses(
+      () => post_order(admin(), (a, b), (20, 5)),
+      () => admin().patch("/circuits/{a}", `{"capacity":10}`),
+    )
 
     expect statuses == [201, 409] or statuses == [409, 200]
   })
@@ -75,13 +74,8 @@ test "when an order races a cut in capacity, only one of them goes through" {
 test "when an order races a withdrawal, only one of them goes through" {
   with_server(() => {
     Site { a, b, .. } = set_up_pair()
-    statuses = simulate(only: [], () => tasks.map_index(2, i => {
-      if i == 0 {
-        post_order(admin(), (a, b)).status()
-      } else {
-        admin().delete("/circuits/{b}").status()
-      }
-    }))
+    statuses =
+      race_for_statuses(() => post_order(admin(), (a, b)), () => admin().delete("/circuits/{b}"))
 
     expect statuses == [201, 409] or statuses == [404, 204]
     expect committed(a) == if statuses[0] == 201 { 10 } else { 0 }
@@ -91,10 +85,10 @@ test "when an order races a withdrawal, only one of them goes through" {
 test "a new price that races a cut in capacity doesn't undo it" {
   with_server(() => {
     Site { a, .. } = set_up_pair()
-    changes = [`{"capacity":10}`, `{"monthly_cents":7}`]
-    statuses = simulate(only: [], () => tasks.map_index(2, i => {
-      admin().patch("/circuits/{a}", changes[i]).status()
-    }))
+    statuses = race_for_statuses(
+      () => admin().patch("/circuits/{a}", `{"capacity":10}`),
+      () => admin().patch("/circuits/{a}", `{"monthly_cents":7}`),
+    )
 
     circuit = admin().get("/circuits/{a}")
     expect statuses == [200, 200]

@@ -1,15 +1,14 @@
 // Registering facilities, and correcting them.
 import json
 import sql
-import tasks
 import server/db { Schema }
 import server/scenarios { anonymous, kill, start }
 import ../database
 import ../main
 import ./helpers {
   add_address, add_circuit, admin, affected, correct, describing, early_facilities, get_pairs, hire,
-  move_count, post_circuit, post_customer, post_order, refusal_of, register, reroute, set_up_site,
-  sharing, to_kind, with_server, with_upgrade,
+  move_count, post_circuit, post_customer, post_order, race_for_statuses, refusal_of, register,
+  reroute, set_up_site, sharing, to_kind, with_server, with_upgrade,
 }
 
 with main
@@ -213,8 +212,10 @@ test "a retried correction gets its first reply, and doesn't undo a later one" {
 test "a new kind that races a new description doesn't undo it" {
   with_server(() => {
     _ = set_up_hut()
-    bodies = [to_kind("exchange"), describing("Mill Road")]
-    statuses = simulate(only: [], () => tasks.map_index(2, i => correct("HUT", bodies[i]).status()))
+    statuses = race_for_statuses(
+      () => correct("HUT", to_kind("exchange")),
+      () => correct("HUT", describing("Mill Road")),
+    )
     expect statuses == [200, 200] and shown_hut() == hut("exchange", "Mill Road")
   })
 }
@@ -222,13 +223,13 @@ test "a new kind that races a new description doesn't undo it" {
 test "when both of a path's ducts are corrected at once, one stays a duct" {
   with_server(() => {
     _ = add_circuit(set_up_hut(), "A", "E1 D1 HUT X1")
-    codes = ["D1", "HUT"]
-    statuses = simulate(only: [], () => tasks.map_index(2, i => {
-      correct(codes[i], to_kind("exchange")).status()
-    }))
+    statuses = race_for_statuses(
+      () => correct("D1", to_kind("exchange")),
+      () => correct("HUT", to_kind("exchange")),
+    )
 
     expect statuses.sorted() == [200, 409]
-    for at, code in codes {
+    for at, code in ["D1", "HUT"] {
       expect admin().get("/facilities/{code}").text_at("kind")
         == if statuses[at] == 200 { "exchange" } else { "duct" }
     }
@@ -240,11 +241,13 @@ test "when a correction races a path that needs the old kind, only one goes thro
     address = set_up_hut()
     a = add_circuit(address, "A", "E1 D1 HUT X1")
     is_reroute = each(true, false)
-    statuses = simulate(only: [], () => tasks.map_index(2, i => {
-      if i == 0 { return correct("HUT", to_kind("exchange")).status() }
-      if is_reroute { return reroute(a, "E1 HUT X1").status() }
-      post_circuit(address, "B", "E2 HUT X2", 10, 100).status()
-    }))
+    statuses = race_for_statuses(
+      () => correct("HUT", to_kind("exchange")),
+      () => {
+        if is_reroute { return reroute(a, "E1 HUT X1") }
+        post_circuit(address, "B", "E2 HUT X2", 10, 100)
+      },
+    )
 
     expect statuses == [200, 422] or statuses == [409, if is_reroute { 200 } else { 201 }]
     expect shown_hut() == hut(if statuses[0] == 200 { "exchange" } else { "duct" }, "Mill Lane")

@@ -35,6 +35,21 @@ pub fn post_account(name: Str) -> Reply {
   admin().post("/accounts", json.object().put("name", name).put("role", "sales").finish())
 }
 
+// ## Races
+
+// Sends two requests at once, and returns their replies in this order. The test is run many times,
+// with the two interleaved in different ways.
+pub fn race(one: concurrent fn() -> Reply, other: concurrent fn() -> Reply) -> List<Reply> {
+  simulate(only: [], () => tasks.map_index(2, i => if i == 0 { one() } else { other() }))
+}
+
+pub fn race_for_statuses(
+  one: concurrent fn() -> Reply,
+  other: concurrent fn() -> Reply,
+) -> List<Int> {
+  race(one, other).map(reply => reply.status())
+}
+
 // The client takes a second to send its request, and `interruption` comes halfway through that.
 pub fn send_across(
   client: TestClient,

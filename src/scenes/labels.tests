@@ -1,7 +1,6 @@
 // Addresses, how their labels are compared, and which labels and names count as blank.
 import random
 import sql
-import tasks
 import unicode
 import server/db
 import server/scenarios { kill, start }
@@ -10,8 +9,8 @@ import ../main
 import ../model { Proposal }
 import ./helpers {
   add_address, admin, decoded, early_facilities, early_migrations, get_pairs, ids_in,
-  migrations_before_versions, path_version, post_account, post_address, post_customer, read_all,
-  with_server, with_upgrade,
+  migrations_before_versions, path_version, post_account, post_address, post_customer,
+  race_for_statuses, read_all, with_server, with_upgrade,
 }
 
 with main
@@ -163,8 +162,8 @@ test "an older build's twin addresses both stay, and can't be given a third" {
 
 test "when two spellings of a building race, only one is added" {
   with_server(() => {
-    labels = ["7 Mill Lane", "7\u{a0} Mill Lane"]
-    statuses = simulate(only: [], () => tasks.map_index(2, i => post_address(labels[i]).status()))
+    statuses =
+      race_for_statuses(() => post_address("7 Mill Lane"), () => post_address("7\u{a0} Mill Lane"))
     expect statuses.sorted() == [201, 409]
   })
 }

@@ -11,8 +11,8 @@ import ../main
 import ./helpers {
   LostOrder, Site, add_address, add_circuit, admin, affected, committed, early_facilities,
   get_moves, hire, insert_orders, lost_orders, move_count, pairs_for, post_customer, post_move,
-  post_order, read_all, refusal_of, register, reroute, set_up_lost_order, set_up_pair, sharing,
-  with_server, with_upgrade, worsened_orders,
+  post_order, race, race_for_statuses, read_all, refusal_of, register, reroute, set_up_lost_order,
+  set_up_pair, sharing, with_server, with_upgrade, worsened_orders,
 }
 
 with main
@@ -216,9 +216,10 @@ test "of twenty backups that are moved at once, only those that fit are moved" {
 test "two moves of one order at once are both made, and the second starts from the first" {
   with_server(() => {
     LostOrder { m, b, s, order, .. } = set_up_lost_order()
-    bodies: List<Text> = [to_backup(s), `{"calls":30}`]
-    statuses =
-      simulate(only: [], () => tasks.map_index(2, i => post_move(order, bodies[i]).status()))
+    statuses = race_for_statuses(
+      () => post_move(order, to_backup(s)),
+      () => post_move(order, `{"calls":30}`),
+    )
 
     expect statuses == [200, 200] and [m, b, s].map(committed) == [30, 0, 8]
     moves = get_moves(order)
@@ -231,9 +232,7 @@ test "two moves of one order at once are both made, and the second starts from t
 test "a move that races a reroute is either refused or listed" {
   with_server(() => {
     LostOrder { s, order, .. } = set_up_lost_order()
-    replies = simulate(only: [], () => tasks.map_index(2, i => {
-      if i == 0 { post_move(order, to_backup(s)) } else { reroute(s, "E3 D3 X1") }
-    }))
+    replies = race(() => post_move(order, to_backup(s)), () => reroute(s, "E3 D3 X1"))
 
     if replies[0].status() == 200 {
       expect affected(replies[1]) == "lost_separation [{order}]" and move_count(order) == 1
@@ -249,10 +248,10 @@ test "a move that races a reroute is either refused or listed" {
 test "a move that races its order's cancellation leaves no calls and no record" {
   with_server(() => {
     LostOrder { m, b, s, order, .. } = set_up_lost_order()
-    statuses = simulate(only: [], () => tasks.map_index(2, i => {
-      if i == 0 { return post_move(order, to_backup(s)).status() }
-      admin().delete("/orders/{order}").status()
-    }))
+    statuses = race_for_statuses(
+      () => post_move(order, to_backup(s)),
+      () => admin().delete("/orders/{order}"),
+    )
 
     expect statuses == [200, 204] or statuses == [404, 204]
     expect [m, b, s].map(committed) == [0, 0, 0]
@@ -264,11 +263,13 @@ test "when a move races a withdrawal, or an order for the same calls, only one g
   with_server(() => {
     LostOrder { m, b, s, order, .. } = set_up_lost_order()
     is_withdrawal = each(true, false)
-    statuses = simulate(only: [], () => tasks.map_index(2, i => {
-      if i == 0 { return post_move(order, to_backup(s)).status() }
-      if is_withdrawal { return admin().delete("/circuits/{s}").status() }
-      post_order(admin(), (s, m), (33, 1)).status()
-    }))
+    statuses = race_for_statuses(
+      () => post_move(order, to_backup(s)),
+      () => {
+        if is_withdrawal { return admin().delete("/circuits/{s}") }
+        post_order(admin(), (s, m), (33, 1))
+      },
+    )
 
     if_too_late: List<Int> = if is_withdrawal { [404, 204] } else { [409, 201] }
     expect statuses == [200, 409] or statuses == if_too_late

@@ -4,8 +4,8 @@ import server/scenarios { Reply, kill, start }
 import ../main
 import ./helpers {
   Site, add_circuit, admin, affected, correct, describing, ids_in, lost_orders, path_json,
-  path_version, post_circuit, post_customer, post_move, post_order, read_all, refusal_of, reroute,
-  reroute_from, set_up_pair, shown_path, with_server,
+  path_version, post_circuit, post_customer, post_move, post_order, race, race_for_statuses,
+  read_all, refusal_of, reroute, reroute_from, set_up_pair, shown_path, with_server,
 }
 
 with main
@@ -66,9 +66,7 @@ test "two reroutes into one duct at once report the loss exactly once" {
   with_server(() => {
     Site { a, b, .. } = set_up_pair()
     order = post_order(admin(), (a, b)).int_at("id")
-    replies = simulate(only: [], () => tasks.map_index(2, i => {
-      if i == 0 { reroute(a, "E1 D3 X1") } else { reroute(b, "E2 D3 X2") }
-    }))
+    replies = race(() => reroute(a, "E1 D3 X1"), () => reroute(b, "E2 D3 X2"))
 
     expect replies.flat_map(reply => ids_in(reply, "lost_separation")) == [order]
     expect lost_orders() == [order]
@@ -78,9 +76,7 @@ test "two reroutes into one duct at once report the loss exactly once" {
 test "an order that races a reroute is either refused or listed" {
   with_server(() => {
     Site { a, b, .. } = set_up_pair()
-    replies = simulate(only: [], () => tasks.map_index(2, i => {
-      if i == 0 { post_order(admin(), (a, b)) } else { reroute(b, "E2 D1 X2") }
-    }))
+    replies = race(() => post_order(admin(), (a, b)), () => reroute(b, "E2 D1 X2"))
 
     listed = ids_in(replies[1], "lost_separation")
     if replies[0].status() == 201 {
@@ -98,9 +94,7 @@ test "a repair that races a new fault leaves the customer listed" {
     Site { a, b, .. } = set_up_pair()
     order = post_order(admin(), (a, b)).int_at("id")
     expect ids_in(reroute(b, "E2 D1 X2"), "lost_separation") == [order]
-    replies = simulate(only: [], () => tasks.map_index(2, i => {
-      if i == 0 { reroute(b, "E2 D2 X2") } else { reroute(a, "E1 D1 X2") }
-    }))
+    replies = race(() => reroute(b, "E2 D2 X2"), () => reroute(a, "E1 D1 X2"))
 
     // If the repair came first, the fault is a new loss. Otherwise nothing was ever repaired.
     expect ids_in(replies[0], "gained_separation") == ids_in(replies[1], "lost_separation")
@@ -222,10 +216,8 @@ test "of the reroutes that are written from one path and sent at once, only one 
 test "a reroute that gives a version never overwrites one that races it without" {
   with_server(() => {
     Site { b, .. } = set_up_pair()
-    statuses = simulate(only: [], () => tasks.map_index(2, i => {
-      if i == 0 { return reroute_from("1", b, "E2 D3 X2").status() }
-      reroute(b, "E2 D1 X2").status()
-    }))
+    statuses =
+      race_for_statuses(() => reroute_from("1", b, "E2 D3 X2"), () => reroute(b, "E2 D1 X2"))
 
     expect statuses == [200, 200] or statuses == [409, 200]
     expect path_version(b) == 1 + statuses.count(status => status == 200)

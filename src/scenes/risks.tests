@@ -1,12 +1,11 @@
 // Which risks a customer has accepted, and when their order is worsened.
 import sql
-import tasks
 import server/scenarios { Reply, kill, start }
 import ../main
 import ./helpers {
   Site, add_circuit, admin, affected, early_facilities, early_migrations, ids_in, lost_orders,
-  migrations_before_versions, post_move, post_order, reroute, set_up_pair, set_up_shared_exchange,
-  sharing, with_gaps, with_server, with_upgrade, worsened_orders,
+  migrations_before_versions, post_move, post_order, race, reroute, set_up_pair,
+  set_up_shared_exchange, sharing, with_gaps, with_server, with_upgrade, worsened_orders,
 }
 
 with main
@@ -126,9 +125,7 @@ test "two reroutes into one duct at once report a worsened customer exactly once
   with_server(() => {
     Site { a, b, .. } = set_up_shared_exchange()
     order = post_order(admin(), (a, b), accepted: sharing("X1")).int_at("id")
-    replies = simulate(only: [], () => tasks.map_index(2, i => {
-      if i == 0 { reroute(a, "E1 D3 X1") } else { reroute(b, "E2 D3 X1") }
-    }))
+    replies = race(() => reroute(a, "E1 D3 X1"), () => reroute(b, "E2 D3 X1"))
 
     expect replies.flat_map(reply => ids_in(reply, "worsened")) == [order]
     expect worsened_orders() == [order]
@@ -138,10 +135,10 @@ test "two reroutes into one duct at once report a worsened customer exactly once
 test "an order that races a reroute has accepted only the risks that it was sold with" {
   with_server(() => {
     Site { a, b, .. } = set_up_shared_exchange()
-    replies = simulate(only: [], () => tasks.map_index(2, i => {
-      if i == 1 { return reroute(b, "E2 D1 X1") }
-      post_order(admin(), (a, b), accepted: sharing("D1 X1"))
-    }))
+    replies = race(
+      () => post_order(admin(), (a, b), accepted: sharing("D1 X1")),
+      () => reroute(b, "E2 D1 X1"),
+    )
 
     was_sold_first = replies[0].json_at("risks") == sharing("X1")
     expected: List<Int> = if was_sold_first { [replies[0].int_at("id")] } else { [] }
@@ -153,10 +150,10 @@ test "an order that races the recording of its path doesn't go on accepting it a
   with_server(() => {
     Site { a, b, .. } = set_up_shared_exchange()
     expect reroute(b, "X1 ?").status() == 200
-    replies = simulate(only: [], () => tasks.map_index(2, i => {
-      if i == 1 { return reroute(b, "E2 D2 X1") }
-      post_order(admin(), (a, b), accepted: with_gaps("X1", [b]))
-    }))
+    replies = race(
+      () => post_order(admin(), (a, b), accepted: with_gaps("X1", [b])),
+      () => reroute(b, "E2 D2 X1"),
+    )
 
     expect affected(replies[1]) == ""
     expect worsened_by(reroute(b, "X1 ?"), replies[0].int_at("id")) == with_gaps("", [b])
