@@ -1,12 +1,10 @@
 // The database refuses a write that breaks one of its rules, whichever program sends it.
-import server/db
 import server/scenarios
-import server/test_db
 import ../main
 import ./helpers {
-  LostOrder, Site, add_circuit, admin, affected, ids_in, is_refused_by, lost_orders, post_move,
-  post_order, reroute, set_up_lost_order, set_up_pair, set_up_shared_exchange, set_up_site, sharing,
-  with_gaps, with_server, worsened_orders,
+  LostOrder, Site, add_circuit, admin, affected, execute, ids_in, is_refused_by, lost_orders,
+  post_move, post_order, reroute, set_up_lost_order, set_up_pair, set_up_shared_exchange,
+  set_up_site, sharing, with_gaps, with_server, worsened_orders,
 }
 
 with main
@@ -45,11 +43,8 @@ test "the database lets a facility change its kind, unless a fully recorded path
     }
 
     expect is_refused_by(rule, "update facility set kind = 'exchange' where kind = 'duct'")
-    with db.Pool = db.new_pool(), db.Db = test_db.of_scene() {
-      _ = db.execute("update facility set description = 'Mill Lane'")
-      _ = db.execute("update facility set kind = 'exchange' where code in ('D1', 'D3', 'E2')")
-    }
-
+    execute("update facility set description = 'Mill Lane'")
+    execute("update facility set kind = 'exchange' where code in ('D1', 'D3', 'E2')")
     expect is_refused_by(rule, "update facility set kind = 'exchange' where code = 'D2'")
   })
 }
@@ -212,13 +207,10 @@ test "the database lets an order change its pair or forget its past only by a wh
         """)
     }
 
-    with db.Pool = db.new_pool(), db.Db = test_db.of_scene() {
-      _ = db.execute("""
-        update service_order
-        set sale_number = 2, standing = 'never_separate', accepted_shared = array['D1', 'X1']
-        """)
-    }
-
+    execute("""
+      update service_order
+      set sale_number = 2, standing = 'never_separate', accepted_shared = array['D1', 'X1']
+      """)
     expect lost_orders().is_empty() and worsened_orders().is_empty()
   })
 }

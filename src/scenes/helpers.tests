@@ -277,23 +277,24 @@ pub fn set_up_lost_order() -> LostOrder {
 
 // ## The database
 
+// Sends a statement straight to the scene's database, as another program could.
+pub fn execute(statement: sql.Statement) {
+  with db.Pool = db.new_pool(), db.Db = test_db.of_scene() { _ = db.execute(statement) }
+}
+
 pub fn is_refused_by(rule: Str, statement: sql.Statement) -> Bool {
-  with db.Pool = db.new_pool(), db.Db = test_db.of_scene() {
-    _ = db.execute(statement) catch e { return "{e.detail()}".contains(rule) }
-    false
-  }
+  execute(statement) catch e { return "{e.detail()}".contains(rule) }
+  false
 }
 
 // Gives customer 1 this many one-call orders on a separate pair, without a request for each.
 pub fn insert_orders(address: Int, circuits: (Int, Int), count: Int) {
-  with db.Pool = db.new_pool(), db.Db = test_db.of_scene() {
-    _ = db.execute("""
-      insert into service_order
-        (customer_id, address_id, main_id, backup_id, calls, backup_calls, standing)
-      select 1, {address}, {circuits.0}, {circuits.1}, 1, 1, 'separate'
-      from generate_series(1, {count}::int)
-      """)
-  }
+  execute("""
+    insert into service_order
+      (customer_id, address_id, main_id, backup_id, calls, backup_calls, standing)
+    select 1, {address}, {circuits.0}, {circuits.1}, 1, 1, 'separate'
+    from generate_series(1, {count}::int)
+    """)
 }
 
 // ## Older builds

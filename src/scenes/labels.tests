@@ -2,13 +2,11 @@
 import random
 import sql
 import unicode
-import server/db
 import server/scenarios { kill, start }
-import server/test_db
 import ../main
 import ../model { Proposal }
 import ./helpers {
-  add_address, admin, decoded, early_facilities, early_migrations, get_pairs, ids_in,
+  add_address, admin, decoded, early_facilities, early_migrations, execute, get_pairs, ids_in,
   migrations_before_versions, path_version, post_account, post_address, post_customer,
   race_for_statuses, read_all, with_server, with_upgrade,
 }
@@ -178,11 +176,7 @@ test "every one of an older build's addresses gets its new key, even if the star
     expect search("399 lane") == [399, 1099]
 
     // This is what a crash between two batches would have left.
-    with db.Pool = db.new_pool(), db.Db = test_db.of_scene() {
-      _ = db.execute(
-        "update address set label_key = lower(label), twin_number = null where id > 1000"
-      )
-    }
+    execute("update address set label_key = lower(label), twin_number = null where id > 1000")
 
     kill()
     start([])
