@@ -1,10 +1,8 @@
 // Accounts, and when their tokens work.
 import sql
-import server/db { Schema }
 import server/scenarios
 import server/test_db
 import ../access { Role }
-import ../database
 import ../main
 import ./helpers {
   admin, hire, is_refused_by, race_for_statuses, register, send_across, with_server, with_token,
@@ -54,9 +52,8 @@ test "an account's token stops working exactly when the admin is told that it ha
 }
 
 test "a token that an older build gave the first admin still works, and can be revoked" {
-  up_to_accounts = database.Migrations.steps[..3]
   issued: Sql = "update account set token_hash = sha256('an issued token')"
-  with_upgrade(up_to_accounts, [issued], () => {
+  with_upgrade(:before_facilities, [issued], () => {
     holder = with_token("holder", "an issued token")
     expect holder.get("/accounts").text_at("items.1.name") == "admin (issued token)"
     expect admin().delete("/accounts/2/token").status() == 204

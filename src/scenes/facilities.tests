@@ -1,14 +1,13 @@
 // Registering facilities, and correcting them.
 import json
 import sql
-import server/db { Schema }
 import server/scenarios { anonymous, kill, start }
-import ../database
 import ../main
 import ./helpers {
-  add_address, add_circuit, admin, affected, correct, describing, early_facilities, get_pairs, hire,
-  move_count, post_circuit, post_customer, post_order, race_for_statuses, refusal_of, register,
-  reroute, set_up_site, sharing, to_kind, with_server, with_upgrade,
+  OlderBuild, add_address, add_circuit, admin, affected, correct, describing, get_pairs, hire,
+  move_count, old_address, old_circuit, old_customer, old_facilities, old_risky_order, post_circuit,
+  post_customer, post_order, race_for_statuses, refusal_of, register, reroute, set_up_site, sharing,
+  to_kind, with_server, with_upgrade,
 }
 
 with main
@@ -121,22 +120,17 @@ test "quotes describe a shared facility as corrected, and its circuits and order
 }
 
 test "an older build's facility can be corrected" {
-  sales: Sql = """
-    insert into facility (code, kind, description) values ('HUT', 'duct', 'Mill Lane');
-    insert into customer (name) values ('Acme');
-    insert into address (label, label_key, twin_number) values ('1', '1', 0);
-    insert into circuit
-      (address_id, reference, capacity, monthly_cents, facilities, is_fully_recorded)
-    values (1, 'A', 10, 0, array['E1', 'D1', 'HUT', 'X1'], true),
-      (1, 'B', 10, 0, array['E2', 'D2', 'HUT', 'X2'], true);
-    insert into service_order
-      (customer_id, address_id, main_id, backup_id, calls, backup_calls, standing, accepted_shared)
-    values (1, 1, 1, 2, 1, 1, 'never_separate', array['HUT'])
-    """
-  before_corrections = database.Migrations.steps[..34]
-  with_upgrade(before_corrections, [early_facilities, sales], () => {
-    expect_only_quotes_to_change()
-  })
+  build = OlderBuild.before_corrections
+  rows: List<Sql> = [
+    old_facilities,
+    old_customer("Acme"),
+    "insert into facility (code, kind, description) values ('HUT', 'duct', 'Mill Lane')",
+    old_address(build, "1"),
+    old_circuit(1, "A", "E1 D1 HUT X1", capacity: 10),
+    old_circuit(1, "B", "E2 D2 HUT X2", capacity: 10),
+    old_risky_order((1, 2), "HUT"),
+  ]
+  with_upgrade(build, rows, () => { expect_only_quotes_to_change() })
 }
 
 test "a correction that's malformed, or from the wrong role, changes nothing" {

@@ -2,6 +2,7 @@
 import json { Json }
 import sql
 import tasks
+import unicode
 import server/db { Schema }
 import server/scenarios { Reply, TestClient, as_user, wait }
 import server/test_db
@@ -13,9 +14,6 @@ import ../model { Dangers }
 // ## The server
 
 pub fn with_server(scene: fn()) { serve(database.Migrations.steps, [], scene) }
-
-// Starts the server on an older build's database, which has run `steps` and then `inserts`.
-pub fn with_upgrade(steps: [db.Step], inserts: [Sql], scene: fn()) { serve(steps, inserts, scene) }
 
 // ## Callers
 
@@ -120,10 +118,16 @@ pub fn post_customer(client: TestClient, name: Str) -> Reply {
 
 // ## Circuits
 
+fn codes_in(text: Str) -> List<Text> {
+  text.words().filter(word => word != "?").map(word => "{word}")
+}
+
 // `path` is a list of codes, such as "E1 D1 X1". A "?" among them means that it has gaps.
 pub fn path_json(path: Str) -> Text {
-  codes: List<Text> = path.words().filter(word => word != "?").map(word => "{word}")
-  json.object().put("facilities", codes).put("is_fully_recorded", not path.contains("?")).finish()
+  json.object()
+    .put("facilities", codes_in(path))
+    .put("is_fully_recorded", not path.contains("?"))
+    .finish()
 }
 
 pub fn circuit_json(reference: Str, path: Str, capacity: Int, cents: Int) -> Text {
@@ -159,7 +163,7 @@ pub fn path_version(circuit: Int) -> Int {
 
 // The JSON of the risks of sharing these facilities, and of these circuits' unrecorded paths.
 pub fn with_gaps(codes: Str, unrecorded: List<Int>) -> Text {
-  json.encode(Dangers { shared: codes.words().map(code => "{code}"), unrecorded })
+  json.encode(Dangers { shared: codes_in(codes), unrecorded })
 }
 
 // The JSON of the risks of sharing these facilities, as in "D1 X1".
@@ -299,16 +303,87 @@ pub fn insert_orders(address: Int, circuits: (Int, Int), count: Int) {
 
 // ## Older builds
 
-// Returns the migrations of the last build that kept no accepted risks, and compared labels with
-// their spacing.
-pub fn early_migrations() -> List<db.Step> { database.Migrations.steps[..20] }
+// Each is the last build that lacked something, with how many of the migrations it had. The one
+// before accepted risks also compared labels with their spacing, and didn't number twins.
+pub table OlderBuild    | step_count: Size {
+  before_facilities     | 3
+  before_accepted_risks | 20
+  before_moves          | 24
+  before_corrections    | 34
+  before_path_versions  | 37
+}
 
-// Returns the migrations of the last build that had no path versions.
-pub fn migrations_before_versions() -> List<db.Step> { database.Migrations.steps[..37] }
+// Starts the server on that build's database, once `rows` have been stored in it.
+pub fn with_upgrade(build: OlderBuild, rows: [Sql], scene: fn()) {
+  serve(database.Migrations.steps[..build.step_count], rows, scene)
+}
 
-pub const early_facilities: Sql = """
+// These are the facilities that `set_up_site` registers.
+pub const old_facilities: Sql = """
   insert into facility (code, kind, description)
   select letter || number, kind, ''
   from (values ('E', 'entrance'), ('D', 'duct'), ('X', 'exchange')) kinds (letter, kind),
     generate_series(1, 3) number
   """
+
+pub fn old_customer(name: Str) -> Sql { "insert into customer (name) values ({name})" }
+
+// The key only ignores case and how an accent was typed, as the earliest did.
+pub fn old_address(build: OlderBuild, label: Str) -> Sql {
+  key = unicode.name_key(label)
+  if build == :before_accepted_risks {
+    "insert into address (label, label_key) values ({label}, {key})"
+  } else {
+    "insert into address (label, label_key, twin_number) values ({label}, {key}, 0)"
+  }
+}
+
+// `path` is as `path_json` takes it.
+pub fn old_circuit(
+  address: Int,
+  reference: Str,
+  path: Str,
+  capacity: Int = 9,
+  cents: Int = 0,
+) -> Sql {
+  """
+    insert into circuit
+      (address_id, reference, capacity, monthly_cents, facilities, is_fully_recorded)
+    values ({address}, {reference}, {capacity}, {cents}, {codes_in(path)}::text[], {not path.contains("?")})
+    """
+}
+
+// Adds an order of customer 1's, with no record of accepted risks.
+pub fn old_order(circuits: (Int, Int), standing: Str, calls: (Int, Int) = (1, 1)) -> Sql {
+  """
+    insert into service_order
+      (customer_id, address_id, main_id, backup_id, calls, backup_calls, standing)
+    select 1, address_id, id, {circuits.1}, {calls.0}, {calls.1}, {standing}
+    from circuit where id = {circuits.0}
+    """
+}
+
+// Adds a one-call order of customer 1's that was never separate, and accepts these risks.
+pub fn old_risky_order(
+  circuits: (Int, Int),
+  shared: Str,
+  unrecorded: List<Int> = [],
+  is_worsened: Bool = false,
+) -> Sql {
+  """
+    insert into service_order
+      (customer_id, address_id, main_id, backup_id, calls, backup_calls, standing,
+        accepted_shared, accepted_unrecorded, is_worsened)
+    select 1, address_id, id, {circuits.1}, 1, 1, 'never_separate',
+      {codes_in(shared)}::text[], {unrecorded}::bigint[], {is_worsened}
+    from circuit where id = {circuits.0}
+    """
+}
+
+// Reroutes a circuit, so that the order loses its separation.
+pub fn old_loss(order: Int, circuit: Int, path: Str) -> Sql {
+  """
+    with moved as (update circuit set facilities = {codes_in(path)}::text[] where id = {circuit})
+    update service_order set standing = 'lost' where id = {order}
+    """
+}

@@ -6,8 +6,8 @@ import server/scenarios { kill, start }
 import ../main
 import ../model { Proposal }
 import ./helpers {
-  add_address, admin, decoded, early_facilities, early_migrations, execute, get_pairs, ids_in,
-  migrations_before_versions, path_version, post_account, post_address, post_customer,
+  OlderBuild, add_address, admin, decoded, execute, get_pairs, ids_in, old_address, old_circuit,
+  old_customer, old_facilities, old_order, path_version, post_account, post_address, post_customer,
   race_for_statuses, read_all, with_server, with_upgrade,
 }
 
@@ -100,30 +100,23 @@ test "a label is the same when it's pasted with a curly apostrophe, a dash or un
   })
 }
 
-test "an older build's Turkish twins and blank names stay, and are compared in the new way" {
-  sales: Sql = """
-    insert into customer (name) values (U&'\\200E');
-    insert into account (name, role) values (U&'\\200E', 'sales');
-    insert into address (label, label_key, twin_number)
-    values ('Işık Sokak 9', 'işık sokak 9', 0), ('IŞIK SOKAK 9', 'işik sokak 9', 0),
-      (U&'\\200E', U&'\\200E', 0);
-    insert into circuit
-      (address_id, reference, capacity, monthly_cents, facilities, is_fully_recorded)
-    select id, 'C' || id || side, 9, 0, array['E' || side, 'D' || side, 'X' || side], true
-    from address, generate_series(1, 2) side order by id, side;
-    insert into service_order
-      (customer_id, address_id, main_id, backup_id, calls, backup_calls, standing)
-    select 1, id, 2 * id - 1, 2 * id, 1, 1, 'separate' from address order by id
-    """
-  with_upgrade(migrations_before_versions(), [early_facilities, sales], () => {
-    expect search("ışık") == [1, 2]
-    expect_taken(["Işik Sokak 9", "İŞİK SOKAK 9"])
-    expect admin().get("/accounts").text_at("items.1.name") == "\u{200e}"
-    expect_sales_to_stay("\u{200e}", ["Işık Sokak 9", "IŞIK SOKAK 9", "\u{200e}"])
-  })
+// Gives each of these addresses two separate circuits, and an order of this customer's.
+fn old_sales(build: OlderBuild, customer: Str, labels: [Str]) -> List<Sql> {
+  var rows: List<Sql> = [old_facilities, old_customer(customer)]
+  for at, label in labels {
+    id = at + 1
+    rows += [
+      old_address(build, label),
+      old_circuit(id, "C{id}1", "E1 D1 X1"),
+      old_circuit(id, "C{id}2", "E2 D2 X2"),
+      old_order((2 * id - 1, 2 * id), "separate"),
+    ]
+  }
+
+  rows
 }
 
-// An older build has these addresses, each with two circuits and an order of customer 1's.
+// Checks that the upgrade has kept all that `old_sales` stored.
 fn expect_sales_to_stay(customer: Str, labels: [Str]) {
   expect admin().get("/customers/1").text_at("name") == customer
   for at, label in labels {
@@ -137,24 +130,25 @@ fn expect_sales_to_stay(customer: Str, labels: [Str]) {
   }
 }
 
+test "an older build's Turkish twins and blank names stay, and are compared in the new way" {
+  build = OlderBuild.before_path_versions
+  labels = ["Işık Sokak 9", "IŞIK SOKAK 9", "\u{200e}"]
+  account: Sql = "insert into account (name, role) values (U&'\\200E', 'sales')"
+  with_upgrade(build, old_sales(build, "\u{200e}", labels) + [account], () => {
+    expect search("ışık") == [1, 2]
+    expect_taken(["Işik Sokak 9", "İŞİK SOKAK 9"])
+    expect admin().get("/accounts").text_at("items.1.name") == "\u{200e}"
+    expect_sales_to_stay("\u{200e}", labels)
+  })
+}
+
 test "an older build's twin addresses both stay, and can't be given a third" {
-  sales: Sql = """
-    insert into customer (name) values (U&'\\200B');
-    insert into address (label, label_key)
-    values ('9  Mill Lane', '9  mill lane'), (U&'9\\00A0Mill Lane', U&'9\\00A0mill lane'),
-      (U&'\\200B', U&'\\200B');
-    insert into circuit
-      (address_id, reference, capacity, monthly_cents, facilities, is_fully_recorded)
-    select id, 'C' || id || side, 9, 0, array['E' || side, 'D' || side, 'X' || side], true
-    from address, generate_series(1, 2) side order by id, side;
-    insert into service_order
-      (customer_id, address_id, main_id, backup_id, calls, backup_calls, standing)
-    select 1, id, 2 * id - 1, 2 * id, 1, 1, 'separate' from address order by id
-    """
-  with_upgrade(early_migrations(), [early_facilities, sales], () => {
+  build = OlderBuild.before_accepted_risks
+  labels = ["9  Mill Lane", "9\u{a0}Mill Lane", "\u{200b}"]
+  with_upgrade(build, old_sales(build, "\u{200b}", labels), () => {
     expect search("9 mill") == [1, 2]
     expect post_address("9 Mill Lane").text_at("code") == "address_taken"
-    expect_sales_to_stay("\u{200b}", ["9  Mill Lane", "9\u{a0}Mill Lane", "\u{200b}"])
+    expect_sales_to_stay("\u{200b}", labels)
   })
 }
 
@@ -172,7 +166,7 @@ test "every one of an older build's addresses gets its new key, even if the star
     select n % 700 || repeat(' ', 2 + n / 700) || 'Lane', n % 700 || repeat(' ', 2 + n / 700) || 'lane'
     from generate_series(1, 1100) n
     """
-  with_upgrade(early_migrations(), [streets], () => {
+  with_upgrade(:before_accepted_risks, [streets], () => {
     expect search("399 lane") == [399, 1099]
 
     // This is what a crash between two batches would have left.
@@ -241,11 +235,11 @@ test "however a building is spelled, it's added once and found, even if an older
   for id in 1..=12 {
     building = buildings[rng.below(buildings.size)]
     label = respell(edit rng, building)
-    rows.push("insert into address (label, label_key) values ({label}, {unicode.name_key(label)})")
+    rows.push(old_address(:before_accepted_risks, label))
     recorded[id] = building
   }
 
-  with_upgrade(early_migrations(), rows, () => {
+  with_upgrade(:before_accepted_risks, rows, () => {
     for building in buildings + buildings + buildings {
       label = respell(edit rng, building)
       reply = post_address(label)
@@ -299,7 +293,7 @@ test "a new label or name is taken exactly when it has something to read" {
 
 test "an older build's account with a blank name is still listed" {
   blank: Sql = "insert into account (name, role) values ('  ', 'sales')"
-  with_upgrade(early_migrations(), [blank], () => {
+  with_upgrade(:before_accepted_risks, [blank], () => {
     expect admin().get("/accounts").text_at("items.1.name") == "  "
   })
 }

@@ -1,16 +1,14 @@
 // Moving an order, and the record of its moves.
 import json
-import sql
 import tasks
 import time
-import server/db { Schema }
 import server/scenarios { kill, start, wait }
 import server/test_db
-import ../database
 import ../main
 import ./helpers {
-  LostOrder, Site, add_address, add_circuit, admin, affected, committed, early_facilities,
-  get_moves, hire, insert_orders, lost_orders, move_count, pairs_for, post_customer, post_move,
+  LostOrder, OlderBuild, Site, add_address, add_circuit, admin, affected, committed, get_moves,
+  hire, insert_orders, lost_orders, move_count, old_address, old_circuit, old_customer,
+  old_facilities, old_loss, old_order, old_risky_order, pairs_for, post_customer, post_move,
   post_order, race, race_for_statuses, read_all, refusal_of, register, reroute, set_up_lost_order,
   set_up_pair, sharing, with_server, with_upgrade, worsened_orders,
 }
@@ -278,26 +276,22 @@ test "when a move races a withdrawal, or an order for the same calls, only one g
 }
 
 test "an older build's lost and worsened orders have no moves, and can be moved" {
-  sales: Sql = """
-    insert into customer (name) values ('Acme');
-    insert into address (label, label_key, twin_number) values ('1', '1', 0), ('2', '2', 0);
-    insert into circuit
-      (address_id, reference, capacity, monthly_cents, facilities, is_fully_recorded)
-    values (1, 'M', 30, 20000, array['E1', 'D1', 'X1'], true),
-      (1, 'B', 10, 9000, array['E2', 'D2', 'X2'], true), (1, 'S', 40, 12000, array['E3', 'D3', 'X3'], true),
-      (2, 'P', 9, 0, array['E1', 'D1', 'X1'], true), (2, 'Q', 9, 0, array['E2', 'D1', 'X1'], true);
-    insert into service_order
-      (customer_id, address_id, main_id, backup_id, calls, backup_calls, standing, accepted_shared,
-        is_worsened)
-    values (1, 1, 1, 2, 24, 8, 'separate', array[]::text[], false),
-      (1, 2, 4, 5, 1, 1, 'never_separate', array['X1'], true)
-    """
-  loss: Sql = """
-    with moved as (update circuit set facilities = array['E2', 'D1', 'X2'] where id = 2)
-    update service_order set standing = 'lost' where id = 1
-    """
-  before_moves = database.Migrations.steps[..24]
-  with_upgrade(before_moves, [early_facilities, sales, loss], () => {
+  build = OlderBuild.before_moves
+  rows = [
+    old_facilities,
+    old_customer("Acme"),
+    old_address(build, "1"),
+    old_circuit(1, "M", "E1 D1 X1", capacity: 30, cents: 20_000),
+    old_circuit(1, "B", "E2 D2 X2", capacity: 10, cents: 9_000),
+    old_circuit(1, "S", "E3 D3 X3", capacity: 40, cents: 12_000),
+    old_order((1, 2), "separate", calls: (24, 8)),
+    old_loss(order: 1, circuit: 2, path: "E2 D1 X2"),
+    old_address(build, "2"),
+    old_circuit(2, "P", "E1 D1 X1"),
+    old_circuit(2, "Q", "E2 D1 X1"),
+    old_risky_order((4, 5), "X1", is_worsened: true),
+  ]
+  with_upgrade(build, rows, () => {
     expect lost_orders() == [1] and worsened_orders() == [2]
     expect [1, 2].map(move_count) == [0, 0]
     expect post_move(1, to_backup(3)).text_at("standing") == "separate"

@@ -1,11 +1,11 @@
 // Which risks a customer has accepted, and when their order is worsened.
-import sql
 import server/scenarios { Reply, kill, start }
 import ../main
 import ./helpers {
-  Site, add_circuit, admin, affected, early_facilities, early_migrations, ids_in, lost_orders,
-  migrations_before_versions, post_move, post_order, race, reroute, set_up_pair,
-  set_up_shared_exchange, sharing, with_gaps, with_server, with_upgrade, worsened_orders,
+  OlderBuild, Site, add_circuit, admin, affected, ids_in, lost_orders, old_address, old_circuit,
+  old_customer, old_facilities, old_loss, old_order, old_risky_order, post_move, post_order, race,
+  reroute, set_up_pair, set_up_shared_exchange, sharing, with_gaps, with_server, with_upgrade,
+  worsened_orders,
 }
 
 with main
@@ -163,21 +163,21 @@ test "an order that races the recording of its path doesn't go on accepting it a
 // ## Upgrades
 
 test "an older build's order keeps its acceptance of a path only if that's still unrecorded" {
-  sales: Sql = """
-    insert into customer (name) values ('Acme');
-    insert into address (label, label_key, twin_number) values ('1', '1', 0), ('2', '2', 0);
-    insert into circuit
-      (address_id, reference, capacity, monthly_cents, facilities, is_fully_recorded)
-    values (1, 'M', 9, 0, array['E1', 'D1', 'X1'], true), (1, 'B', 9, 0, array['E1', 'D1', 'X2'], true),
-      (2, 'P', 9, 0, array['E1', 'D1', 'X1'], true), (2, 'Q', 9, 0, array['E2'], false);
-    insert into service_order
-      (customer_id, address_id, main_id, backup_id, calls, backup_calls, standing, accepted_shared,
-        accepted_unrecorded, is_worsened)
-    values (1, 1, 1, 2, 1, 1, 'never_separate', array['E1'], array[2], true),
-      (1, 2, 3, 4, 1, 1, 'never_separate', array[]::text[], array[4], false),
-      (1, 2, 3, 4, 1, 1, 'never_separate', array[]::text[], array[3, 4], false)
-    """
-  with_upgrade(migrations_before_versions(), [early_facilities, sales], () => {
+  build = OlderBuild.before_path_versions
+  rows = [
+    old_facilities,
+    old_customer("Acme"),
+    old_address(build, "1"),
+    old_circuit(1, "M", "E1 D1 X1"),
+    old_circuit(1, "B", "E1 D1 X2"),
+    old_risky_order((1, 2), "E1", unrecorded: [2], is_worsened: true),
+    old_address(build, "2"),
+    old_circuit(2, "P", "E1 D1 X1"),
+    old_circuit(2, "Q", "E2 ?"),
+    old_risky_order((3, 4), "", unrecorded: [4]),
+    old_risky_order((3, 4), "", unrecorded: [3, 4]),
+  ]
+  with_upgrade(build, rows, () => {
     expect [1, 2, 3].map(id => admin().get("/orders/{id}").json_at("unaccepted_risks"))
       == [sharing("D1"), sharing(""), sharing("")]
     expect worsened_orders() == [1]
@@ -190,24 +190,26 @@ test "an older build's order keeps its acceptance of a path only if that's still
 }
 
 test "an older build's order that was never separate has accepted the risks that it has" {
-  sales: Sql = """
-    insert into customer (name) values ('Acme');
-    insert into address (label, label_key) values ('1', '1'), ('2', '2'), ('3', '3');
-    insert into circuit
-      (address_id, reference, capacity, monthly_cents, facilities, is_fully_recorded)
-    values (1, 'A', 9, 0, array['E1', 'D1', 'X1'], true), (1, 'B', 9, 0, array['E2', 'D1', 'X1'], true),
-      (2, 'C', 9, 0, array['E1', 'D1', 'X1'], true), (2, 'D', 9, 0, array['E2', 'D2', 'X2'], true),
-      (3, 'E', 9, 0, array['E1'], false), (3, 'F', 9, 0, array['E2', 'D2', 'X2'], true);
-    insert into service_order
-      (customer_id, address_id, main_id, backup_id, calls, backup_calls, standing)
-    values (1, 1, 1, 2, 1, 1, 'never_separate'), (1, 2, 3, 4, 1, 1, 'separate'),
-      (1, 3, 5, 6, 1, 1, 'never_separate'), (1, 3, 6, 5, 1, 1, 'never_separate')
-    """
-  loss: Sql = """
-    with moved as (update circuit set facilities = array['E2', 'D1', 'X2'] where id = 4)
-    update service_order set standing = 'lost' where id = 2
-    """
-  with_upgrade(early_migrations(), [early_facilities, sales, loss], () => {
+  build = OlderBuild.before_accepted_risks
+  rows = [
+    old_facilities,
+    old_customer("Acme"),
+    old_address(build, "1"),
+    old_circuit(1, "A", "E1 D1 X1"),
+    old_circuit(1, "B", "E2 D1 X1"),
+    old_order((1, 2), "never_separate"),
+    old_address(build, "2"),
+    old_circuit(2, "C", "E1 D1 X1"),
+    old_circuit(2, "D", "E2 D2 X2"),
+    old_order((3, 4), "separate"),
+    old_loss(order: 2, circuit: 4, path: "E2 D1 X2"),
+    old_address(build, "3"),
+    old_circuit(3, "E", "E1 ?"),
+    old_circuit(3, "F", "E2 D2 X2"),
+    old_order((5, 6), "never_separate"),
+    old_order((6, 5), "never_separate"),
+  ]
+  with_upgrade(build, rows, () => {
     expect [1, 2, 3, 4].map(id => admin().get("/orders/{id}").json_at("unaccepted_risks"))
       == [sharing(""), sharing("D1"), sharing(""), sharing("")]
     expect lost_orders() == [2] and worsened_orders().is_empty()
