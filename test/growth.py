@@ -2,14 +2,15 @@
 """No request's time may grow much faster than the paths that it handles."""
 import time
 
+from support.limits import MAX_CALLS, MAX_FACILITIES, long_codes
 from support.service import circuit, full_path, order, running
 
-SHORT, LONG, ORDERS, ROUNDS = 50, 500, 400, 5
+SHORT, LONG, ORDERS, ROUNDS = 50, MAX_FACILITIES, 400, 5
 
 # Twice the growth in length leaves room for noise. Comparing every two codes would be 100 times.
 MAX_GROWTH = 2 * LONG / SHORT
 
-codes = [f"{n:064}" for n in range(2 * LONG)]
+codes = long_codes(2 * LONG)
 
 
 def set_up_requests(length):
@@ -17,7 +18,7 @@ def set_up_requests(length):
     north, south = codes[:length], codes[LONG : LONG + length]
     address = server.ok("POST", "/addresses", {"label": f"{length} High Street"})["id"]
     main, backup, risky_main, risky_backup = [
-        server.ok("POST", f"/addresses/{address}/circuits", circuit(f"{name}{length}", path, 10**6))["id"]
+        server.ok("POST", f"/addresses/{address}/circuits", circuit(f"{name}{length}", path, MAX_CALLS))["id"]
         for name, path in [("N", north), ("S", south), ("RN", north), ("RS", north)]
     ]
     risky_order = {**order(customer, risky_main, risky_backup, calls=1), "accepted_risks": {"shared": north}}

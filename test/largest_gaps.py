@@ -1,10 +1,9 @@
 #!/usr/bin/env python3
 """As many customers as there can be accept an unrecorded path, which is recorded and then loses its record."""
+from support.limits import MAX_FACILITIES, MAX_ORDERS, long_codes
 from support.service import circuit, full_path, order, running
 
-FACILITIES, ORDERS = 500, 1000
-
-codes = [f"{n:064}" for n in range(FACILITIES)]
+codes = long_codes(MAX_FACILITIES)
 unrecorded = {"facilities": codes, "is_fully_recorded": False}
 
 with running() as server:
@@ -12,7 +11,7 @@ with running() as server:
     address = server.ok("POST", "/addresses", {"label": "1 High Street"})["id"]
     customer = server.ok("POST", "/customers", {"name": "Acme"})["id"]
     main, backup = [
-        server.ok("POST", f"/addresses/{address}/circuits", circuit(name, codes, ORDERS))["id"] for name in "MB"
+        server.ok("POST", f"/addresses/{address}/circuits", circuit(name, codes, MAX_ORDERS))["id"] for name in "MB"
     ]
 
     def worsened_by(path, version):
@@ -20,7 +19,7 @@ with running() as server:
 
     assert worsened_by(unrecorded, 1) == []
     new_order = {**order(customer, main, backup, calls=1), "accepted_risks": {"shared": codes, "unrecorded": [backup]}}
-    sold = [server.ok("POST", "/orders", new_order)["id"] for _ in range(ORDERS)]
+    sold = [server.ok("POST", "/orders", new_order)["id"] for _ in range(MAX_ORDERS)]
     assert worsened_by(full_path(codes), 2) == []
 
     gap = {"shared": [], "unrecorded": [backup]}

@@ -1,33 +1,24 @@
 #!/usr/bin/env python3
 """Quotes and moves an order at an address that's at every limit, and reads its largest records."""
-import time
 from concurrent.futures import ThreadPoolExecutor
 
+from support.limits import LONGEST_LABEL, MAX_CALLS, MAX_CENTS, MAX_CIRCUITS, MAX_FACILITIES, MAX_ORDERS, long_codes
 from support.service import circuit, full_path, order, running
 
-CIRCUITS, FACILITIES, ORDERS, CALLS, CENTS, MOVES = 200, 500, 1000, 10**6, 10**12, 101
+MOVES = 101  # one more than a page
 
-# Codes that only differ at the end take the longest to compare.
-codes = [f"{n:064}" for n in range(FACILITIES)]
-
-
-def timed(method, path, body=None):
-    start = time.monotonic()
-    reply = server.ok(method, path, body)
-    print(f"{time.monotonic() - start:.2f} s: {method} {path}")
-    return reply
-
+codes = long_codes(MAX_FACILITIES)
 
 with running() as server:
     server.register(codes)
     address = server.ok("POST", "/addresses", {"label": "1 High Street"})["id"]
-    customer = server.ok("POST", "/customers", {"name": "𝒜" * 200})["id"]
-    paths = [codes[:3], codes[3:6]] + [codes] * (CIRCUITS - 2)
+    customer = server.ok("POST", "/customers", {"name": LONGEST_LABEL})["id"]
+    paths = [codes[:3], codes[3:6]] + [codes] * (MAX_CIRCUITS - 2)
     main, backup, spare, *_ = [
-        server.ok("POST", f"/addresses/{address}/circuits", circuit(f"C{n}", path, CALLS, CENTS))["id"]
+        server.ok("POST", f"/addresses/{address}/circuits", circuit(f"C{n}", path, MAX_CALLS, MAX_CENTS))["id"]
         for n, path in enumerate(paths)
     ]
-    sold = [server.ok("POST", "/orders", order(customer, main, backup, calls=1))["id"] for _ in range(ORDERS)]
+    sold = [server.ok("POST", "/orders", order(customer, main, backup, calls=1))["id"] for _ in range(MAX_ORDERS)]
     for id in (main, backup):
         server.ok("PUT", f"/circuits/{id}/path", full_path(codes))
 
@@ -35,8 +26,8 @@ with running() as server:
     url = f"/orders/{sold[0]}"
     for n in range(MOVES - 1):
         server.ok("POST", f"{url}/move", {"calls": n + 1})
-    assert timed("POST", f"{url}/move", {"calls": CALLS - ORDERS + 1})["standing"] == "lost"
-    page = timed("GET", f"{url}/moves")["items"]
+    assert server.timed("POST", f"{url}/move", {"calls": MAX_CALLS - MAX_ORDERS + 1})["standing"] == "lost"
+    page = server.timed("GET", f"{url}/moves")["items"]
     assert [(each["from"]["risks"]["shared"], each["to"]["unaccepted_risks"]["shared"]) for each in page] == [
         (codes, codes)
     ] * 100
@@ -45,12 +36,13 @@ with running() as server:
         statuses = list(pool.map(lambda _: server.call("GET", f"{url}/moves")[0], range(10)))
     assert statuses == [200] * 10, statuses
 
-    quote = timed("GET", f"{url}/pairs?limit=100")
+    quote = server.timed("GET", f"{url}/pairs?limit=100")
     assert [(pair["risks"]["shared"], pair["monthly_change_cents"]) for pair in quote["pairs"]] == [(codes, 0)] * 100
-    assert len(quote["shared_facilities"]) == FACILITIES
+    assert len(quote["shared_facilities"]) == MAX_FACILITIES
 
     pair = quote["pairs"][1]
     assert (pair["main"]["id"], pair["backup"]["id"]) == (main, spare)
-    moved = timed("POST", f"{url}/move", {"backup_id": spare, "backup_calls": CALLS, "accepted_risks": pair["risks"]})
+    changes = {"backup_id": spare, "backup_calls": MAX_CALLS, "accepted_risks": pair["risks"]}
+    moved = server.timed("POST", f"{url}/move", changes)
     assert (moved["standing"], moved["unaccepted_risks"]["shared"]) == ("never_separate", [])
-    timed("DELETE", url)
+    server.timed("DELETE", url)

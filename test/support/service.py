@@ -29,6 +29,13 @@ class Server:
         assert 200 <= status < 300, (method, path, status, reply)
         return reply
 
+    def timed(self, method, path, body=None):
+        """Like `ok`, and prints how long the request took."""
+        start = time.monotonic()
+        reply = self.ok(method, path, body)
+        print(f"{time.monotonic() - start:.2f} s: {method} {path}")
+        return reply
+
     def all_ids(self, url):
         """Follows `next` to the end of a list. The url ends in ? or &."""
         page = self.ok("GET", url)
