@@ -84,7 +84,10 @@ test "the database takes a path as fully recorded only if it lists each kind of 
       "path_is_valid_when_changed",
       "update circuit set is_fully_recorded = true where id = {partial}",
     )
-    expect is_refused_by("path_is_valid", "update circuit set facilities[4] = null where id = {a}")
+    expect is_refused_by(
+      "path_is_valid_when_changed",
+      "update circuit set facilities[4] = null where id = {a}",
+    )
   })
 }
 
@@ -110,7 +113,7 @@ test "the database keeps a lost order listed, and lists none that had nothing to
 
     // This is a reroute that would hide its victim.
     expect is_refused_by(
-      "standing_follows_history",
+      "standing_follows_history_since_sale",
       """
         with moved as (update circuit set facilities = array['E2', 'D1', 'X2'] where id = {b})
         update service_order set standing = 'never_separate', is_worsened = true where id = {order}
@@ -120,7 +123,7 @@ test "the database keeps a lost order listed, and lists none that had nothing to
     expect ids_in(reroute(b, "E2 D1 X2"), "lost_separation") == [order]
     for (id, standing, is_worsened) in [(order, "never_separate", true), (risky, "lost", false)] {
       expect is_refused_by(
-        "standing_follows_history",
+        "standing_follows_history_since_sale",
         "update service_order set standing = {standing}, is_worsened = {is_worsened} where id = {id}",
       )
     }
@@ -154,11 +157,11 @@ test "the database marks an order as worsened exactly when it has an unaccepted 
     expect affected(reroute(b, "E2 D1 X1")) == "worsened [{order}]"
     expect is_refused_by(rule, "update service_order set is_worsened = false")
     expect is_refused_by(
-      "accepted_risks_are_kept",
+      "accepted_risks_are_kept_or_recorded",
       "update service_order set accepted_shared = array['D1', 'X1'], is_worsened = false",
     )
     expect is_refused_by(
-      "accepted_risks_are_kept",
+      "accepted_risks_are_kept_or_recorded",
       "update service_order set accepted_unrecorded = array[main_id]",
     )
   })
@@ -175,7 +178,7 @@ test "the database has a path accepted until it's fully recorded, and no longer"
       "update circuit set is_fully_recorded = true, path_version = path_version + 1 where id = {id}",
     )
     expect is_refused_by(
-      "accepted_risks_are_kept",
+      "accepted_risks_are_kept_or_recorded",
       "update service_order set accepted_unrecorded = array[]::bigint[], is_worsened = true",
     )
   })

@@ -286,8 +286,13 @@ pub fn execute(statement: sql.Statement) {
   with db.Pool = db.new_pool(), db.Db = test_db.of_scene() { _ = db.execute(statement) }
 }
 
+// `rule` is the whole name of one of the database's rules, or of a table's constraint.
 pub fn is_refused_by(rule: Str, statement: sql.Statement) -> Bool {
-  execute(statement) catch e { return "{e.detail()}".contains(rule) }
+  execute(statement) catch e {
+    detail = "{e.detail()}"
+    return detail.ends_with("broke the rule {rule}") or detail.ends_with("(violates {rule})")
+  }
+
   false
 }
 
