@@ -3,7 +3,7 @@ import server/scenarios
 import ../main
 import ./helpers {
   Site, add_address, add_circuit, admin, committed, path_json, post_circuit, post_order,
-  race_for_statuses, set_up_pair, set_up_site, with_server,
+  race_for_statuses, refusal_of, set_up_pair, set_up_site, with_server,
 }
 
 with main
@@ -56,6 +56,18 @@ test "a circuit can't shrink below its committed calls, or be withdrawn while it
     expect admin().delete("/orders/{order}").status() == 204
     expect admin().delete("/circuits/{b}").status() == 204
     expect admin().get("/circuits/{b}").status() == 404
+  })
+}
+
+test "a cut in capacity that's refused doesn't change the price either" {
+  with_server(() => {
+    Site { a, b, .. } = set_up_pair()
+    expect admin().patch("/circuits/{b}", `{"monthly_cents":90000}`).status() == 200
+    expect post_order(admin(), (a, b), (10, 5)).status() == 201
+    refused = admin().patch("/circuits/{b}", `{"capacity":4,"monthly_cents":7}`)
+    expect refusal_of(refused) == "409 below_committed"
+    circuit = admin().get("/circuits/{b}")
+    expect (circuit.int_at("capacity"), circuit.int_at("monthly_cents")) == (30, 90_000)
   })
 }
 

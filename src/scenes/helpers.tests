@@ -232,6 +232,12 @@ pub fn affected(reply: Reply) -> Text {
     .join(", ")
 }
 
+// Returns the JSON of the order's unaccepted risks. The reroute has to list it, and nobody else.
+pub fn worsened_by(reply: Reply, order: Int) -> Text {
+  expect affected(reply) == "worsened [{order}]"
+  reply.json_at("worsened.0.unaccepted_risks")
+}
+
 // ## Networks to start from
 
 // Registers entrances E1 to E3, ducts D1 to D3 and exchanges X1 to X3, and returns a new address.

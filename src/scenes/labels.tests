@@ -100,6 +100,23 @@ test "a label is the same when it's pasted with a curly apostrophe, a dash or un
   })
 }
 
+test "an iota subscript counts as a letter, and other look-alikes make other labels" {
+  with_server(() => {
+    for label in [
+      "Ωδή 1",
+      "\u{1fa8}δή 1",
+      "1-3 High St",
+      "1\u{2212}3 High St",
+      "Alpha 1",
+      "\u{391}lpha 1",
+    ] {
+      expect post_address(label).status() == 201
+    }
+
+    expect_taken(["ΩΙΔΗ 1"])
+  })
+}
+
 // Gives each of these addresses two separate circuits, and an order of this customer's.
 fn old_sales(build: OlderBuild, customer: Str, labels: [Str]) -> List<Sql> {
   var rows: List<Sql> = [old_facilities, old_customer(customer)]

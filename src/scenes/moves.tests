@@ -10,12 +10,16 @@ import ./helpers {
   hire, insert_orders, lost_orders, move_count, old_address, old_circuit, old_customer,
   old_facilities, old_loss, old_order, old_risky_order, pairs_for, post_customer, post_move,
   post_order, race, race_for_statuses, read_all, refusal_of, register, reroute, set_up_lost_order,
-  set_up_pair, sharing, with_server, with_upgrade, worsened_orders,
+  set_up_pair, sharing, with_gaps, with_server, with_upgrade, worsened_by, worsened_orders,
 }
 
 with main
 
 fn to_backup(circuit: Int) -> Text { json.object().put("backup_id", circuit).finish() }
+
+fn to_pair(main: Int, backup: Int) -> Text {
+  json.object().put("main_id", main).put("backup_id", backup).finish()
+}
 
 fn accepting(codes: Str) -> Text { "\{\"accepted_risks\":{sharing(codes)}}" }
 
@@ -74,7 +78,7 @@ test "a move is refused as a new order would be, and then changes nothing" {
       (`{"backup_calls":11}`, "409 backup_is_full"),
       (to_backup(m), "422 same_circuit"),
       (to_backup(far[0]), "422 different_addresses"),
-      ("\{\"main_id\":{far[0]},\"backup_id\":{far[1]}}", "422 different_addresses"),
+      (to_pair(far[0], far[1]), "422 different_addresses"),
       (`{"accepted_risks":{}}`, "409 not_separate"),
     ] {
       expect refusal_of(post_move(order, body)) == refusal
@@ -95,6 +99,27 @@ test "a move is refused as a new order would be, and then changes nothing" {
     expect post_move(order, to_backup(s), hire("pat", :planner)).status() == 403
     expect admin().get("/orders/{order}").body == before and move_count(order) == 0
     expect ([m, b, s] + far).map(committed) == [24, 8, 0, 0, 0]
+  })
+}
+
+test "a move to another address is refused in other words than a new order is" {
+  with_server(() => {
+    Site { a, b, .. } = set_up_pair()
+    order = post_order(admin(), (a, b)).int_at("id")
+    (_, far) = add_separate_circuits([30, 30])
+    (p, q) = (far[0], far[1])
+    refused = post_order(admin(), (a, p))
+    expect refusal_of(refused) == "422 different_addresses"
+    expect refused.text_at("error") == "the two circuits end at different addresses"
+
+    for body in [to_backup(p), json.object().put("main_id", p).finish(), to_pair(p, q)] {
+      reply = post_move(order, body)
+      expect refusal_of(reply) == "422 different_addresses"
+      expect reply.text_at("error") == "a circuit isn't at the order's address"
+    }
+
+    expect refusal_of(post_move(order, to_pair(p, p))) == "422 same_circuit"
+    expect move_count(order) == 0
   })
 }
 
@@ -137,6 +162,23 @@ test "a customer agrees to their pair's risks by a new sale, in which the past d
 
     expect affected(reroute(s, "E3 D1 X3")) == ""
     expect refusal_of(post_move(order, to_backup(s))) == "409 not_separate"
+  })
+}
+
+test "a move accepts only the unrecorded paths that its pair has, and a swap keeps those" {
+  with_server(() => {
+    Site { a, b, .. } = set_up_pair()
+    order = post_order(admin(), (a, b)).int_at("id")
+    expect reroute(b, "E1 D2 X2 ?").status() == 200
+    for body in ["\{\"accepted_risks\":{with_gaps("E1", [a, b])}}", to_pair(b, a)] {
+      moved = post_move(order, body)
+      expect moved.text_at("standing") == "never_separate"
+      expect moved.json_at("unaccepted_risks") == sharing("")
+    }
+
+    expect worsened_by(reroute(a, "E1 D1 X1 ?"), order) == with_gaps("", [a])
+    expect affected(reroute(a, "E1 D1 X1")) == "" and affected(reroute(b, "E1 D2 X2")) == ""
+    expect worsened_by(reroute(b, "E1 D2 X2 ?"), order) == with_gaps("", [b])
   })
 }
 

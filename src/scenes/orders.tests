@@ -1,9 +1,10 @@
 // Adding customers, and placing and canceling their orders.
 import tasks
-import server/scenarios
+import server/scenarios { wait }
 import ../main
 import ./helpers {
-  Site, add_circuit, admin, committed, hire, post_customer, post_order, set_up_pair, with_server,
+  Site, add_circuit, admin, committed, hire, ids_in, post_customer, post_order, refusal_of, reroute,
+  set_up_pair, with_server,
 }
 
 with main
@@ -72,5 +73,45 @@ test "a retried order commits its calls once, even if a reply is lost" {
     _ = simulate(only: [:lost_reply], () => post_order(client, (a, b)))
     expect post_order(client, (a, b)).status() == 201
     expect (committed(a), committed(b)) == (10, 5)
+  })
+}
+
+test "a key is only used up by an order that's placed, and its retry gets the first reply" {
+  with_server(() => {
+    Site { a, b, .. } = set_up_pair()
+    client = admin().with_header("idempotency-key", "k")
+    expect refusal_of(post_order(client, (a, b), (31, 5))) == "409 main_is_full"
+    placed = post_order(client, (a, b), (10, 5))
+    expect placed.status() == 201 and placed.text_at("standing") == "separate"
+    expect refusal_of(post_order(client, (a, b), (11, 5))) == "409 key_reused"
+
+    expect reroute(b, "E2 D1 X2").status() == 200
+    retried = post_order(client, (a, b), (10, 5))
+    expect retried.status() == 201 and retried.body == placed.body
+    expect admin().get("/orders/{placed.int_at("id")}").text_at("standing") == "lost"
+    expect (committed(a), committed(b)) == (10, 5)
+  })
+}
+
+test "a key lasts a day, and after that a retried order is placed again" {
+  with_server(() => {
+    Site { a, b, .. } = set_up_pair()
+    client = admin().with_header("idempotency-key", "k")
+    first = post_order(client, (a, b)).int_at("id")
+    wait(23h)
+    expect post_order(client, (a, b)).int_at("id") == first
+    wait(2h)
+    expect post_order(client, (a, b)).int_at("id") != first
+    expect (committed(a), committed(b)) == (20, 10)
+  })
+}
+
+test "a list of orders ignores an unknown filter, and an empty standing" {
+  with_server(() => {
+    Site { a, b, .. } = set_up_pair()
+    order = post_order(admin(), (a, b)).int_at("id")
+    for query in ["customer=99999", "standing="] {
+      expect ids_in(admin().get("/orders?{query}"), "items") == [order]
+    }
   })
 }

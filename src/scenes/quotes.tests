@@ -4,7 +4,7 @@ import ../main
 import ../model { Proposal }
 import ./helpers {
   LostOrder, Site, add_address, add_circuit, admin, committed, decoded, get_pairs, hire,
-  insert_orders, pairs_for, post_order, set_up_lost_order, set_up_pair, with_server,
+  insert_orders, pairs_for, post_order, refusal_of, set_up_lost_order, set_up_pair, with_server,
 }
 
 with main
@@ -48,7 +48,9 @@ test "a quote passes over a circuit that can take no more orders" {
     expect get_pairs(address, 1, 1).int_at("pairs.0.main.id") == a
 
     expect post_order(admin(), (a, b), (1, 1)).status() == 201
-    expect post_order(admin(), (a, b), (1, 1)).text_at("code") == "too_many_orders"
+    refused = post_order(admin(), (a, b), (1, 1))
+    expect refusal_of(refused) == "409 too_many_orders"
+    expect refused.text_at("error") == "a circuit can have at most 1000 orders"
     pairs = decoded<List<Proposal>>(get_pairs(address, 1, 1), "pairs")
     expect pairs.map(pair => (pair.main.id, pair.backup.id)) == [(c, d)]
   })
@@ -91,5 +93,31 @@ test "an order's quote doesn't count its own calls, and says how its price would
     }
 
     expect [m, b, s].map(committed) == [24, 8, 0]
+  })
+}
+
+test "an order isn't held to the price that was quoted, and its own quote goes by today's" {
+  with_server(() => {
+    Site { address, a, b } = set_up_pair()
+    quoted = decoded<List<Proposal>>(get_pairs(address, 10, 5), "pairs")
+    expect quoted.map(pair => (pair.main.id, pair.backup.id, pair.monthly_cents)) == [(a, b, 200)]
+    expect admin().patch("/circuits/{b}", `{"monthly_cents":90000}`).status() == 200
+    placed = post_order(admin(), (a, b))
+    expect placed.status() == 201
+
+    order = placed.int_at("id")
+    own = admin().get("/orders/{order}/pairs")
+    expect pairs_for(order) == ["A B"] and own.int_at("pairs.0.monthly_cents") == 90_100
+    expect own.int_at("pairs.0.monthly_change_cents") == 0
+  })
+}
+
+test "an order's quote ignores a misspelled parameter, and refuses an empty one" {
+  with_server(() => {
+    Site { a, b, .. } = set_up_pair()
+    order = post_order(admin(), (a, b)).int_at("id")
+    expect pairs_for(order, "backup_calls=900").is_empty()
+    expect pairs_for(order, "backup_call=900") == ["A B"]
+    expect admin().get("/orders/{order}/pairs?backup_calls=").status() == 400
   })
 }

@@ -187,6 +187,24 @@ test "a version is a positive integer, and is checked before the path's faciliti
   })
 }
 
+test "a refusal names the present version, which a withdrawn circuit doesn't pass on" {
+  with_server(() => {
+    Site { address, b, .. } = set_up_pair()
+    expect reroute(b, "E2 D3 X2").status() == 200
+    for version in ["1", "9223372036854775807"] {
+      refused = reroute_from(version, b, "E2 D2 X2")
+      expect refusal_of(refused) == "409 path_changed"
+      expect refused.text_at("error") == "its path is now at version 2"
+    }
+
+    expect reroute_from("9223372036854775808", b, "E2 D2 X2").status() == 400
+    expect admin().delete("/circuits/{b}").status() == 204
+    added = post_circuit(address, "B", "E2 D2 X2", 30, 100)
+    expect added.status() == 201 and added.int_at("id") != b and added.int_at("path_version") == 1
+    expect reroute_from("2", b, "E2 D2 X2").status() == 404
+  })
+}
+
 // The first twelve of these all differ.
 fn racing_path(i: Int) -> Text { "E{i % 2 + 2} D{i / 2 % 3 + 1} X{i / 6 + 2}" }
 

@@ -5,7 +5,7 @@ import ./helpers {
   OlderBuild, Site, add_circuit, admin, affected, ids_in, lost_orders, old_address, old_circuit,
   old_customer, old_facilities, old_loss, old_order, old_risky_order, post_move, post_order, race,
   reroute, set_up_pair, set_up_shared_exchange, sharing, with_gaps, with_server, with_upgrade,
-  worsened_orders,
+  worsened_by, worsened_orders,
 }
 
 with main
@@ -69,12 +69,6 @@ test "naming a risk that the pair doesn't have accepts nothing" {
     expect affected(moved) == "worsened [{order}]"
     expect moved.json_at("worsened.0.unaccepted_risks") == sharing("E1")
   })
-}
-
-// Returns the JSON of the order's unaccepted risks. The reroute has to list it, and nobody else.
-fn worsened_by(reply: Reply, order: Int) -> Text {
-  expect affected(reply) == "worsened [{order}]"
-  reply.json_at("worsened.0.unaccepted_risks")
 }
 
 test "an unrecorded path is only accepted until it's fully recorded" {
