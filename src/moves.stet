@@ -11,8 +11,8 @@ import ./access { Orders, Salesperson, User }
 import ./circuits
 import ./network { Calls }
 import ./orders { OrderView }
-import ./sale { Holding, Move, Needs }
-import ./separation { Risks, Standing }
+import ./sale { Agreement, Holding, Move, Needs }
+import ./separation { Risks }
 
 pub fn add_routes(edit router: http.Router<User>) {
   router.change("POST /orders/:id/move", move_order)
@@ -58,12 +58,11 @@ fn save(seller: Salesperson, edit tx: Tx, id: Int, move: Move, is_sale: Bool) {
     calls = {move.needs.calls}, backup_calls = {move.needs.backup_calls}
     """
   if is_sale {
-    // The request may name more risks than the pair has, but only these are accepted.
-    risks = separation.risks_of(move.main, move.backup)
+    Agreement { standing, accepted } = Agreement(move.main, move.backup)
     columns.add("""
-      sale_number = sale_number + 1, is_worsened = false,
-      standing = {Standing.at_sale(move.main.path, move.backup.path)},
-      accepted_shared = {risks.shared}::text[], accepted_unrecorded = {risks.unrecorded}::bigint[]
+      sale_number = sale_number + 1, is_worsened = false, standing = {standing},
+      accepted_shared = {accepted.shared}::text[],
+      accepted_unrecorded = {accepted.unrecorded}::bigint[]
       """)
   }
 

@@ -14,7 +14,7 @@ import ./circuits
 import ./customers
 import ./facilities { Code }
 import ./network { Calls, Circuit }
-import ./sale { Holding, Needs }
+import ./sale { Agreement, Holding, Needs }
 import ./separation { Risks, Standing }
 
 pub fn add_routes(edit router: http.Router<User>) {
@@ -166,15 +166,13 @@ fn place_order(seller: Salesperson, edit tx: Tx, new: NewOrder) -> Created<Order
   needs = Needs { calls: new.calls, backup_calls: new.backup_calls }
   if sale.refusal(main, backup, needs, new.accepted_risks) is some(refusal) { fail refusal.error() }
 
-  // The request may name more risks than the pair has, but only these are accepted.
-  risks = separation.risks_of(main, backup)
+  Agreement { standing, accepted } = Agreement(main, backup)
   id = row.required(tx.execute_one<Int>("""
     insert into {seller.orders()}
       (customer_id, address_id, main_id, backup_id, calls, backup_calls, standing,
         accepted_shared, accepted_unrecorded)
     values ({new.customer_id}, {main.address_id}, {main.id}, {backup.id}, {needs.calls},
-      {needs.backup_calls}, {Standing.at_sale(main.path, backup.path)},
-      {risks.shared}::text[], {risks.unrecorded}::bigint[])
+      {needs.backup_calls}, {standing}, {accepted.shared}::text[], {accepted.unrecorded}::bigint[])
     returning id
     """))
   Created(find(edit tx, id))

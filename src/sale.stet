@@ -2,7 +2,7 @@
 import error
 import ./facilities { Code }
 import ./network { Calls, Circuit }
-import ./separation { Risks }
+import ./separation { Risks, Standing }
 
 // `calls` go on the main circuit. `backup_calls` is the least that the customer can manage with
 // while that's cut.
@@ -90,6 +90,17 @@ pub fn refusal(main: Circuit, backup: Circuit, needs: Needs, accepted: Risks) ->
   if not accepted.unrecorded.has_all(risks.unrecorded) { return :not_separate }
   if not takes_orders(main) or not takes_orders(backup) { return :too_many_orders }
   none
+}
+
+// What an order stores when it's sold, whether it's being placed or moved.
+pub data Agreement { standing: Standing, accepted: Risks }
+
+// The request may name more risks than the pair has, but only the pair's own are accepted.
+pub fn Agreement.new(main: Circuit, backup: Circuit) -> Agreement {
+  Agreement {
+    standing: Standing.at_sale(main.path, backup.path),
+    accepted: separation.risks_of(main, backup),
+  }
 }
 
 // ## Moving an order
