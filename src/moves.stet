@@ -1,6 +1,5 @@
 // A salesperson changes an order's circuits, calls or accepted risks, without canceling it. Each
 // move is recorded, to show after an outage who made it and what was agreed.
-import error
 import json { Json }
 import sql { Row }
 import server/db { Page, Tx }
@@ -103,14 +102,7 @@ fn move_order(seller: Salesperson, edit tx: Tx, id: Int, changes: Changes) -> Or
   from = orders.find(edit tx, id)
   held = from.holding()
   move = requested(edit tx, held, changes)
-  if sale.move_refusal(held, move) is some(refusal) {
-    // The two circuits may be at one address, so a new order's words could be untrue.
-    if refusal == :different_addresses {
-      fail error.new(refusal.status, "a circuit isn't at the order's address", code: "{refusal}")
-    }
-
-    fail refusal.error()
-  }
+  if sale.move_refusal(held, move) is some(refusal) { fail refusal.error() }
 
   save(seller, edit tx, id, move, sale.is_new_sale(held, move))
   to = orders.find(edit tx, id)

@@ -32,17 +32,22 @@ pub fn can_carry(main: Circuit, backup: Circuit, needs: Needs) -> Bool {
     and takes_orders(backup)
 }
 
-// A case's name is the `code` of its reply.
-pub table Refusal     | status: u16 | reason: Literal {
+pub table Refusal     | status: u16 | reason: error.Sentence {
   same_circuit        | 422         | "a circuit can't be its own backup"
   different_addresses | 422         | "the two circuits end at different addresses"
+  away_from_order     | 422         | "a circuit isn't at the order's address"
   main_is_full        | 409         | "the main circuit has too few calls free"
   backup_is_full      | 409         | "the backup circuit has too few calls free"
   not_separate        | 409         | "the pair has a risk that isn't in accepted_risks"
-  too_many_orders     | 409         | "a circuit can have at most 1000 orders"
+  too_many_orders     | 409         | "a circuit can have at most {max_orders_per_circuit} orders"
 }
 
-pub fn Refusal.error(self) -> error.Error { error.new(@status, "{@reason}", code: "{self}") }
+// A case's name is the `code` of its reply, but a move shares a new order's code for a wrong
+// address. It has its own words, since its two circuits may both be at one other address.
+pub fn Refusal.error(self) -> error.Error {
+  named: Refusal = if self == :away_from_order { :different_addresses } else { self }
+  error.new(@status, @reason, code: "{named}")
+}
 
 // A customer accepts risks one by one, since a path can change between a quote and its order.
 pub fn refusal(main: Circuit, backup: Circuit, needs: Needs, accepted: Risks) -> Refusal? {
@@ -200,10 +205,9 @@ pub fn move_refusal(held: Holding, move: Move) -> Refusal? {
     result is none
   }
 
-  // `refusal` compares the two circuits' addresses with each other.
-  if move.main.id != move.backup.id and move.main.address_id != held.address_id {
-    return :different_addresses
-  }
+  // As for a new order, `same_circuit` comes before a wrong address.
+  is_away = move.main.address_id != held.address_id or move.backup.address_id != held.address_id
+  if is_away and move.main.id != move.backup.id { return :away_from_order }
 
   allowed = if is_new_sale(held, move) {
     move.named else Risks {}

@@ -70,7 +70,7 @@ test "a move stays at the order's address, whether or not there's room elsewhere
   far = Circuit { ..circuit(3, "E3 D3 X3", capacity: each(1, 30)), address_id: 2 }
   other = Circuit { ..circuit(4, "E4 D4 X4"), address_id: each(1, 2) }
   for (main, backup) in [(far, other), (other, far)] {
-    expect move_refusal(held, Move { main, backup, needs, named: none }) == :different_addresses
+    expect move_refusal(held, Move { main, backup, needs, named: none }) == :away_from_order
   }
 
   expect move_refusal(held, Move { main: far, backup: far, needs, named: none }) == :same_circuit
