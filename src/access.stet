@@ -207,7 +207,7 @@ pub fn Salesperson.orders(self) -> sql.Writable<Orders, sql.Everyone> { Orders.r
 
 // A reroute updates `standing`, `is_worsened` and `accepted_unrecorded`. A claim in main.stet keeps
 // other code from this.
-pub fn Planner.order_standings(self) -> sql.Writable<Orders, sql.Everyone> { Orders.rows() }
+pub fn Planner.rerouted_orders(self) -> sql.Writable<Orders, sql.Everyone> { Orders.rows() }
 
 pub type Moves {}
 

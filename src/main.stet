@@ -31,7 +31,7 @@ claim never uses access.Salesperson.orders except [
 
 claim never uses access.Salesperson.moves except [moves.move_order]
 
-claim never uses access.Planner.order_standings except [
+claim never uses access.Planner.rerouted_orders except [
   reroutes.save_standing,
   reroutes.save_worsened,
   reroutes.end_acceptance,

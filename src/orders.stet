@@ -55,6 +55,8 @@ pub fn OrderView.holding(self) -> Holding {
   }
 }
 
+// No code reads the field `is_worsened`. But `rows` only has this record's columns, and
+// `list_orders` filters by that one.
 data StoredOrder is Row { order: Order, accepted: Risks, is_worsened: Bool }
 
 fn rows() -> sql.Rows<StoredOrder> {

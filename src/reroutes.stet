@@ -109,14 +109,15 @@ fn effects_on(views: [OrderView]) -> Effects {
 
 fn save_standing(planner: Planner, edit tx: Tx, views: [OrderView], standing: Standing) {
   ids = views.map(view => view.order.value.id.value)
-  tx.execute("update {planner.order_standings()} set standing = {standing} where id = any({ids})")
+  tx.execute("update {planner.rerouted_orders()} set standing = {standing} where id = any({ids})")
 }
 
-// Marks these as the circuit's worsened orders, and its others as not.
+// Marks these as the circuit's worsened orders, and its others as not. It skips those whose mark is
+// already right, since the database checks its rules again for every order that's written.
 fn save_worsened(planner: Planner, edit tx: Tx, circuit_id: Int, views: [OrderView]) {
   ids = views.map(view => view.order.value.id.value)
   tx.execute("""
-    update {planner.order_standings()} set is_worsened = not is_worsened
+    update {planner.rerouted_orders()} set is_worsened = (id = any({ids}))
     where (main_id = {circuit_id} or backup_id = {circuit_id}) and is_worsened <> (id = any({ids}))
     """)
 }
@@ -124,7 +125,7 @@ fn save_worsened(planner: Planner, edit tx: Tx, circuit_id: Int, views: [OrderVi
 // The circuit is fully recorded, so its customers' acceptance of its unrecorded path is over.
 fn end_acceptance(planner: Planner, edit tx: Tx, circuit_id: Int) {
   tx.execute("""
-    update {planner.order_standings()}
+    update {planner.rerouted_orders()}
     set accepted_unrecorded = array_remove(accepted_unrecorded, {circuit_id})
     where (main_id = {circuit_id} or backup_id = {circuit_id})
       and {circuit_id} = any(accepted_unrecorded)
@@ -134,18 +135,18 @@ fn end_acceptance(planner: Planner, edit tx: Tx, circuit_id: Int) {
 type PathVersion = Int where it >= 1
 
 // `path_version` is that of the path that the planner started from.
-data NewRoute { path: format.Flat<NewPath>, path_version: PathVersion? = none }
+data PathChange { path: format.Flat<NewPath>, path_version: PathVersion? = none }
 
 // Leaving the version out skips its check, so a null mustn't pass for that.
-NewRoute is Json { null_is_none = false }
+PathChange is Json { null_is_none = false }
 
 data Rerouted is Json { circuit: Circuit, effects: format.Flat<Effects> }
 
-fn reroute(planner: Planner, edit tx: Tx, id: Int, new: NewRoute) -> Rerouted {
+fn reroute(planner: Planner, edit tx: Tx, id: Int, change: PathChange) -> Rerouted {
   // A planner who says which path they started from replaces that one, and never a later one.
   claim before access.Planner.circuits(_) {
     any circuits.find(_, searched) returned found {
-      searched == id and if new.path_version is some(version) { version == found.path_version }
+      searched == id and if change.path_version is some(version) { version == found.path_version }
     }
   }
 
@@ -160,11 +161,11 @@ fn reroute(planner: Planner, edit tx: Tx, id: Int, new: NewRoute) -> Rerouted {
   }
 
   was = circuits.find(edit tx, id)
-  if new.path_version is some(version) and version != was.path_version {
+  if change.path_version is some(version) and version != was.path_version {
     fail error.conflict("its path is now at version {was.path_version}", code: "path_changed")
   }
 
-  path = circuits.checked_path(edit tx, new.path.value)
+  path = circuits.checked_path(edit tx, change.path.value)
   circuit = Circuit { ..was, path, path_version: was.path_version + 1 }
   tx.must_change("""
     update {planner.circuits()}
