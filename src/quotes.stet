@@ -19,9 +19,8 @@ pub fn add_routes(edit router: http.Router<User>) {
   router.read("GET /orders/:id/pairs", quote_move)
 }
 
-const default_limit = 10
-
-data Wanted is http.Query { calls: Calls, backup_calls: Calls, limit: Limit = default_limit }
+// How many pairs a quote may have.
+data Length is http.Query { limit: Limit = 10 }
 
 data OfferedCircuit is Json { id: Int, reference: Text, free_calls: Int, monthly_cents: Cents }
 
@@ -85,10 +84,10 @@ fn Offer.new(main: Circuit, backup: Circuit) -> Offer {
 data Quote<T> { pairs: List<T>, shared_facilities: List<Facility> }
 Quote<T: Json> is Json
 
-spec fn has_room(main: Circuit, backup: Circuit, wanted: Wanted) -> Bool {
+spec fn has_room(main: Circuit, backup: Circuit, needs: Needs) -> Bool {
   main.id != backup.id
-    and main.committed + wanted.calls <= main.capacity
-    and backup.committed + wanted.backup_calls <= backup.capacity
+    and main.committed + needs.calls <= main.capacity
+    and backup.committed + needs.backup_calls <= backup.capacity
     and max(main.order_count, backup.order_count) < sale.max_orders_per_circuit
 }
 
@@ -98,8 +97,7 @@ spec fn is_of(offer: Offer, one_id: Int, other_id: Int) -> Bool {
 }
 
 // An order for the offer, with its risks accepted, passes the check that every order gets.
-spec fn can_be_ordered(offer: Offer, main: Circuit, backup: Circuit, wanted: Wanted) -> Bool {
-  needs = Needs { calls: wanted.calls, backup_calls: wanted.backup_calls }
+spec fn can_be_ordered(offer: Offer, main: Circuit, backup: Circuit, needs: Needs) -> Bool {
   sale.refusal(main, backup, needs, offer.risks) is none
 }
 
@@ -110,16 +108,14 @@ spec fn is_no_worse(offer: Offer, risks: Risks, monthly_cents: Int) -> Bool {
 }
 
 // These claims go from what the salesperson asks to what they read, without the search's terms.
-fn offers(available: [Circuit], wanted: Wanted, held: Holding?) -> List<Offer> {
-  claim result.size <= wanted.limit
+fn offers(available: [Circuit], needs: Needs, limit: Limit, held: Holding?) -> List<Offer> {
+  claim result.size <= limit
   claim every offer in result {
     any main in available {
       any backup in available {
         describes(offer, main, backup)
-          and has_room(main, backup, wanted)
-          and if main.address_id == backup.address_id {
-            can_be_ordered(offer, main, backup, wanted)
-          }
+          and has_room(main, backup, needs)
+          and if main.address_id == backup.address_id { can_be_ordered(offer, main, backup, needs) }
       }
     }
   }
@@ -141,7 +137,7 @@ fn offers(available: [Circuit], wanted: Wanted, held: Holding?) -> List<Offer> {
   // A customer who could have a separate pair is offered no other kind.
   claim every main in available {
     every backup in available {
-      if has_room(main, backup, wanted) and separation.is_separate(main.path, backup.path) {
+      if has_room(main, backup, needs) and separation.is_separate(main.path, backup.path) {
         result.size > 0 and every offer in result { offer.is_separate }
       }
     }
@@ -151,19 +147,18 @@ fn offers(available: [Circuit], wanted: Wanted, held: Holding?) -> List<Offer> {
   // quote is full, or has separate pairs and this isn't one.
   claim every main in available {
     every backup in available {
-      if has_room(main, backup, wanted)
+      if has_room(main, backup, needs)
           and not any offer in result { is_of(offer, main.id.value, backup.id.value) }
           and separation.risks_of(main, backup) returns risks {
         cents = main.monthly_cents + backup.monthly_cents
         result.size > 0
           and (every offer in result { is_no_worse(offer, risks, cents) })
-          and (result.size == wanted.limit or (result[0].is_separate and not risks.is_empty()))
+          and (result.size == limit or (result[0].is_separate and not risks.is_empty()))
       }
     }
   }
 
-  needs = Needs { calls: wanted.calls, backup_calls: wanted.backup_calls }
-  pairs = search.best_pairs(available, needs, wanted.limit, held)
+  pairs = search.best_pairs(available, needs, limit, held)
   offered = pairs.map(pair => Offer(available[pair.main], available[pair.backup]))
   prove every at in 0..pairs.size {
     offered[at].is_separate == (pairs[at].rank.unrecorded == 0 and pairs[at].rank.shared == 0)
@@ -186,18 +181,20 @@ fn quote(
   _: SignedIn<User>,
   request: http.Request,
   address_id: Int,
-  wanted: Wanted,
+  needs: Needs,
+  length: Length,
 ) -> Quote<Offer> {
   // The reply has the offers for this request, among all that was loaded for this address.
   claim before circuits.at_address(_, searched) { searched == address_id }
-  claim before offers(given, asked, held) {
-    asked == wanted
+  claim before offers(given, asked, limit, held) {
+    asked == needs
+      and limit == length.limit
       and held is none
       and any circuits.at_address(_, _) returned loaded { identical(given, loaded) }
   }
 
   claim if succeeds {
-    any offers(_, _, _) returned offered { identical(result.pairs, offered) }
+    any offers(_, _, _, _) returned offered { identical(result.pairs, offered) }
   }
 
   available = db.snapshot(tx => {
@@ -205,15 +202,16 @@ fn quote(
     circuits.at_address(edit tx, address_id)
   })
 
-  pairs = request.compute(() => offers(available, wanted, none))
+  pairs = request.compute(() => offers(available, needs, length.limit, none))
   described = shared_facilities(pairs)
   Quote { pairs, shared_facilities: described }
 }
 
 // ## A better pair for an order
 
-data WantedMove { calls: Calls? = none, backup_calls: Calls? = none, limit: Limit = default_limit }
-WantedMove is http.Query { null_is_none = false }
+// What's left out is as the order has it.
+data NewNeeds { calls: Calls? = none, backup_calls: Calls? = none }
+NewNeeds is http.Query { null_is_none = false }
 
 data MoveOffer is Json { offer: format.Flat<Offer>, monthly_change_cents: Int }
 
@@ -223,14 +221,13 @@ spec fn can_be_moved_to(
   main: Circuit,
   backup: Circuit,
   held: Holding,
-  wanted: Wanted,
+  needs: Needs,
 ) -> Bool {
-  needs = Needs { calls: wanted.calls, backup_calls: wanted.backup_calls }
   sale.move_refusal(held, Move { main, backup, needs, named: offer.risks }) is none
 }
 
 // `loaded` has the address's circuits as they are, with the order's own calls still committed.
-fn move_offers(loaded: [Circuit], held: Holding, wanted: Wanted) -> List<MoveOffer> {
+fn move_offers(loaded: [Circuit], held: Holding, needs: Needs, limit: Limit) -> List<MoveOffer> {
   claim every listed in result {
     offer = listed.offer.value
     any main in loaded {
@@ -240,7 +237,7 @@ fn move_offers(loaded: [Circuit], held: Holding, wanted: Wanted) -> List<MoveOff
           and offer.main.free_calls == main.capacity - sale.others_calls(main, held)
           and offer.backup.free_calls == backup.capacity - sale.others_calls(backup, held)
           and if main.address_id == held.address_id and backup.address_id == held.address_id {
-            can_be_moved_to(offer, main, backup, held, wanted)
+            can_be_moved_to(offer, main, backup, held, needs)
           }
       }
     }
@@ -249,7 +246,6 @@ fn move_offers(loaded: [Circuit], held: Holding, wanted: Wanted) -> List<MoveOff
   // A customer who could be moved to a separate pair is offered one, and no other kind.
   claim every main in loaded {
     every backup in loaded {
-      needs = Needs { calls: wanted.calls, backup_calls: wanted.backup_calls }
       if sale.has_room_to_move(held, main, backup, needs)
           and separation.is_separate(main.path, backup.path) {
         result.size > 0 and every listed in result { listed.offer.value.is_separate }
@@ -258,7 +254,7 @@ fn move_offers(loaded: [Circuit], held: Holding, wanted: Wanted) -> List<MoveOff
   }
 
   cents_today = loaded.filter(circuit => held.is_on(circuit)).sum(circuit => circuit.monthly_cents)
-  offers(loaded.map(circuit => held.release(circuit)), wanted, held).map(offer => MoveOffer {
+  offers(loaded.map(circuit => held.release(circuit)), needs, limit, held).map(offer => MoveOffer {
     offer: format.Flat(offer),
     monthly_change_cents: offer.monthly_cents - cents_today,
   })
@@ -268,10 +264,11 @@ fn quote_move(
   _: SignedIn<User>,
   request: http.Request,
   id: Int,
-  asked: WantedMove,
+  asked: NewNeeds,
+  length: Length,
 ) -> Quote<MoveOffer> {
   // The reply has the offers for this order, among all that was loaded for its address.
-  claim before move_offers(given, moving, _) {
+  claim before move_offers(given, moving, _, _) {
     (any orders.find(_, searched) returned found { searched == id and moving == found.holding() })
       and any circuits.at_address(_, address_id) returned all {
         address_id == moving.address_id and identical(given, all)
@@ -279,7 +276,7 @@ fn quote_move(
   }
 
   claim if succeeds {
-    any move_offers(_, _, _) returned offered { identical(result.pairs, offered) }
+    any move_offers(_, _, _, _) returned offered { identical(result.pairs, offered) }
   }
 
   (held, loaded) = db.snapshot(tx => {
@@ -287,9 +284,8 @@ fn quote_move(
     (order, circuits.at_address(edit tx, order.address_id))
   })
 
-  Needs { calls, backup_calls } = held.needs.changed(asked.calls, asked.backup_calls)
-  wanted = Wanted { calls, backup_calls, limit: asked.limit }
-  pairs = request.compute(() => move_offers(loaded, held, wanted))
+  needs = held.needs.changed(asked.calls, asked.backup_calls)
+  pairs = request.compute(() => move_offers(loaded, held, needs, length.limit))
   described = shared_facilities(pairs.map(pair => pair.offer.value))
   Quote { pairs, shared_facilities: described }
 }

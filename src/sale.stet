@@ -1,12 +1,13 @@
 // Which two circuits may be sold to a customer, and which their order may be moved to.
 import error
+import server/http
 import ./facilities { Code }
 import ./network { Calls, Circuit }
 import ./separation { Risks, Standing }
 
 // `calls` go on the main circuit. `backup_calls` is the least that the customer can manage with
 // while that's cut.
-pub data Needs { calls: Calls, backup_calls: Calls }
+pub data Needs is http.Query { calls: Calls, backup_calls: Calls }
 
 // What's left out stays as it is.
 pub fn Needs.changed(self, calls: Calls?, backup_calls: Calls?) -> Needs {
