@@ -134,11 +134,14 @@ fn offers(available: [Circuit], needs: Needs, limit: Limit, held: Holding?) -> L
     }
   }
 
-  // A customer who could have a separate pair is offered no other kind.
+  // A customer who could have a separate pair is offered no other kind, and isn't led with a dearer
+  // one.
   claim every main in available {
     every backup in available {
       if has_room(main, backup, needs) and separation.is_separate(main.path, backup.path) {
-        result.size > 0 and every offer in result { offer.is_separate }
+        result.size > 0
+          and result[0].monthly_cents <= main.monthly_cents + backup.monthly_cents
+          and every offer in result { offer.is_separate }
       }
     }
   }

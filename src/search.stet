@@ -235,27 +235,3 @@ pub fn best_pairs(circuits: [Circuit], needs: Needs, limit: Limit, held: Holding
 
   keep_best(pairs, limit)
 }
-
-// A customer who could have a separate pair isn't offered a risky one, or led with a dearer one.
-pub proof fn separate_pair_is_never_missed(
-  circuits: [Circuit],
-  needs: Needs,
-  limit: Limit,
-  held: Holding?,
-  main: Size,
-  backup: Size,
-) {
-  require main < circuits.size, backup < circuits.size
-  require can_carry(circuits[main], circuits[backup], needs)
-  require is_separate(circuits[main].path, circuits[backup].path)
-
-  spec offered = best_pairs(circuits, needs, limit, held)
-  claim offered.size > 0
-  claim circuits[offered[0].main].monthly_cents + circuits[offered[0].backup].monthly_cents
-    <= circuits[main].monthly_cents + circuits[backup].monthly_cents
-  claim every pair in offered {
-    is_separate(circuits[pair.main].path, circuits[pair.backup].path)
-  }
-
-  prove rank_of(circuits[main], circuits[backup]).is_separate()
-}
