@@ -257,7 +257,14 @@ fn move_offers(loaded: [Circuit], held: Holding, needs: Needs, limit: Limit) -> 
   }
 
   cents_today = loaded.filter(circuit => held.is_on(circuit)).sum(circuit => circuit.monthly_cents)
-  offers(loaded.map(circuit => held.release(circuit)), needs, limit, held).map(offer => MoveOffer {
+  released = loaded.map(circuit => held.release(circuit))
+
+  // Each offer is of two released circuits, and this leads back to those that were loaded.
+  prove every circuit in released {
+    any was in loaded { identical(circuit, held.release(was)) }
+  }
+
+  offers(released, needs, limit, held).map(offer => MoveOffer {
     offer: format.Flat(offer),
     monthly_change_cents: offer.monthly_cents - cents_today,
   })
