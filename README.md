@@ -17,10 +17,10 @@ An order has one of three *standings*:
 An order that's never separate is also *worsened* while its pair has a risk that the customer hasn't accepted. So the lost and the worsened orders are the ones that need a salesperson's attention.
 
 ## Running it
-You need Stet and Postgres 14 or later, and for the example, OpenSSL and curl 7.82 or later. Run this in the project's folder. It starts the service at http://127.0.0.1:8080 on a new development database, and waits until it's ready. The first start takes a while, and server.log says why if it fails.
+You need Stet and Postgres 14 or later, and for the example, OpenSSL and curl 7.82 or later. Run this in the project's folder. It starts the service at http://127.0.0.1:8080 on a development database, which is empty the first time, and waits until it's ready. The first start takes a while, and server.log says why if it fails.
 
     export ADMIN_TOKEN=$(openssl rand -hex 16)
-    DATA=$(mktemp -d) stet run > server.log 2>&1 &
+    stet run > server.log 2>&1 &
     until curl -sf 127.0.0.1:8080/healthz > /dev/null; do sleep 1; done
 
 In the same shell, this sells a separate pair, and then sees a reroute spoil it.
@@ -59,7 +59,7 @@ In the same shell, this sells a separate pair, and then sees a reroute spoil it.
     api /accounts --json '{"name": "Pat", "role": "planner"}'
     api /accounts/2/token -X POST
 
-`kill $!` stops the service. To keep a development database from one run to the next, leave `DATA` out.
+`kill $!` stops the service. The example needs an empty database, so to run it again, first remove the folder that's named on the first line of server.log.
 
 For production, `stet release` builds the program into out/. It takes `DATABASE_URL` and `ADMIN_TOKEN`, and optionally `HOST`, `PORT` and `HOSTS` (the names that it answers to). It creates its own tables, and several copies can share them. If an older build has used the database, read [Upgrading](#upgrading-from-an-older-build) first.
 
